@@ -1,0 +1,2 @@
+# decisions
+A Stet package that simplifies a tree of threshold and membership tests.
