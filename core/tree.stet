@@ -1,0 +1,125 @@
+// Decision trees, and what they do with an input.
+
+import ./value { Input, Kind, Number, Value }
+
+pub type Side = yes | no
+
+pub type Condition =
+  | below(Number)
+  | at_most(Number)
+  | above(Number)
+  | at_least(Number)
+  | one_of(List<Text>)
+  | none_of(List<Text>)
+  | present(Kind)  // Every value meets this, so it can give missing ones a branch of their own.
+
+// `missing` is the branch for an input that doesn't have the field.
+pub data Test { label: Text, field: Text, condition: Condition, missing: Side }
+
+// A split is shared and not copied, so rebuilding one path of a tree costs only that path.
+pub type Tree<Outcome: Owned> = leaf(Outcome) | split(Frozen<Split<Outcome>>)
+pub data Split<Outcome: Owned> { test: Test, yes: Tree<Outcome>, no: Tree<Outcome> }
+
+// A field was used with a kind of value other than the one that the tree tests it for.
+pub data WrongKind { field: Text, expected: Kind, found: Kind }
+
+WrongKind is Shown {
+  fn text(self) -> Text {
+    "{@field} is used as a {@expected} field and as a {@found} field"
+  }
+}
+
+pub fn Condition.kind(self) -> Kind {
+  match self {
+    :below(limit) | :at_most(limit) | :above(limit) | :at_least(limit) => limit.kind()
+    :one_of(_) | :none_of(_) => :category
+    :present(kind) => kind
+  }
+}
+
+fn Condition.is_met_by(self, value: Value) -> Bool {
+  match self {
+    :below(limit) => value.number() is some(number) and number.is_below(limit)
+    :at_most(limit) => value.number() is some(number) and not limit.is_below(number)
+    :above(limit) => value.number() is some(number) and limit.is_below(number)
+    :at_least(limit) => value.number() is some(number) and not number.is_below(limit)
+    :one_of(names) => value is :category(name) and names.has(name)
+    :none_of(names) => value is :category(name) and not names.has(name)
+    :present(_) => true
+  }
+}
+
+// The branch for this value of the test's field. `decide` refuses a value of the wrong kind. Here
+// one counts as missing, so that claims can be about every input.
+internal fn Test.answer(self, value: Value?) -> Side {
+  if value is some(given) and given.kind() == @condition.kind() {
+    if @condition.is_met_by(given) { :yes } else { :no }
+  } else {
+    @missing
+  }
+}
+
+pub fn split<Outcome: Owned>(
+  take test: Test,
+  take yes: Tree<Outcome>,
+  take no: Tree<Outcome>,
+) -> Tree<Outcome> {
+  :split(Frozen.of(Split { test, yes, no }))
+}
+
+// Follows the tests down to a leaf, and returns its outcome. It fails if one of those tests meets a
+// value of another kind, since any answer would be a guess.
+pub fn Tree.decide<Outcome: Owned + Copy>(self, input: Input) -> Outcome fails WrongKind {
+  claim if succeeds { identical(result, @outcome(input)) }
+  claim if @accepts(input) { succeeds }
+
+  match self {
+    :leaf(outcome) => outcome
+    :split(node) => {
+      value = input.get(node.test.field)
+      expected = node.test.condition.kind()
+      if value is some(given) and given.kind() != expected {
+        fail WrongKind { field: node.test.field, expected, found: given.kind() }
+      }
+
+      if node.test.answer(value) == :yes { node.yes.decide(input) } else { node.no.decide(input) }
+    }
+  }
+}
+
+pub fn Tree.test_count(self) -> Size {
+  claim result == @tests()
+
+  :split(node) = self else return 0
+  1 + node.yes.test_count() + node.no.test_count()
+}
+
+// The package's claims are written in terms of these definitions.
+
+pub spec fn Test.passes(self, input: Input) -> Bool { @answer(input.get(@field)) == :yes }
+
+pub spec fn Tree.outcome(self, input: Input) -> Outcome {
+  match self {
+    :leaf(outcome) => outcome
+    :split(node) => {
+      if node.test.passes(input) { node.yes.outcome(input) } else { node.no.outcome(input) }
+    }
+  }
+}
+
+// Whether each field that the tree tests is either missing or of the kind that it's tested for.
+pub spec fn Tree.accepts(self, input: Input) -> Bool {
+  :split(node) = self else return true
+  if input.get(node.test.field) is some(given) and given.kind() != node.test.condition.kind() {
+    return false
+  }
+
+  node.yes.accepts(input) and node.no.accepts(input)
+}
+
+pub spec fn Tree.tests(self) -> Int {
+  claim result >= 0
+
+  :split(node) = self else return 0
+  1 + node.yes.tests() + node.no.tests()
+}
