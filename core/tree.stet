@@ -1,6 +1,6 @@
 // Decision trees, and what they do with an input.
 
-import ./value { Input, Kind, Number, Value }
+import ./value { Input, Kind, Number, Value, category_list }
 
 pub type Side = yes | no
 
@@ -26,6 +26,51 @@ pub data WrongKind { field: Text, expected: Kind, found: Kind }
 WrongKind is Shown {
   fn text(self) -> Text {
     "{@field} is used as a {@expected} field and as a {@found} field"
+  }
+}
+
+pub Condition is Shown {
+  fn text(self) -> Text {
+    match self {
+      :below(limit) => "< {limit}"
+      :at_most(limit) => "<= {limit}"
+      :above(limit) => "> {limit}"
+      :at_least(limit) => ">= {limit}"
+      :one_of(names) => "in [{category_list(names)}]"
+      :none_of(names) => "not in [{category_list(names)}]"
+      :present(_) => "is present"
+    }
+  }
+}
+
+// Shows what makes the answer yes, as in `Q1: age < 18 or missing`.
+pub Test is Shown {
+  fn text(self) -> Text {
+    prefix = if @label.is_empty() { "" } else { "{@label}: " }
+    suffix = if @missing == :yes { " or missing" } else { "" }
+    "{prefix}{@field} {@condition}{suffix}"
+  }
+}
+
+// Shows each test and leaf on a line, with a test's branches indented below it.
+pub Tree<Outcome: Owned + Shown> is Shown {
+  fn text(self) -> Text {
+    var out = ""
+    write_outline(self, "", edit out)
+    out
+  }
+}
+
+fn write_outline<Outcome: Owned + Shown>(tree: Tree<Outcome>, indent: Str, edit out: Text) {
+  match tree {
+    :leaf(outcome) => out.add("{outcome}")
+    :split(node) => {
+      inner = "{indent}  "
+      out.add("{node.test}\n{inner}yes -> ")
+      write_outline(node.yes, inner, edit out)
+      out.add("\n{inner}no -> ")
+      write_outline(node.no, inner, edit out)
+    }
   }
 }
 

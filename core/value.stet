@@ -1,5 +1,7 @@
 // The values that an input's fields can have.
 
+import json
+
 // A NaN is neither below nor above a limit, so it can't be a value. Leave such a field out.
 pub type Real = F64 where not it.is_nan()
 
@@ -10,6 +12,23 @@ pub type Kind = whole | real | category
 
 // A field that the map doesn't have is missing.
 pub type Input = Map<Text, Value>
+
+pub Value is Shown {
+  fn text(self) -> Text {
+    match self {
+      :whole(n) => "{n}"
+      :real(x) => "{x}"
+      :category(name) => json.quote(name)
+    }
+  }
+}
+
+pub Number is Shown {
+  fn text(self) -> Text { @value().text() }
+}
+
+// Writes categories as in `"red", "blue"`.
+internal fn category_list(names: [Text]) -> Text { names.map(name => json.quote(name)).join(", ") }
 
 pub fn Value.kind(self) -> Kind {
   match self {
@@ -24,6 +43,13 @@ pub fn Value.number(self) -> Number? {
     :whole(n) => :whole(n)
     :real(x) => :real(x)
     :category(_) => none
+  }
+}
+
+pub fn Number.value(self) -> Value {
+  match self {
+    :whole(n) => :whole(n)
+    :real(x) => :real(x)
   }
 }
 

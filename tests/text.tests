@@ -1,0 +1,23 @@
+import decisions { Condition, ask, leaf }
+
+test "each condition is shown with its operator" {
+  expect "{Condition.below(:whole(-3))}" == "< -3"
+  expect "{Condition.at_most(:real(2.5))}" == "<= 2.5"
+  expect "{Condition.above(:whole(7))}" == "> 7"
+  expect "{Condition.at_least(:real(0.1))}" == ">= 0.1"
+  expect "{Condition.one_of(["a, b", "c"])}" == `in ["a, b", "c"]`
+  expect "{Condition.none_of([])}" == "not in []"
+  expect "{Condition.present(:real)}" == "is present"
+}
+
+test "a tree is shown as an outline" {
+  adult = ask("job", :one_of(["student"]), missing: :no, yes: leaf("half"), no: leaf("full"))
+  tree = ask("age", :at_least(:whole(18)), missing: :yes, yes: adult, no: leaf("free"), label: "Q1")
+  expect "{tree}" == """
+    Q1: age >= 18 or missing
+      yes -> job in ["student"]
+        yes -> half
+        no -> full
+      no -> free
+    """
+}
