@@ -1,0 +1,109 @@
+// Ranges of numbers. Each end keeps the limit of the test that it came from, so that reasons and
+// joined tests show the user's own numbers and not their neighbors.
+
+import ./value { Number, Real }
+
+// The place just before or just after a limit.
+pub data Cut { limit: Number, is_after: Bool }
+
+// The numbers between two cuts. It's empty if they're the wrong way round.
+pub data Range { from: Cut, to: Cut } where from.limit.kind() == to.limit.kind()
+
+const all_whole = Range {
+  from: before(:whole(Int.min_value())),
+  to: after(:whole(Int.max_value())),
+}
+
+const all_real = Range { from: before(:real(-F64.infinity())), to: after(:real(F64.infinity())) }
+
+pub fn before(limit: Number) -> Cut { Cut { limit, is_after: false } }
+
+pub fn after(limit: Number) -> Cut { Cut { limit, is_after: true } }
+
+pub fn Cut.precedes(self, number: Number) -> Bool {
+  if @is_after { @limit.is_below(number) } else { not number.is_below(@limit) }
+}
+
+pub fn Cut.is_before(self, other: Cut) -> Bool {
+  if other.is_after { @precedes(other.limit) } else { @limit.is_below(other.limit) }
+}
+
+// Every number of the same kind as this one.
+pub fn Range.around(number: Number) -> Range {
+  if number is :whole(_) { all_whole } else { all_real }
+}
+
+pub fn Range.up_to(cut: Cut) -> Range { Range { from: Range.around(cut.limit).from, to: cut } }
+
+pub fn Range.onward(cut: Cut) -> Range { Range { from: cut, to: Range.around(cut.limit).to } }
+
+pub fn Range.has(self, number: Number) -> Bool {
+  @from.precedes(number) and not @to.precedes(number)
+}
+
+pub fn Range.intersection(self, other: Range) -> Range {
+  require @from.limit.kind() == other.from.limit.kind()
+  claim result.from.limit.kind() == @from.limit.kind()
+  claim every number: Number { result.has(number) == (@has(number) and other.has(number)) }
+
+  Range {
+    from: if @from.is_before(other.from) { other.from } else { @from },
+    to: if other.to.is_before(@to) { other.to } else { @to },
+  }
+}
+
+// Returns none if the range is empty, as it also is between two neighboring numbers.
+pub fn Range.least(self) -> Number? {
+  claim if result is some(number) { @has(number) }
+  claim if result is none {
+    every number: Number { not @has(number) }
+  }
+
+  first = if @from.is_after { try next_after(@from.limit) } else { @from.limit }
+  if @has(first) { first } else { none }
+}
+
+fn next_after(number: Number) -> Number? {
+  match number {
+    :whole(n) => :whole(try n.checked_add(1))
+    :real(x) => :real(try Real.of(x.nextafter(F64.infinity())))
+  }
+}
+
+pub fn Range.is_empty(self) -> Bool { @least() is none }
+
+// Returns a number in the range that's easy to read, if there's any number in it.
+pub fn Range.example(self) -> Number? {
+  claim if result is some(number) { @has(number) }
+  claim (result is none) == @is_empty()
+
+  least = try @least()
+  for number in @plain_numbers() {
+    if @has(number) { return number }
+  }
+
+  least
+}
+
+// Guesses at examples, best first: zero, the limit that's nearer to zero, the next whole number
+// beyond that, and the middle.
+fn Range.plain_numbers(self) -> List<Number> {
+  match (@from.limit, @to.limit) {
+    (:whole(_), :whole(high)) => {
+      // Above zero, the range's least number is already the best.
+      if high > 0 { return [:whole(0)] }
+      [:whole(high), :whole(high.checked_sub(1) else return [])]
+    }
+    (:real(low), :real(high)) => {
+      middle = max(low, -F64.max_value()) / 2.0 + min(high, F64.max_value()) / 2.0
+      guesses: List<F64> = if high <= 0.0 {
+        [0.0, high, high.ceil() - 1.0, middle]
+      } else {
+        [0.0, low, low.floor() + 1.0, middle]
+      }
+
+      guesses.filter_map(x => Real.of(x).map(real => Number.real(real)))
+    }
+    else => panic("a range's ends are of one kind")
+  }
+}
