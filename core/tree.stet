@@ -82,7 +82,7 @@ pub fn Condition.kind(self) -> Kind {
   }
 }
 
-fn Condition.is_met_by(self, value: Value) -> Bool {
+internal fn Condition.is_met_by(self, value: Value) -> Bool {
   match self {
     :below(limit) => value.number() is some(number) and number.is_below(limit)
     :at_most(limit) => value.number() is some(number) and not limit.is_below(number)

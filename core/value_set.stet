@@ -1,0 +1,186 @@
+// Sets of the values that one field may have, and how a test divides one.
+
+import ./range { Cut, Range, after, before }
+import ./tree { Condition, Side, Test }
+import ./value { Kind, Value }
+
+pub type Present = numbers(Range) | only(Set<Text>) | except(Set<Text>)
+pub data ValueSet { present: Present, has_missing: Bool }
+
+// A condition on numbers, as the place where it cuts them and the branch for the lower ones.
+pub data Threshold { cut: Cut, lower: Side }
+
+pub fn threshold_of(condition: Condition) -> Threshold? {
+  match condition {
+    :below(limit) => Threshold { cut: before(limit), lower: :yes }
+    :at_most(limit) => Threshold { cut: after(limit), lower: :yes }
+    :above(limit) => Threshold { cut: after(limit), lower: :no }
+    :at_least(limit) => Threshold { cut: before(limit), lower: :no }
+    :present(:whole) => Threshold { cut: Range.around(:whole(0)).from, lower: :no }
+    :present(:real) => Threshold { cut: Range.around(:real(0.0)).from, lower: :no }
+    :present(:category) | :one_of(_) | :none_of(_) => none
+  }
+}
+
+pub fn Present.kind(self) -> Kind {
+  if self is :numbers(range) { range.from.limit.kind() } else { :category }
+}
+
+pub fn Present.has(self, value: Value) -> Bool {
+  match self {
+    :numbers(range) => value.number() is some(number) and range.has(number)
+    :only(names) => value is :category(name) and names.has(name)
+    :except(names) => value is :category(name) and not names.has(name)
+  }
+}
+
+pub fn Present.is_empty(self) -> Bool {
+  claim if result {
+    every value: Value { not @has(value) }
+  }
+
+  match self {
+    :numbers(range) => range.is_empty()
+    :only(names) => names.is_empty()
+    :except(_) => false
+  }
+}
+
+// Returns the values that meet the condition, and those that don't.
+fn Present.split(take self, condition: Condition) -> (Present, Present) {
+  require @kind() == condition.kind()
+  claim result.0.kind() == condition.kind() and result.1.kind() == condition.kind()
+  claim every value: Value {
+    result.0.has(value) == ((old self).has(value) and condition.is_met_by(value))
+  }
+
+  claim every value: Value {
+    result.1.has(value) == ((old self).has(value) and not condition.is_met_by(value))
+  }
+
+  if self is :numbers(range) and threshold_of(condition) is some(threshold) {
+    lower: Present = :numbers(range.intersection(Range.up_to(threshold.cut)))
+    upper: Present = :numbers(range.intersection(Range.onward(threshold.cut)))
+    return if threshold.lower == :yes { (lower, upper) } else { (upper, lower) }
+  }
+
+  var rest = take self
+  match condition {
+    :one_of(names) => {
+      listed = rest.take_out(names)
+      (listed, rest)
+    }
+    :none_of(names) => {
+      listed = rest.take_out(names)
+      (rest, listed)
+    }
+    else => (rest, :only(Set()))
+  }
+}
+
+// Removes these categories, and returns the ones that it had. This edits the set in place, so that
+// a long chain of tests on one field doesn't copy it at every step.
+fn Present.take_out(edit self, names: [Text]) -> Present {
+  require @kind() == :category
+  claim @kind() == :category and result.kind() == :category
+  claim every value: Value {
+    result.has(value) == ((old self).has(value) and value is :category(name) and names.has(name))
+  }
+
+  claim every value: Value {
+    @has(value) == ((old self).has(value) and not result.has(value))
+  }
+
+  var taken = Set<Text>()
+  match edit self {
+    :only(kept) => for name in names {
+      if kept.swap_remove(name) { taken.add(name) }
+    }
+    :except(excluded) => for name in names {
+      if excluded.add(name) { taken.add(name) }
+    }
+    :numbers(_) => panic("a range has no categories")
+  }
+
+  :only(taken)
+}
+
+fn Present.example(self) -> Value? {
+  claim (result is none) == @is_empty()
+  claim if result is some(value) { @has(value) and value.kind() == @kind() }
+
+  match self {
+    :numbers(range) => (try range.example()).value()
+    :only(names) => if names.is_empty() { none } else { :category(names.key_at(0)) }
+    :except(names) => :category(unused_name(names))
+  }
+}
+
+fn unused_name(used: Set<Text>) -> Text {
+  claim not used.has(result)
+
+  var name = "other", attempt = 1
+  while used.has(name) {
+    attempt += 1
+    name = "other {attempt}"
+  }
+
+  name
+}
+
+pub fn ValueSet.all(kind: Kind) -> ValueSet {
+  claim result.kind() == kind and not result.is_empty()
+  claim every value: Value? { result.has(value) }
+
+  present: Present = match kind {
+    :whole => :numbers(Range.around(:whole(0)))
+    :real => :numbers(Range.around(:real(0.0)))
+    :category => :except(Set())
+  }
+
+  ValueSet { present, has_missing: true }
+}
+
+pub fn ValueSet.kind(self) -> Kind { @present.kind() }
+
+// As in `Test.answer`, a value of the wrong kind counts as missing.
+pub fn ValueSet.has(self, value: Value?) -> Bool {
+  if value is some(given) and given.kind() == @kind() { @present.has(given) } else { @has_missing }
+}
+
+pub fn ValueSet.is_empty(self) -> Bool {
+  claim if result {
+    every value: Value? { not @has(value) }
+  }
+
+  not @has_missing and @present.is_empty()
+}
+
+// Returns the values that the test sends to its yes branch, and those that it sends to no.
+pub fn ValueSet.split(take self, test: Test) -> (ValueSet, ValueSet) {
+  require @kind() == test.condition.kind()
+  claim result.0.kind() == test.condition.kind() and result.1.kind() == test.condition.kind()
+  claim every value: Value? {
+    result.0.has(value) == ((old self).has(value) and test.answer(value) == :yes)
+  }
+
+  claim every value: Value? {
+    result.1.has(value) == ((old self).has(value) and test.answer(value) == :no)
+  }
+
+  ValueSet { present, has_missing } = take self
+  (yes, no) = present.split(test.condition)
+  (
+    ValueSet { present: yes, has_missing: has_missing and test.missing == :yes },
+    ValueSet { present: no, has_missing: has_missing and test.missing == :no },
+  )
+}
+
+// Returns a member of the set. That's none, which stands for a missing value, only if there's no
+// other.
+pub fn ValueSet.example(self) -> Value? {
+  claim @has(result) == not @is_empty()
+  claim if result is some(value) { value.kind() == @kind() }
+
+  @present.example()
+}
