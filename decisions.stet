@@ -2,6 +2,8 @@
 
 pub module
 
+import ./core/known { Known }
+import ./core/prune as pruning
 import ./core/tree as trees
 import ./core/value
 
@@ -18,6 +20,14 @@ pub type Split<Outcome: Owned> = trees.Split<Outcome>
 pub type Tree<Outcome: Owned> = trees.Tree<Outcome>
 pub type WrongKind = trees.WrongKind
 
+pub type Example<Outcome: Owned> = pruning.Example<Outcome>
+
+pub data Simplified<Outcome: Owned> {
+  tree: Tree<Outcome>,
+  // One for each leaf, in the order that the tree shows them.
+  examples: List<Example<Outcome>>,
+}
+
 pub fn leaf<Outcome: Owned>(take outcome: Outcome) -> Tree<Outcome> { :leaf(outcome) }
 
 // Returns a tree that goes on to `yes` if the field meets the condition, and to `no` if it doesn't.
@@ -31,4 +41,38 @@ pub fn ask<Outcome: Owned>(
   take label: Text = "",
 ) -> Tree<Outcome> {
   trees.split(Test { label, field, condition, missing }, yes, no)
+}
+
+// Removes the tests that the tree doesn't need. It fails if the tree tests one field for two kinds
+// of value.
+pub fn simplify<Outcome: Owned + Copy + Equal>(tree: Tree<Outcome>) -> Simplified<Outcome>
+    fails WrongKind {
+  // A tree that gives each field one kind is never refused.
+  claim every kinds: Map<Text, Kind> {
+    if tree.has_kinds(kinds) { succeeds }
+  }
+
+  // Every input keeps its outcome.
+  claim if succeeds {
+    every input: Input { identical(result.tree.outcome(input), tree.outcome(input)) }
+  }
+
+  // No input meets more tests than it did.
+  claim if succeeds {
+    every input: Input { result.tree.path_length(input) <= tree.path_length(input) }
+  }
+
+  // The tree has no more tests than it had.
+  claim if succeeds { result.tree.tests() <= tree.tests() }
+
+  // Each leaf has an example, which reaches it.
+  claim if succeeds {
+    result.examples.size == result.tree.leaves()
+      and every leaf, example in result.examples { example.reaches(result.tree, leaf) }
+  }
+
+  var kinds = Map<Text, Kind>(), examples = List<Example<Outcome>>()
+  trees.check_kinds(tree, edit kinds)
+  pruned = pruning.prune(tree, Known.nothing(), edit examples)
+  Simplified { tree: pruned, examples }
 }

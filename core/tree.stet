@@ -139,6 +139,23 @@ pub fn Tree.test_count(self) -> Size {
   1 + node.yes.test_count() + node.no.test_count()
 }
 
+// Fails if the tree tests a field for another kind than it has before, or than `kinds` gives it.
+pub fn check_kinds<Outcome: Owned>(tree: Tree<Outcome>, edit kinds: Map<Text, Kind>)
+    fails WrongKind {
+  claim every all: Map<Text, Kind> {
+    if tree.has_kinds(all) and (every field, kind in old kinds { all.get(field) == kind }) {
+      succeeds and every field, kind in kinds { all.get(field) == kind }
+    }
+  }
+
+  :split(node) = tree else return
+  found = node.test.condition.kind()
+  expected = kinds.get_or_insert(node.test.field, found)
+  if found != expected { fail WrongKind { field: node.test.field, expected, found } }
+  check_kinds(node.yes, edit kinds)
+  check_kinds(node.no, edit kinds)
+}
+
 // The package's claims are written in terms of these definitions.
 
 pub spec fn Test.passes(self, input: Input) -> Bool { @answer(input.get(@field)) == :yes }
@@ -152,6 +169,27 @@ pub spec fn Tree.outcome(self, input: Input) -> Outcome {
   }
 }
 
+// The number of tests that the input meets on its way to a leaf.
+pub spec fn Tree.path_length(self, input: Input) -> Int {
+  claim result >= 0
+
+  :split(node) = self else return 0
+  1 + if node.test.passes(input) { node.yes.path_length(input) } else { node.no.path_length(input) }
+}
+
+// Leaves are numbered from 0, with all of a test's yes branch before its no branch.
+pub spec fn Tree.leaf_reached(self, input: Input) -> Int {
+  :split(node) = self else return 0
+  if node.test.passes(input) { return node.yes.leaf_reached(input) }
+  node.yes.leaves() + node.no.leaf_reached(input)
+}
+
+// Whether this tree gives the input the other's outcome, in at most `slack` more tests.
+pub spec fn Tree.stands_in_for(self, other: Tree<Outcome>, input: Input, slack: Int) -> Bool {
+  identical(@outcome(input), other.outcome(input))
+    and @path_length(input) <= other.path_length(input) + slack
+}
+
 // Whether each field that the tree tests is either missing or of the kind that it's tested for.
 pub spec fn Tree.accepts(self, input: Input) -> Bool {
   :split(node) = self else return true
@@ -162,9 +200,19 @@ pub spec fn Tree.accepts(self, input: Input) -> Bool {
   node.yes.accepts(input) and node.no.accepts(input)
 }
 
+// Whether every test is for the kind that the map gives its field.
+pub spec fn Tree.has_kinds(self, kinds: Map<Text, Kind>) -> Bool {
+  :split(node) = self else return true
+  kinds.get(node.test.field) == node.test.condition.kind()
+    and node.yes.has_kinds(kinds)
+    and node.no.has_kinds(kinds)
+}
+
 pub spec fn Tree.tests(self) -> Int {
   claim result >= 0
 
   :split(node) = self else return 0
   1 + node.yes.tests() + node.no.tests()
 }
+
+pub spec fn Tree.leaves(self) -> Int { @tests() + 1 }

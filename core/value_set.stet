@@ -50,6 +50,7 @@ pub fn Present.is_empty(self) -> Bool {
 fn Present.split(take self, condition: Condition) -> (Present, Present) {
   require @kind() == condition.kind()
   claim result.0.kind() == condition.kind() and result.1.kind() == condition.kind()
+  claim if result.0.is_empty() and result.1.is_empty() { (old self).is_empty() }
   claim every value: Value {
     result.0.has(value) == ((old self).has(value) and condition.is_met_by(value))
   }
@@ -61,6 +62,7 @@ fn Present.split(take self, condition: Condition) -> (Present, Present) {
   if self is :numbers(range) and threshold_of(condition) is some(threshold) {
     lower: Present = :numbers(range.intersection(Range.up_to(threshold.cut)))
     upper: Present = :numbers(range.intersection(Range.onward(threshold.cut)))
+    prove if range.least() is some(least) { lower.has(least.value()) or upper.has(least.value()) }
     return if threshold.lower == :yes { (lower, upper) } else { (upper, lower) }
   }
 
@@ -83,6 +85,7 @@ fn Present.split(take self, condition: Condition) -> (Present, Present) {
 fn Present.take_out(edit self, names: [Text]) -> Present {
   require @kind() == :category
   claim @kind() == :category and result.kind() == :category
+  claim if @is_empty() and result.is_empty() { (old self).is_empty() }
   claim every value: Value {
     result.has(value) == ((old self).has(value) and value is :category(name) and names.has(name))
   }
@@ -160,6 +163,7 @@ pub fn ValueSet.is_empty(self) -> Bool {
 pub fn ValueSet.split(take self, test: Test) -> (ValueSet, ValueSet) {
   require @kind() == test.condition.kind()
   claim result.0.kind() == test.condition.kind() and result.1.kind() == test.condition.kind()
+  claim if result.0.is_empty() and result.1.is_empty() { (old self).is_empty() }
   claim every value: Value? {
     result.0.has(value) == ((old self).has(value) and test.answer(value) == :yes)
   }

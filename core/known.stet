@@ -1,0 +1,78 @@
+// What the answers along a path have shown about an input.
+
+import ./tree { Side, Test }
+import ./value { Input, Kind }
+import ./value_set { ValueSet }
+
+// The values that each field may still have. A field that isn't listed may have any.
+pub type Known { fields: Map<Text, Frozen<ValueSet>> }
+  // Some input always fits, so a path that's followed is never a dead one.
+  claim every _, values in @fields { not values.is_empty() }
+
+// Where a test sends the inputs that reach it, and what's known of them there.
+pub type Fork = settled(Side, Known) | open(Known, Known)
+
+pub spec fn Known.has(self, input: Input) -> Bool {
+  every field, values in @fields { values.has(input.get(field)) }
+}
+
+pub fn Known.nothing() -> Known {
+  claim every input: Input { result.has(input) }
+
+  Known { fields: Map() }
+}
+
+pub fn Known.fork(take self, test: Test) -> Fork {
+  claim every input: Input {
+    match result {
+      :settled(answer, same) => {
+        same.has(input) == (old self).has(input)
+          and if same.has(input) { test.passes(input) == (answer == :yes) }
+      }
+      :open(yes, no) => {
+        yes.has(input) == ((old self).has(input) and test.passes(input))
+          and no.has(input) == ((old self).has(input) and not test.passes(input))
+      }
+    }
+  }
+
+  var rest = take self
+  (yes, no) = rest.forget(test.field, test.condition.kind()).split(test)
+  if no.is_empty() { return :settled(:yes, rest.with_values(test.field, yes)) }
+  if yes.is_empty() { return :settled(:no, rest.with_values(test.field, no)) }
+  :open(rest.with_values(test.field, yes), rest.with_values(test.field, no))
+}
+
+// Takes out what's known of one field.
+fn Known.forget(edit self, field: Str, kind: Kind) -> ValueSet {
+  claim not @fields.has(field) and not result.is_empty()
+  claim every input: Input {
+    (old self).has(input) == (@has(input) and result.has(input.get(field)))
+  }
+
+  if @fields.swap_remove(field) is some(values) { values.into_owned() } else { ValueSet.all(kind) }
+}
+
+fn Known.with_values(take self, field: Str, take values: ValueSet) -> Known {
+  proved require not @fields.has(field) and not values.is_empty()
+  claim every input: Input {
+    result.has(input) == ((old self).has(input) and (old values).has(input.get(field)))
+  }
+
+  Known { fields } = take self
+  var more = take fields
+  more[field] = Frozen.of(values)
+  Known { fields: more }
+}
+
+// Returns an input that fits. It has only the fields that the path has asked about.
+pub fn Known.example(self) -> Input {
+  claim @has(result)
+
+  var input = Input()
+  for field, values in @fields {
+    if values.example() is some(value) { input[field] = value }
+  }
+
+  input
+}

@@ -1,0 +1,53 @@
+import decisions { Input, WrongKind, ask, simplify }
+import ./builders { a, b, below, c, one_of, simplified }
+
+test "a threshold that an earlier one implies is removed" {
+  expect simplified(below("x", 10, below("x", 20, a, b), c)) == below("x", 10, a, c)
+}
+
+test "what's known is carried past tests of other fields" {
+  tree = below("x", 10, below("y", 0, below("x", 20, a, c), b), c)
+  expect simplified(tree) == below("x", 10, below("y", 0, a, b), c)
+}
+
+test "a test stays if only a missing value takes its other branch" {
+  tree = below("x", 10, below("x", 20, a, b), c, missing: :yes)
+  expect simplified(tree) == tree
+}
+
+test "17 and 18 are neighbors as whole numbers, but not as real ones" {
+  whole = ask("x", :at_most(:whole(17)), :no, a, below("x", 18, b, c))
+  expect simplified(whole).test_count() == 1
+
+  real = ask("x", :at_most(:real(17.0)), :no, a, ask("x", :below(:real(18.0)), :no, b, c))
+  expect simplified(real).test_count() == 2
+}
+
+test "a category that was ruled out isn't asked about again" {
+  tree = one_of("x", ["p", "q"], a, one_of("x", ["q"], b, c))
+  expect simplified(tree) == one_of("x", ["p", "q"], a, c)
+}
+
+test "a test that nothing can pass is removed" {
+  expect simplified(one_of("x", [], a, b)) == b
+  expect simplified(below("x", Int.min_value(), a, b)) == b
+}
+
+test "each leaf gets an example, which leaves out a field only if it has to" {
+  tree = below("x", 10, one_of("y", ["p"], a, b), ask("x", :present(:whole), :no, c, a))
+  expect simplify(tree).examples.map(example => (example.input, example.outcome)) == [
+    (Map.of_pairs([("x", :whole(0)), ("y", :category("p"))]), "A"),
+    (Map.of_pairs([("x", :whole(0)), ("y", :category("other"))]), "B"),
+    (Map.of_pairs([("x", :whole(10))]), "C"),
+    (Input(), "A"),
+  ]
+}
+
+test "a tree that's just a leaf is reached by an empty input" {
+  expect simplify(a).examples.map(example => example.input) == [Input()]
+}
+
+test "a field that's tested for two kinds is refused, even on different paths" {
+  tree = below("y", 0, below("x", 1, a, b), one_of("x", ["p"], a, b))
+  expect simplify(tree) fails WrongKind { field: "x", expected: :whole, found: :category }
+}
