@@ -3,7 +3,9 @@
 pub module
 
 import ./core/known { Known }
+import ./core/labels
 import ./core/prune as pruning
+import ./core/removal
 import ./core/tree as trees
 import ./core/value
 
@@ -21,9 +23,14 @@ pub type Tree<Outcome: Owned> = trees.Tree<Outcome>
 pub type WrongKind = trees.WrongKind
 
 pub type Example<Outcome: Owned> = pruning.Example<Outcome>
+pub type Removal = removal.Removal
+pub type Reason = removal.Reason
+pub type Branch = removal.Branch
 
 pub data Simplified<Outcome: Owned> {
   tree: Tree<Outcome>,
+  // One for each test that's gone, in the order that they were removed.
+  removals: List<Removal>,
   // One for each leaf, in the order that the tree shows them.
   examples: List<Example<Outcome>>,
 }
@@ -65,14 +72,20 @@ pub fn simplify<Outcome: Owned + Copy + Equal>(tree: Tree<Outcome>) -> Simplifie
   // The tree has no more tests than it had.
   claim if succeeds { result.tree.tests() <= tree.tests() }
 
+  // There are as many reasons as tests were removed.
+  claim if succeeds { result.removals.size == tree.tests() - result.tree.tests() }
+
   // Each leaf has an example, which reaches it.
   claim if succeeds {
     result.examples.size == result.tree.leaves()
       and every leaf, example in result.examples { example.reaches(result.tree, leaf) }
   }
 
-  var kinds = Map<Text, Kind>(), examples = List<Example<Outcome>>()
+  var kinds = Map<Text, Kind>(), used_labels = Set<Text>()
   trees.check_kinds(tree, edit kinds)
-  pruned = pruning.prune(tree, Known.nothing(), edit examples)
-  Simplified { tree: pruned, examples }
+  labeled = labels.with_unique_labels(tree, edit used_labels)
+
+  var path = List<pruning.Step>(), removals = List<Removal>(), examples = List<Example<Outcome>>()
+  pruned = pruning.prune(labeled, Known.nothing(), edit path, edit removals, edit examples)
+  Simplified { tree: pruned, removals, examples }
 }

@@ -1,16 +1,24 @@
 // Removes the tests that earlier answers settle, and finds an example for each leaf that's left.
 
 import ./known { Known }
-import ./tree { Tree, split }
+import ./removal { Branch, Removal, report_all }
+import ./tree { Side, Test, Tree, split }
 import ./value { Input }
+import ./value_set { ValueSet }
 
 // An input that reaches one leaf, and that leaf's outcome.
 pub data Example<Outcome: Owned> { input: Input, outcome: Outcome }
 
-// Adds an example to the list for each of the result's leaves, in order.
+// An answer on the way to the test that's being looked at.
+pub data Step { test: Test, side: Side }
+
+// Adds an example to the list for each of the result's leaves, in order. `known` is what the
+// answers in `path` have shown.
 pub fn prune<Outcome: Owned + Copy>(
   tree: Tree<Outcome>,
   take known: Known,
+  edit path: List<Step>,
+  edit removals: List<Removal>,
   edit examples: List<Example<Outcome>>,
 ) -> Tree<Outcome> {
   spec first = old examples.size
@@ -20,6 +28,7 @@ pub fn prune<Outcome: Owned + Copy>(
   }
 
   claim result.tests() <= tree.tests()
+  claim removals.size - old removals.size == tree.tests() - result.tests()
   claim examples.size == first + result.leaves()
   claim every i in 0..first { identical(examples[i], (old examples)[i]) }
   claim every i in first..examples.size {
@@ -32,15 +41,42 @@ pub fn prune<Outcome: Owned + Copy>(
       tree
     }
     :split(node) => match known.fork(node.test) {
-      :settled(:yes, same) => prune(node.yes, same, edit examples)
-      :settled(:no, same) => prune(node.no, same, edit examples)
+      :settled(answer, same) => {
+        because = causes(node.test, answer, path)
+        removals.push(Removal { test: node.test, reason: :settled(answer, because) })
+        dead = Branch { label: node.test.label, side: answer.other() }
+        report_all(node.branch(dead.side), :unreachable(dead), edit removals)
+        prune(node.branch(answer), same, edit path, edit removals, edit examples)
+      }
       :open(if_yes, if_no) => {
-        yes = prune(node.yes, if_yes, edit examples)
-        no = prune(node.no, if_no, edit examples)
+        path.push(Step { test: node.test, side: :yes })
+        yes = prune(node.yes, if_yes, edit path, edit removals, edit examples)
+        path[path.size - 1].side = :no
+        no = prune(node.no, if_no, edit path, edit removals, edit examples)
+        _ = path.pop()
         split(node.test, yes, no)
       }
     }
   }
+}
+
+// Picks the earlier answers that settle a test. It starts from the values that would get the other
+// answer, and goes up the path until they're all ruled out, skipping answers that rule out none.
+fn causes(test: Test, answer: Side, path: [Step]) -> List<Branch> {
+  var doubtful = ValueSet.all(test.condition.kind()).split_toward(test, answer.other()).0
+  var found = List<Branch>()
+  for step in reverse path {
+    if doubtful.is_empty() { break }
+    if step.test.field != test.field { continue }
+    (left, ruled_out) = doubtful.split_toward(step.test, step.side)
+    if not ruled_out.is_empty() {
+      found.push(Branch { label: step.test.label, side: step.side })
+    }
+
+    doubtful = left
+  }
+
+  found.reversed()
 }
 
 pub spec fn Example.reaches(self, tree: Tree<Outcome>, leaf: Int) -> Bool {

@@ -74,6 +74,14 @@ fn write_outline<Outcome: Owned + Shown>(tree: Tree<Outcome>, indent: Str, edit 
   }
 }
 
+pub fn Side.other(self) -> Side {
+  if self == :yes { :no } else { :yes }
+}
+
+pub fn Split.branch(self, side: Side) -> read Tree<Outcome> {
+  if side == :yes { @yes } else { @no }
+}
+
 pub fn Condition.kind(self) -> Kind {
   match self {
     :below(limit) | :at_most(limit) | :above(limit) | :at_least(limit) => limit.kind()

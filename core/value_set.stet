@@ -180,6 +180,12 @@ pub fn ValueSet.split(take self, test: Test) -> (ValueSet, ValueSet) {
   )
 }
 
+// Returns the values that the test sends to this side, and then the rest.
+pub fn ValueSet.split_toward(take self, test: Test, side: Side) -> (ValueSet, ValueSet) {
+  (yes, no) = @split(test)
+  if side == :yes { (yes, no) } else { (no, yes) }
+}
+
 // Returns a member of the set. That's none, which stands for a missing value, only if there's no
 // other.
 pub fn ValueSet.example(self) -> Value? {

@@ -22,4 +22,13 @@ pub fn one_of(
   ask(field, :one_of(names), missing, yes, no)
 }
 
-pub fn simplified(tree: TextTree) -> TextTree { simplify(tree).tree }
+// The result has no labels, so that it can be compared with a tree that's built here.
+pub fn simplified(tree: TextTree) -> TextTree { without_labels(simplify(tree).tree) }
+
+pub fn reasons(tree: TextTree) -> List<Text> { simplify(tree).removals.map(removal => "{removal}") }
+
+fn without_labels(tree: TextTree) -> TextTree {
+  :split(node) = tree else return tree
+  test = node.test
+  ask(test.field, test.condition, test.missing, without_labels(node.yes), without_labels(node.no))
+}

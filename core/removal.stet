@@ -1,0 +1,49 @@
+// The tests that were removed, and why.
+
+import ./tree { Side, Test, Tree }
+
+pub data Removal { test: Test, reason: Reason }
+
+// One branch of the test that has this label.
+pub data Branch { label: Text, side: Side }
+
+pub type Reason =
+  // Every input that gets to the test has this answer, since it has taken those earlier branches.
+  | settled(answer: Side, because: List<Branch>)
+  // The test is under a branch that no input takes.
+  | unreachable(under: Branch)
+
+pub Branch is Shown {
+  fn text(self) -> Text { "the {@side} branch of {@label}" }
+}
+
+pub Reason is Shown {
+  fn text(self) -> Text {
+    match self {
+      :settled(answer, []) => "the answer is {answer} for every input"
+      :settled(answer, because) => {
+        answers = because.map(branch => "{branch.label} was {branch.side}")
+        "the answer is always {answer}, since {answers.join(" and ")}"
+      }
+      :unreachable(under) => "it's under {under}, which no input takes"
+    }
+  }
+}
+
+pub Removal is Shown {
+  fn text(self) -> Text { "{@test}; {@reason}" }
+}
+
+// Reports every test of a branch that's being dropped.
+pub fn report_all<Outcome: Owned>(
+  tree: Tree<Outcome>,
+  reason: Reason,
+  edit removals: List<Removal>,
+) {
+  claim removals.size == old removals.size + tree.tests()
+
+  :split(node) = tree else return
+  removals.push(Removal { test: node.test, reason: copy reason })
+  report_all(node.yes, reason, edit removals)
+  report_all(node.no, reason, edit removals)
+}
