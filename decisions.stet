@@ -61,7 +61,9 @@ pub fn simplify<Outcome: Owned + Copy + Equal>(tree: Tree<Outcome>) -> Simplifie
 
   // Every input keeps its outcome.
   claim if succeeds {
-    every input: Input { identical(result.tree.outcome(input), tree.outcome(input)) }
+    every input: Input {
+      trees.is_same_outcome(result.tree.outcome(input), tree.outcome(input))
+    }
   }
 
   // No input meets more tests than it did.

@@ -5,7 +5,7 @@ import ./value { Input }
 
 // A test keeps its label, unless that's empty or an earlier test has it. Then its position is
 // added, as in "#3" or "Q2#7". Tests are counted from 1, in the order that the tree shows them.
-pub fn with_unique_labels<Outcome: Owned + Copy>(
+pub fn with_unique_labels<Outcome: Owned + Copy + Equal>(
   tree: Tree<Outcome>,
   edit used: Set<Text>,
 ) -> Tree<Outcome> {

@@ -14,7 +14,7 @@ pub data Step { test: Test, side: Side }
 
 // Adds an example to the list for each of the result's leaves, in order. `known` is what the
 // answers in `path` have shown.
-pub fn prune<Outcome: Owned + Copy>(
+pub fn prune<Outcome: Owned + Copy + Equal>(
   tree: Tree<Outcome>,
   take known: Known,
   edit path: List<Step>,

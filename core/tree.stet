@@ -192,9 +192,19 @@ pub spec fn Tree.leaf_reached(self, input: Input) -> Int {
   node.yes.leaves() + node.no.leaf_reached(input)
 }
 
+// This is just `==`, except that an outcome with a NaN in it is the same as itself.
+pub spec fn is_same_outcome<Outcome: Equal>(a: Outcome, b: Outcome) -> Bool {
+  a == b or identical(a, b)
+}
+
 // Whether this tree gives the input the other's outcome, in at most `slack` more tests.
-pub spec fn Tree.stands_in_for(self, other: Tree<Outcome>, input: Input, slack: Int) -> Bool {
-  identical(@outcome(input), other.outcome(input))
+pub spec fn Tree.stands_in_for<Outcome: Owned + Equal>(
+  self,
+  other: Tree<Outcome>,
+  input: Input,
+  slack: Int,
+) -> Bool {
+  is_same_outcome(@outcome(input), other.outcome(input))
     and @path_length(input) <= other.path_length(input) + slack
 }
 

@@ -1,0 +1,29 @@
+import ../tests/builders { TextTree, a, b, below, c }
+
+fn stands_in(keeper: TextTree, other: TextTree, slack: Int = 0) -> Bool {
+  can_stand_in(keeper, other, Known.nothing(), slack)
+}
+
+test "trees that ask the same questions in another order stand in for each other" {
+  x_first = below("x", 0, below("y", 0, a, b), below("y", 0, c, a))
+  y_first = below("y", 0, below("x", 0, a, c), below("x", 0, b, a))
+  expect stands_in(x_first, y_first) and stands_in(y_first, x_first)
+}
+
+test "trees that differ only on a missing value don't" {
+  expect not stands_in(below("x", 0, a, b, missing: :yes), below("x", 0, a, b), 9)
+}
+
+test "a tree that's slower for some input needs slack" {
+  x_first = below("x", 0, a, below("y", 0, a, b))
+  y_first = below("y", 0, a, below("x", 0, a, b))
+  expect not stands_in(x_first, y_first) and stands_in(x_first, y_first, 1)
+  expect not stands_in(a, a, -1) and stands_in(a, below("x", 0, a, a), -1)
+}
+
+test "only the inputs that fit what's known are compared" {
+  tree = below("x", 0, a, b)
+  :split(node) = tree else panic("it has a test")
+  :open(negative, rest) = Known.nothing().fork(node.test) else panic("nothing settles it")
+  expect can_stand_in(a, tree, negative, 0) and not can_stand_in(a, tree, rest, 0)
+}
