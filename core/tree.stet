@@ -11,7 +11,9 @@ pub type Condition =
   | at_least(Number)
   | one_of(List<Text>)
   | none_of(List<Text>)
-  | present(Kind)  // Every value meets this, so it can give missing ones a branch of their own.
+  // These two give missing values a branch of their own.
+  | present(Kind)  // Every value meets it.
+  | absent(Kind)   // No value meets it.
 
 // `missing` is the branch for an input that doesn't have the field.
 pub data Test { label: Text, field: Text, condition: Condition, missing: Side }
@@ -39,6 +41,7 @@ pub Condition is Shown {
       :one_of(names) => "in [{category_list(names)}]"
       :none_of(names) => "not in [{category_list(names)}]"
       :present(_) => "is present"
+      :absent(_) => "is missing"
     }
   }
 }
@@ -47,7 +50,13 @@ pub Condition is Shown {
 pub Test is Shown {
   fn text(self) -> Text {
     prefix = if @label.is_empty() { "" } else { "{@label}: " }
-    suffix = if @missing == :yes { " or missing" } else { "" }
+    suffix = match (@condition, @missing) {
+      (:absent(_), :yes) => ""
+      (:absent(_), :no) => " and present"
+      (_, :yes) => " or missing"
+      (_, :no) => ""
+    }
+
     "{prefix}{@field} {@condition}{suffix}"
   }
 }
@@ -86,7 +95,7 @@ pub fn Condition.kind(self) -> Kind {
   match self {
     :below(limit) | :at_most(limit) | :above(limit) | :at_least(limit) => limit.kind()
     :one_of(_) | :none_of(_) => :category
-    :present(kind) => kind
+    :present(kind) | :absent(kind) => kind
   }
 }
 
@@ -99,6 +108,7 @@ internal fn Condition.is_met_by(self, value: Value) -> Bool {
     :one_of(names) => value is :category(name) and names.has(name)
     :none_of(names) => value is :category(name) and not names.has(name)
     :present(_) => true
+    :absent(_) => false
   }
 }
 

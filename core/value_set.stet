@@ -18,8 +18,15 @@ pub fn threshold_of(condition: Condition) -> Threshold? {
     :at_least(limit) => Threshold { cut: before(limit), lower: :no }
     :present(:whole) => Threshold { cut: Range.around(:whole(0)).from, lower: :no }
     :present(:real) => Threshold { cut: Range.around(:real(0.0)).from, lower: :no }
-    :present(:category) | :one_of(_) | :none_of(_) => none
+    :absent(:whole) => Threshold { cut: Range.around(:whole(0)).from, lower: :yes }
+    :absent(:real) => Threshold { cut: Range.around(:real(0.0)).from, lower: :yes }
+    :present(:category) | :absent(:category) | :one_of(_) | :none_of(_) => none
   }
+}
+
+// The numbers that go to this side.
+pub fn Threshold.range(self, side: Side) -> Range {
+  if side == @lower { Range.up_to(@cut) } else { Range.onward(@cut) }
 }
 
 pub fn Present.kind(self) -> Kind {
@@ -60,10 +67,10 @@ fn Present.split(take self, condition: Condition) -> (Present, Present) {
   }
 
   if self is :numbers(range) and threshold_of(condition) is some(threshold) {
-    lower: Present = :numbers(range.intersection(Range.up_to(threshold.cut)))
-    upper: Present = :numbers(range.intersection(Range.onward(threshold.cut)))
-    prove if range.least() is some(least) { lower.has(least.value()) or upper.has(least.value()) }
-    return if threshold.lower == :yes { (lower, upper) } else { (upper, lower) }
+    yes: Present = :numbers(range.intersection(threshold.range(:yes)))
+    no: Present = :numbers(range.intersection(threshold.range(:no)))
+    prove if range.least() is some(least) { yes.has(least.value()) or no.has(least.value()) }
+    return (yes, no)
   }
 
   var rest = take self
@@ -76,7 +83,9 @@ fn Present.split(take self, condition: Condition) -> (Present, Present) {
       listed = rest.take_out(names)
       (rest, listed)
     }
-    else => (rest, :only(Set()))
+    :present(_) => (rest, :only(Set()))
+    :absent(_) => (:only(Set()), rest)
+    else => panic("a threshold is for numbers")
   }
 }
 

@@ -28,6 +28,13 @@ test "a test of presence leaves only missing values for its no branch" {
   expect absent.present.is_empty() and absent.has(none)
 }
 
+test "a test of absence leaves only missing values for its yes branch" {
+  kind = each(Kind.all)
+  (absent, present) = ValueSet.all(kind).split(test_of(:absent(kind), :yes))
+  expect present.example() is not none and not present.has(none)
+  expect absent.present.is_empty() and absent.has(none)
+}
+
 test "a category is made up if no test names one" {
   (_, rest) = ValueSet.all(:category).split(test_of(:one_of(["other", "other 2"]), :no))
   expect rest.example() == :category("other 3")

@@ -1,4 +1,4 @@
-import decisions { Condition, ask, leaf }
+import decisions { Condition, Test, ask, leaf }
 
 test "each condition is shown with its operator" {
   expect "{Condition.below(:whole(-3))}" == "< -3"
@@ -8,6 +8,12 @@ test "each condition is shown with its operator" {
   expect "{Condition.one_of(["a, b", "c"])}" == `in ["a, b", "c"]`
   expect "{Condition.none_of([])}" == "not in []"
   expect "{Condition.present(:real)}" == "is present"
+}
+
+test "a test of absence is shown by what it lets through" {
+  test = Test { label: "", field: "x", condition: :absent(:whole), missing: :yes }
+  expect "{test}" == "x is missing"
+  expect "{Test { ..test, missing: :no }}" == "x is missing and present"
 }
 
 test "a tree is shown as an outline" {
