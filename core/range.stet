@@ -72,6 +72,16 @@ fn next_after(number: Number) -> Number? {
 
 pub fn Range.is_empty(self) -> Bool { @least() is none }
 
+pub fn Range.is_within(self, other: Range) -> Bool {
+  require @from.limit.kind() == other.from.limit.kind()
+  claim every number: Number {
+    if result and @has(number) { other.has(number) }
+  }
+
+  @intersection(Range.up_to(other.from)).is_empty()
+    and @intersection(Range.onward(other.to)).is_empty()
+}
+
 // Returns a number in the range that's easy to read, if there's any number in it.
 pub fn Range.example(self) -> Number? {
   claim if result is some(number) { @has(number) }

@@ -1,0 +1,54 @@
+import ./range { after, before }
+
+fn shown(condition: Condition, arriving: ValueSet, moved: ValueSet, side: Side) -> Text? {
+  test = Test { label: "", field: "x", condition, missing: :no }
+  "{try redirect(test, arriving, moved, side)}"
+}
+
+fn from_to(from: Int, to: Int) -> ValueSet {
+  range = Range { from: before(:whole(from)), to: before(:whole(to)) }
+  ValueSet { present: :numbers(range), has_missing: false }
+}
+
+fn only(names: [Text]) -> ValueSet {
+  ValueSet { present: :only(Set.of(names)), has_missing: false }
+}
+
+fn except(names: [Text]) -> ValueSet {
+  ValueSet { present: :except(Set.of(names)), has_missing: true }
+}
+
+test "a threshold moves past a range that's next to it" {
+  all = ValueSet.all(:whole)
+  expect shown(:below(:whole(10)), all, from_to(10, 20), :yes) == "x < 20"
+  expect shown(:below(:whole(10)), all, from_to(5, 10), :no) == "x < 5"
+  expect shown(:above(:whole(9)), all, from_to(5, 10), :yes) == "x >= 5"
+}
+
+test "a threshold stays if the range already goes the right way" {
+  expect shown(:at_most(:whole(9)), ValueSet.all(:whole), from_to(0, 5), :yes) == "x <= 9"
+}
+
+test "a threshold can't jump a gap that has values in it" {
+  expect shown(:below(:whole(10)), ValueSet.all(:whole), from_to(11, 20), :yes) is none
+  expect shown(:below(:whole(10)), from_to(11, 99), from_to(11, 20), :yes) == "x < 20"
+}
+
+test "missing values only change the test's route" {
+  moved = ValueSet { ..from_to(0, 0), has_missing: true }
+  expect shown(:below(:whole(10)), ValueSet.all(:whole), moved, :yes) == "x < 10 or missing"
+}
+
+test "a threshold that takes every number becomes a test of presence" {
+  rest = ValueSet { present: :numbers(Range.onward(after(:whole(9)))), has_missing: false }
+  expect shown(:below(:whole(10)), ValueSet.all(:whole), rest, :yes) == "x is present"
+}
+
+test "categories are added to a list, or taken off it" {
+  all = ValueSet.all(:category)
+  expect shown(:one_of(["p"]), all, only(["q"]), :yes) == `x in ["p", "q"]`
+  expect shown(:one_of(["p", "q"]), all, only(["p"]), :no) == `x in ["q"]`
+  expect shown(:none_of(["p"]), all, only(["q"]), :no) == `x not in ["p", "q"]`
+  expect shown(:one_of(["p"]), all, except(["p", "q"]), :yes) == `x not in ["q"] or missing`
+  expect shown(:one_of(["p", "q"]), all, except(["q"]), :no) == `x in ["q"]`
+}
