@@ -43,6 +43,25 @@ pub fn Known.fork(take self, test: Test) -> Fork {
   :open(rest.with_values(test.field, yes), rest.with_values(test.field, no))
 }
 
+pub fn Known.values_of(self, field: Str, kind: Kind) -> ValueSet {
+  claim every input: Input {
+    if @has(input) { result.has(input.get(field)) }
+  }
+
+  if @fields.get(field) is some(values) { values.value } else { ValueSet.all(kind) }
+}
+
+// Replaces what's known of one field.
+pub fn Known.given(take self, field: Str, take values: ValueSet) -> Known {
+  require not values.is_empty()
+  claim every input: Input {
+    if (old self).has(input) and (old values).has(input.get(field)) { result.has(input) }
+  }
+
+  _ = @fields.swap_remove(field)
+  @with_values(field, values)
+}
+
 // Takes out what's known of one field.
 fn Known.forget(edit self, field: Str, kind: Kind) -> ValueSet {
   claim not @fields.has(field) and not result.is_empty()

@@ -130,6 +130,20 @@ pub fn split<Outcome: Owned>(
   :split(Frozen.of(Split { test, yes, no }))
 }
 
+// Like `split`, with `branch` on the given side and `other` opposite it.
+internal fn split_with<Outcome: Owned>(
+  take test: Test,
+  side: Side,
+  take branch: Tree<Outcome>,
+  take other: Tree<Outcome>,
+) -> Tree<Outcome> {
+  if side == :yes { split(test, branch, other) } else { split(test, other, branch) }
+}
+
+internal fn Tree.starts_with_test_of(self, field: Str) -> Bool {
+  self is :split(node) and node.test.field == field
+}
+
 // Follows the tests down to a leaf, and returns its outcome. It fails if one of those tests meets a
 // value of another kind, since any answer would be a guess.
 pub fn Tree.decide<Outcome: Owned + Copy>(self, input: Input) -> Outcome fails WrongKind {
