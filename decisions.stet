@@ -2,7 +2,7 @@
 
 pub module
 
-import ./core/known { Known }
+import ./core/join
 import ./core/labels
 import ./core/prune as pruning
 import ./core/removal
@@ -87,7 +87,11 @@ pub fn simplify<Outcome: Owned + Copy + Equal>(tree: Tree<Outcome>) -> Simplifie
   trees.check_kinds(tree, edit kinds)
   labeled = labels.with_unique_labels(tree, edit used_labels)
 
-  var path = List<pruning.Step>(), removals = List<Removal>(), examples = List<Example<Outcome>>()
-  pruned = pruning.prune(labeled, Known.nothing(), edit path, edit removals, edit examples)
-  Simplified { tree: pruned, removals, examples }
+  var removals = List<Removal>()
+  (pruned, _) = pruning.prune(labeled, edit removals)
+  joined = join.join_branches(pruned, edit removals)
+
+  // Joining settles no test, so this is only for the examples of the leaves that are left.
+  (smallest, examples) = pruning.prune(joined, edit removals)
+  Simplified { tree: smallest, removals, examples }
 }

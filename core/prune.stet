@@ -9,12 +9,21 @@ import ./value_set { ValueSet }
 // An input that reaches one leaf, and that leaf's outcome.
 pub data Example<Outcome: Owned> { input: Input, outcome: Outcome }
 
-// An answer on the way to the test that's being looked at.
-pub data Step { test: Test, side: Side }
-
-// Adds an example to the list for each of the result's leaves, in order. `known` is what the
-// answers in `path` have shown.
+// Returns the tree without its settled tests, and an example for each of its leaves, in order.
 pub fn prune<Outcome: Owned + Copy + Equal>(
+  tree: Tree<Outcome>,
+  edit removals: List<Removal>,
+) -> (Tree<Outcome>, List<Example<Outcome>>) {
+  var path = List<Step>(), examples = List<Example<Outcome>>()
+  pruned = prune_below(tree, Known.nothing(), edit path, edit removals, edit examples)
+  (pruned, examples)
+}
+
+// An answer on the way to the test that's being looked at.
+data Step { test: Test, side: Side }
+
+// `known` is what the answers in `path` have shown.
+fn prune_below<Outcome: Owned + Copy + Equal>(
   tree: Tree<Outcome>,
   take known: Known,
   edit path: List<Step>,
@@ -46,13 +55,13 @@ pub fn prune<Outcome: Owned + Copy + Equal>(
         removals.push(Removal { test: node.test, reason: :settled(answer, because) })
         dead = Branch { label: node.test.label, side: answer.other() }
         report_all(node.branch(dead.side), :unreachable(dead), edit removals)
-        prune(node.branch(answer), same, edit path, edit removals, edit examples)
+        prune_below(node.branch(answer), same, edit path, edit removals, edit examples)
       }
       :open(if_yes, if_no) => {
         path.push(Step { test: node.test, side: :yes })
-        yes = prune(node.yes, if_yes, edit path, edit removals, edit examples)
+        yes = prune_below(node.yes, if_yes, edit path, edit removals, edit examples)
         path[path.size - 1].side = :no
-        no = prune(node.no, if_no, edit path, edit removals, edit examples)
+        no = prune_below(node.no, if_no, edit path, edit removals, edit examples)
         _ = path.pop()
         split(node.test, yes, no)
       }

@@ -12,6 +12,11 @@ pub type Reason =
   | settled(answer: Side, because: List<Branch>)
   // The test is under a branch that no input takes.
   | unreachable(under: Branch)
+  // The inputs that took this side of the test now take `into`, which gives them the same outcomes.
+  // The tests with the labels in `rewritten` were changed to send them there.
+  | joined(side: Side, into: Branch, rewritten: List<Text>)
+  // The test is under a branch that was joined to another.
+  | redundant(under: Branch)
 
 pub Branch is Shown {
   fn text(self) -> Text { "the {@side} branch of {@label}" }
@@ -26,6 +31,11 @@ pub Reason is Shown {
         "the answer is always {answer}, since {answers.join(" and ")}"
       }
       :unreachable(under) => "it's under {under}, which no input takes"
+      :joined(side, into, rewritten) => {
+        how = if rewritten.is_empty() { "" } else { ", by changing {rewritten.join(" and ")}" }
+        "its {side} branch was joined to {into}, which gives the same outcomes{how}"
+      }
+      :redundant(under) => "it's under {under}, which was joined to another"
     }
   }
 }

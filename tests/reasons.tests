@@ -11,7 +11,7 @@ test "a settled test names the answer that settles it, and the tests that it cut
 
 test "a reason leaves out the answers that play no part" {
   last = one_of("x", ["p", "r"], b, c)
-  tree = one_of("x", ["p"], a, one_of("x", ["q"], b, below("y", 0, a, one_of("x", ["r"], c, last))))
+  tree = one_of("x", ["p"], a, one_of("x", ["q"], b, below("y", 0, a, one_of("x", ["r"], b, last))))
   expect reasons(tree)
     == [`#5: x in ["p", "r"]; the answer is always no, since #1 was no and #4 was no`]
 }

@@ -1,0 +1,193 @@
+// Looks through a tree for exits to merge. The search only proposes pairs, and `merge` decides, so
+// a slip here could leave a test in but couldn't change an outcome.
+
+import ./compare { can_stand_in }
+import ./known { Known }
+import ./merge { Merge, merge }
+import ./removal { Branch, Removal, report_all }
+import ./tree { Test, Tree, split }
+import ./value { Input, Value }
+import ./value_set { ValueSet }
+
+// Joins branches until there are no more to join. One pass may not be enough, since a merge
+// shortens other paths and gives its exit new neighbors.
+pub fn join_branches<Outcome: Owned + Copy + Equal>(
+  tree: Tree<Outcome>,
+  edit removals: List<Removal>,
+) -> Tree<Outcome> {
+  claim every input: Input { result.stands_in_for(tree, input, 0) }
+  claim removals.size - old removals.size == tree.tests() - result.tests() >= 0
+
+  var joined = tree
+  loop {
+    invariant every input: Input { joined.stands_in_for(tree, input, 0) }
+    invariant removals.size - old removals.size == tree.tests() - joined.tests() >= 0
+    decreases joined.tests()
+
+    before = removals.size
+    joined = join_below(joined, Known.nothing(), none, edit removals)
+    if removals.size == before { return joined }
+  }
+}
+
+// Works from the leaves up, and handles each run when it gets back to the run's first test.
+fn join_below<Outcome: Owned + Copy + Equal>(
+  tree: Tree<Outcome>,
+  take known: Known,
+  parent_field: Str?,
+  edit removals: List<Removal>,
+) -> Tree<Outcome> {
+  claim every input: Input {
+    if (old known).has(input) { result.stands_in_for(tree, input, 0) }
+  }
+
+  claim removals.size - old removals.size == tree.tests() - result.tests() >= 0
+
+  :split(node) = tree else return tree
+  field = node.test.field
+  known_for_run: Known? = if parent_field == field { none } else { copy known }
+  :open(if_yes, if_no) = known.fork(node.test) else return tree  // Settled tests are prune's job.
+
+  yes = join_below(node.yes, if_yes, field, edit removals)
+  no = join_below(node.no, if_no, field, edit removals)
+  run = split(node.test, yes, no)
+  join_run(run, node.test, known_for_run else return run, edit removals)
+}
+
+// An exit as it was before any of its run's merges.
+data Exit<Outcome: Owned> { tree: Tree<Outcome>, values: ValueSet, member: Value?, depth: Int }
+
+fn join_run<Outcome: Owned + Copy + Equal>(
+  run: Tree<Outcome>,
+  first: Test,
+  known: Known,
+  edit removals: List<Removal>,
+) -> Tree<Outcome> {
+  claim every input: Input {
+    if known.has(input) { result.stands_in_for(run, input, 0) }
+  }
+
+  claim removals.size - old removals.size == run.tests() - result.tests() >= 0
+
+  field = first.field
+  var exits = List<Exit<Outcome>>()
+  list_exits(run, field, known.values_of(field, first.condition.kind()), 0, edit exits)
+  exits.sort_with(comes_before)
+
+  var joined = run, kept = List<Size>()
+  for at, exit in exits {
+    invariant every input: Input {
+      if known.has(input) { joined.stands_in_for(run, input, 0) }
+    }
+
+    invariant removals.size - old removals.size == run.tests() - joined.tests() >= 0
+
+    // A range can only join the one before it. Categories and missing values can join any exit.
+    start = if exit.member?.number() is none { 0 } else { max(kept.size - 1, 0) }
+    var is_merged = false
+    for slot in start..kept.size {
+      earlier = exits[kept[slot]]
+      if not look_alike(earlier, exit, field, known) { continue }
+      merged = best_merge(joined, known, earlier.member, exit.member) else continue
+
+      is_earlier_dropped = merged.dropped.values.has(earlier.member)
+      keeper = if is_earlier_dropped { exit.member } else { earlier.member }
+      report(merged, branch_to_exit(joined, keeper), edit removals)
+      if is_earlier_dropped { kept[slot] = at }
+      joined = merged.run
+      is_merged = true
+      break
+    }
+
+    if not is_merged { kept.push(at) }
+  }
+
+  joined
+}
+
+fn list_exits<Outcome: Owned + Copy>(
+  run: Tree<Outcome>,
+  field: Str,
+  take values: ValueSet,
+  depth: Int,
+  edit exits: List<Exit<Outcome>>,
+) {
+  if run is :split(node) and node.test.field == field {
+    (yes, no) = values.split(node.test)
+    list_exits(node.yes, field, yes, depth + 1, edit exits)
+    list_exits(node.no, field, no, depth + 1, edit exits)
+  } else {
+    member = values.example()
+    exits.push(Exit { tree: run, values, member, depth })
+  }
+}
+
+// Puts ranges in rising order, and then an exit that's only for missing values.
+fn comes_before<Outcome: Owned>(a: Exit<Outcome>, b: Exit<Outcome>) -> Bool {
+  first = a.member?.number() else return false
+  second = b.member?.number() else return true
+  first.is_below(second)
+}
+
+// Rules out most pairs without walking the run, as a merge has to.
+fn look_alike<Outcome: Owned + Equal>(
+  a: Exit<Outcome>,
+  b: Exit<Outcome>,
+  field: Str,
+  known: Known,
+) -> Bool {
+  if (a.tree, b.tree) is (:leaf(first), :leaf(second)) { return first == second }
+
+  // This is the most that either could gain by moving to the other's place.
+  slack = (a.depth - b.depth).abs() + 1
+  can_stand_in(a.tree, b.tree, (copy known).given(field, copy b.values), slack)
+    or can_stand_in(b.tree, a.tree, (copy known).given(field, copy a.values), slack)
+}
+
+// Tries keeping each exit, and prefers the way that leaves fewer tests, and then the one that
+// leaves more of them as they were written.
+fn best_merge<Outcome: Owned + Copy + Equal>(
+  run: Tree<Outcome>,
+  known: Known,
+  earlier: Value?,
+  later: Value?,
+) -> Merge<Outcome>? {
+  claim every input: Input {
+    if result is some(merged) and known.has(input) { merged.run.stands_in_for(run, input, 0) }
+  }
+
+  claim if result is some(merged) {
+    merged.run.tests() == run.tests() - 1 - merged.dropped.exit.tests()
+  }
+
+  first = merge(run, known, from: later, into: earlier)
+    else return merge(run, known, from: earlier, into: later)
+
+  second = merge(run, known, from: earlier, into: later) else return first
+  if cost(second) < cost(first) { second } else { first }
+}
+
+fn cost<Outcome: Owned>(merged: Merge<Outcome>) -> (Int, Int) {
+  (-merged.dropped.exit.test_count(), merged.rewritten.size)
+}
+
+fn branch_to_exit<Outcome: Owned>(run: Tree<Outcome>, value: Value?) -> Branch {
+  :split(node) = run else panic("a run starts with a test")
+  side = node.test.answer(value)
+  next = node.branch(side)
+  if next.starts_with_test_of(node.test.field) { return branch_to_exit(next, value) }
+  Branch { label: node.test.label, side }
+}
+
+fn report<Outcome: Owned>(merged: Merge<Outcome>, into: Branch, edit removals: List<Removal>) {
+  claim removals.size == old removals.size + 1 + merged.dropped.exit.tests()
+
+  dropped = merged.dropped
+  removals.push(Removal {
+    test: dropped.test,
+    reason: :joined(dropped.side, into, merged.rewritten),
+  })
+
+  under = Branch { label: dropped.test.label, side: dropped.side }
+  report_all(dropped.exit, :redundant(under), edit removals)
+}

@@ -1,0 +1,75 @@
+import decisions { ask, leaf, simplify }
+import ./builders { a, b, below, c, one_of, reasons, simplified }
+
+test "a test whose branches are the same is removed, with one of the copies" {
+  twin = below("y", 0, a, b)
+  tree = below("x", 10, twin, twin)
+  expect simplified(tree) == twin
+  expect reasons(tree) == [
+    "#1: x < 10; its no branch was joined to the yes branch of #1, which gives the same outcomes",
+    "#3: y < 0; it's under the no branch of #1, which was joined to another",
+  ]
+}
+
+test "branches are joined if they only differ in how they're written" {
+  mirrored = ask("y", :above(:whole(-1)), :yes, b, a)
+  expect simplified(below("x", 10, below("y", 0, a, b), mirrored)) == below("y", 0, a, b)
+}
+
+test "a join leaves the other tests as they were written, if it can" {
+  tree = below("x", 10, a, below("x", 20, a, b))
+  expect reasons(tree) == [
+    "#1: x < 10; its yes branch was joined to the yes branch of #2, which gives the same outcomes",
+  ]
+}
+
+test "neighboring ranges on the two sides of a test are joined" {
+  tree = below("x", 10, below("x", 5, b, a), below("x", 20, a, c))
+  expect simplified(tree) == below("x", 20, below("x", 5, b, a), c)
+  expect simplify(tree).removals.map(removal => removal.reason) is [:joined(:yes, into, ["#1"])]
+    and into.label == "#2"
+}
+
+test "ranges that aren't neighbors stay apart" {
+  tree = below("x", 10, a, below("x", 20, b, a))
+  expect simplified(tree) == tree
+}
+
+test "categories with the same outcome are gathered in one test" {
+  tree =
+    one_of("x", ["p"], a, one_of("x", ["q"], b, one_of("x", ["r"], a, one_of("x", ["s"], b, c))))
+  expect simplified(tree) == one_of("x", ["p", "r"], a, one_of("x", ["q", "s"], b, c))
+}
+
+test "a branch for missing values becomes a route if a range has the same outcome" {
+  tree = ask("x", :absent(:whole), :yes, a, below("x", 10, a, b))
+  expect simplified(tree) == below("x", 10, a, b, missing: :yes)
+}
+
+test "a branch that asks about the field again can do the other's job" {
+  general = below("y", 0, below("x", 20, a, c), b)
+  expect simplified(below("x", 10, below("y", 0, a, b), general)) == general
+}
+
+test "equivalent branches stay apart if joining them would lengthen a path" {
+  p_first = below("p", 0, a, below("q", 0, a, below("r", 0, a, b)))
+  r_first = below("r", 0, a, below("q", 0, a, below("p", 0, a, b)))
+  tree = below("x", 10, p_first, r_first)
+  expect simplified(tree) == tree
+}
+
+test "a join can expose another" {
+  tree = below("x", 10, a, below("y", 0, below("x", 20, a, b), below("x", 20, a, b)))
+  expect simplified(tree) == below("x", 20, a, b)
+}
+
+test "outcomes can be of any type that has ==" {
+  tree = ask(
+    "x",
+    :below(:real(0.5)),
+    :no,
+    leaf(1.5),
+    ask("x", :below(:real(0.75)), :no, leaf(1.5), leaf(2.0)),
+  )
+  expect "{simplify(tree).tree}" == "#2: x < 0.75\n  yes -> 1.5\n  no -> 2"
+}
