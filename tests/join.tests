@@ -26,8 +26,10 @@ test "a join leaves the other tests as they were written, if it can" {
 test "neighboring ranges on the two sides of a test are joined" {
   tree = below("x", 10, below("x", 5, b, a), below("x", 20, a, c))
   expect simplified(tree) == below("x", 20, below("x", 5, b, a), c)
-  expect simplify(tree).removals.map(removal => removal.reason) is [:joined(:yes, into, ["#1"])]
-    and into.label == "#2"
+  expect reasons(tree) == [
+    "#3: x < 20; its yes branch was joined to the no branch of #2, which gives the same outcomes, "
+      + "by changing #1",
+  ]
 }
 
 test "ranges that aren't neighbors stay apart" {

@@ -1,5 +1,6 @@
-import decisions { ask, simplify }
+import decisions { Branch, ask, simplify }
 import ./builders { a, b, below, c, one_of, reasons }
+import ./model { Field, every_input, random_tree, routes_to_leaves, side_of, tests_of, walk }
 
 test "a settled test names the answer that settles it, and the tests that it cuts off" {
   tree = below("x", 10, below("x", 20, a, one_of("y", ["p"], b, c)), c)
@@ -39,4 +40,71 @@ test "labels are kept, and are made unique where they have to be" {
           yes -> A
           no -> B
     """
+}
+
+test "each test is either kept or reported, and only once" (seed: u64) {
+  tree = random_tree(seed, Field.all)
+  result = simplify(tree)
+  accounted = tests_of(result.tree) + result.removals.map(removal => removal.test)
+  expect accounted.map(test => test.label).sorted()
+    == tests_of(tree).map(test => test.label).sorted()
+
+  // No test is changed without a reason saying so.
+  rewritten = result.removals.flat_map(removal => {
+    if removal.reason is :joined(_, _, labels) { labels } else { [] }
+  })
+
+  expect accounted.all(test => rewritten.has(test.label) or tests_of(tree).has(test))
+}
+
+test "each reason is true" (seed: u64) {
+  tree = random_tree(seed, Field.all)
+  result = simplify(tree)
+  inputs = every_input(Field.all)
+  tests = Map.of(tests_of(tree), test => (test.label, test))
+  routes = routes_to_leaves(tree)
+  taken = Set.of(inputs.flat_map(input => walk(tree, input).route))
+  for removal in result.removals {
+    label = removal.test.label
+    route =
+      routes.first_where(steps => steps.any(step => step.label == label)) else panic("it's there")
+    above = route[..route.find_where(step => step.label == label) else panic("it's there")]
+    match removal.reason {
+      :settled(answer, because) => {
+        expect because.all(branch => above.has(branch))
+        for input in inputs {
+          if because.all(branch => side_of(tests[branch.label], input) == branch.side) {
+            expect side_of(removal.test, input) == answer
+          }
+        }
+      }
+      :unreachable(under) => expect above.has(under) and not taken.has(under)
+      :joined(_, into, _) => expect tests.has(into.label)
+      :redundant(under) => expect result.removals.any(other => {
+        other.test.label == under.label
+          and other.reason is :joined(side, _, _)
+          and side == under.side
+      })
+    }
+  }
+}
+
+// With more than one join, a later one may move the inputs on again.
+test "after a single join, the dropped branch's inputs take the one that's named" (seed: u64) {
+  for field in Field.all {
+    tree = random_tree(seed, [field])
+    result = simplify(tree)
+    [removal] = result.removals.filter(removal => removal.reason is :joined(..)) else continue
+    :joined(side, into, _) = removal.reason else panic("it was picked as a join")
+    if into.label == removal.test.label {
+      expect into.side != side
+      continue
+    }
+
+    for input in every_input([field]) {
+      if walk(tree, input).route.has(Branch { label: removal.test.label, side }) {
+        expect walk(result.tree, input).route.has(into)
+      }
+    }
+  }
 }

@@ -1,4 +1,4 @@
-import decisions { Condition, Test, ask, leaf }
+import decisions { Condition, Test, Value, WrongKind, ask, leaf }
 
 test "each condition is shown with its operator" {
   expect "{Condition.below(:whole(-3))}" == "< -3"
@@ -26,4 +26,13 @@ test "a tree is shown as an outline" {
         no -> full
       no -> free
     """
+}
+
+test "a value is shown as it's written in a condition" {
+  expect "{Value.category("a")} {Value.whole(3)} {Value.real(0.5)}" == `"a" 3 0.5`
+}
+
+test "a mix of kinds names the field" {
+  expect "{WrongKind { field: "age", expected: :whole, found: :real }}"
+    == "age is used as a whole field and as a real field"
 }

@@ -1,0 +1,57 @@
+// The package's rules, tried on random trees with every input that those can tell apart.
+
+import decisions { simplify }
+import ./model { Field, every_input, random_tree, routes_to_leaves, tests_of, walk }
+
+test "every input keeps its outcome, on a path that's no longer" (seed: u64) {
+  tree = random_tree(seed, Field.all)
+  smaller = simplify(tree).tree
+  expect tests_of(smaller).size <= tests_of(tree).size
+  for input in every_input(Field.all) {
+    (before, after) = (walk(tree, input), walk(smaller, input))
+    expect after.outcome == before.outcome and after.route.size <= before.route.size
+    expect tree.decide(input) == before.outcome and smaller.decide(input) == before.outcome
+  }
+}
+
+test "each leaf is reached by its example" (seed: u64) {
+  tree = random_tree(seed, Field.all)
+  result = simplify(tree)
+  routes = result.examples.map(example => walk(result.tree, example.input).route)
+  expect routes == routes_to_leaves(result.tree)
+  for example in result.examples {
+    expect result.tree.decide(example.input) == example.outcome
+    expect tree.decide(example.input) == example.outcome
+  }
+}
+
+test "simplifying again changes nothing" (seed: u64) {
+  once = simplify(random_tree(seed, Field.all)).tree
+  twice = simplify(once)
+  expect twice.tree == once and twice.removals.is_empty()
+}
+
+test "a tree with one outcome becomes a leaf" (seed: u64) {
+  tree = random_tree(seed, Field.all)
+  outcomes = Set.of(every_input(Field.all).map(input => walk(tree, input).outcome))
+  expect (simplify(tree).tree is :leaf(_)) == (outcomes.size == 1)
+}
+
+test "a tree of one categorical field ends with a leaf for each outcome" (seed: u64) {
+  tree = random_tree(seed, [:category])
+  outcomes = Set.of(every_input([:category]).map(input => walk(tree, input).outcome))
+  expect simplify(tree).examples.size == outcomes.size
+}
+
+test "a tree of one ordered field ends with a leaf for each stretch of one outcome" (seed: u64) {
+  for field in [Field.whole, Field.real] {
+    tree = random_tree(seed, [field])
+    inputs = every_input([field]).filter(input => input.has(field.name))
+    var stretches = inputs.map(input => walk(tree, input).outcome)
+    stretches.dedup()
+
+    // This leaves out a leaf that's only for missing values.
+    smaller = simplify(tree).tree
+    expect Set.of(inputs.map(input => walk(smaller, input).route)).size == stretches.size
+  }
+}
