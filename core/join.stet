@@ -140,8 +140,21 @@ fn look_alike<Outcome: Owned + Equal>(
 
   // This is the most that either could gain by moving to the other's place.
   slack = (a.depth - b.depth).abs() + 1
-  can_stand_in(a.tree, b.tree, (copy known).given(field, copy b.values), slack)
-    or can_stand_in(b.tree, a.tree, (copy known).given(field, copy a.values), slack)
+  covers(a, b, field, known, slack) or covers(b, a, field, known, slack)
+}
+
+fn covers<Outcome: Owned + Equal>(
+  keeper: Exit<Outcome>,
+  other: Exit<Outcome>,
+  field: Str,
+  known: Known,
+  slack: Int,
+) -> Bool {
+  // If the other had just one outcome, it would be a leaf by now. Walking it to find that out would
+  // be slow at each test of a long list such as "refuse if any of these is set".
+  if keeper.tree is :leaf(_) and other.tree is :split(_) { return false }
+
+  can_stand_in(keeper.tree, other.tree, (copy known).given(field, copy other.values), slack)
 }
 
 // Tries keeping each exit, and prefers the way that leaves fewer tests, and then the one that

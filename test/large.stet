@@ -1,0 +1,75 @@
+// Simplifies trees far larger than the other tests do, in each of the shapes that costs the most.
+
+import random
+import ../decisions { Condition, Input, Tree, ask, leaf, simplify }
+
+// A tree such as a learner might grow, with 20 real fields and two classes.
+// allow(may-not-terminate): the depth counts down to 0.
+fn grown(edit rng: random.Rng, depth: Int) -> Tree<Int> {
+  if depth <= 0 { return leaf(rng.below(2)) }
+  limit = F64(rng.below(1000)) / 1000.0
+  ask(
+    "f{rng.below(20)}",
+    :at_most(:real(limit)),
+    missing: if rng.below(2) == 0 { :yes } else { :no },
+    yes: grown(edit rng, depth - 1),
+    no: grown(edit rng, depth - 1),
+  )
+}
+
+// A binary search over the numbers `from..to`, where each three neighbors have one outcome.
+// allow(may-not-terminate): each call halves the range.
+fn search(from: Int, to: Int) -> Tree<Int> {
+  if to - from <= 1 { return leaf(from / 3) }
+  middle = (from + to) / 2
+  ask("x", :below(:whole(middle)), :no, search(from, middle), search(middle, to))
+}
+
+// An if-else chain.
+fn chain(length: Int, condition: fn(Int) -> Condition, branch: fn(Int) -> Tree<Int>) -> Tree<Int> {
+  var tree = leaf(-1)
+  for i in reverse 0..length { tree = ask("x", condition(i), :no, branch(i), tree) }
+  tree
+}
+
+fn rising(i: Int) -> Condition { :below(:whole(i)) }
+
+fn code(i: Int) -> Condition { :one_of(["code {i}"]) }
+
+fn follow_up(limit: Int) -> Tree<Int> { ask("y", rising(limit), :no, leaf(0), leaf(1)) }
+
+// Asks about a new field each time, and has one outcome if any of them is set.
+fn checklist(length: Int) -> Tree<Int> {
+  var tree = leaf(0)
+  for i in 0..length { tree = ask("flag {i}", :one_of(["set"]), :no, leaf(1), tree) }
+  tree
+}
+
+fn check(name: Str, tree: Tree<Int>, expected_tests: Int?) {
+  start = Clock.monotonic()
+  result = simplify(tree)
+  time = Clock.monotonic() - start
+
+  (before, after) = (tree.test_count(), result.tree.test_count())
+  Console.print("{name}: {before} tests became {after}, in {time}")
+  if expected_tests is some(count) and after != count { panic("expected {count} tests") }
+  for example in result.examples {
+    if tree.decide(example.input) != example.outcome { panic("an outcome has changed") }
+    if result.tree.decide(example.input) != example.outcome { panic("an example is wrong") }
+  }
+}
+
+fn main() {
+  n = 2000  // The length of each chain.
+  var rng = random.new(1)
+  check("a grown tree", grown(edit rng, 18), none)
+  check("a search", search(0, 90_000), 29_999)
+  check("a chain of ranges", chain(n, rising, i => leaf(i / 2)), n / 2)
+  check("a chain of ranges with follow-ups", chain(n, rising, i => follow_up(i / 2)), n)
+  twin = chain(n, rising, i => leaf(i))
+  check("twin chains", ask("y", rising(0), :no, twin, twin), n)
+  check("a chain of categories", chain(n, code, i => leaf(i % 10)), 10)
+  check("a chain of distinct categories", chain(n, code, i => leaf(i)), n)
+  check("a chain of categories with follow-ups", chain(n, code, i => follow_up(i)), 2 * n)
+  check("a checklist", checklist(n), n)
+}
