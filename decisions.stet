@@ -66,6 +66,9 @@ pub fn simplify<Outcome: Owned + Copy + Equal>(tree: Tree<Outcome>) -> Simplifie
     }
   }
 
+  // An input whose values are of the right kinds for the tree is still never refused.
+  claim if succeeds { result.tree.accepts_all_of(tree) }
+
   // No input meets more tests than it did.
   claim if succeeds {
     every input: Input { result.tree.path_length(input) <= tree.path_length(input) }

@@ -14,3 +14,12 @@ pub fn decide_text(tree: Tree<Text>, input: Input) -> Text { tree.decide(input) 
 pub fn decide_int(tree: Tree<Int>, input: Input) -> Int { tree.decide(input) }
 
 pub fn decide_float(tree: Tree<F64>, input: Input) -> F64 { tree.decide(input) }
+
+// The harm that matters most, in terms of the calls that a user makes: swapping in the smaller tree
+// doesn't refuse an input that's of the right kinds, or decide it differently.
+pub fn decides_the_same(tree: Tree<Text>, input: Input) -> Bool {
+  claim if tree.accepts(input) { result }
+
+  smaller = simplify(tree) catch _ { return true }
+  (smaller.tree.decide(input) == tree.decide(input)) catch _ { false }
+}

@@ -16,11 +16,13 @@ pub fn join_branches<Outcome: Owned + Copy + Equal>(
   edit removals: List<Removal>,
 ) -> Tree<Outcome> {
   claim every input: Input { result.stands_in_for(tree, input, 0) }
+  claim result.accepts_all_of(tree)
   claim removals.size - old removals.size == tree.tests() - result.tests() >= 0
 
   var joined = tree
   loop {
     invariant every input: Input { joined.stands_in_for(tree, input, 0) }
+    invariant joined.accepts_all_of(tree)
     invariant removals.size - old removals.size == tree.tests() - joined.tests() >= 0
     decreases joined.tests()
 
@@ -41,6 +43,7 @@ fn join_below<Outcome: Owned + Copy + Equal>(
     if (old known).has(input) { result.stands_in_for(tree, input, 0) }
   }
 
+  claim result.accepts_all_of(tree)
   claim removals.size - old removals.size == tree.tests() - result.tests() >= 0
 
   :split(node) = tree else return tree
@@ -67,6 +70,7 @@ fn join_run<Outcome: Owned + Copy + Equal>(
     if known.has(input) { result.stands_in_for(run, input, 0) }
   }
 
+  claim result.accepts_all_of(run)
   claim removals.size - old removals.size == run.tests() - result.tests() >= 0
 
   field = first.field
@@ -80,6 +84,7 @@ fn join_run<Outcome: Owned + Copy + Equal>(
       if known.has(input) { joined.stands_in_for(run, input, 0) }
     }
 
+    invariant joined.accepts_all_of(run)
     invariant removals.size - old removals.size == run.tests() - joined.tests() >= 0
 
     // A range can only join the one before it. Categories and missing values can join any exit.
@@ -171,6 +176,7 @@ fn best_merge<Outcome: Owned + Copy + Equal>(
 
   claim if result is some(merged) {
     merged.run.tests() == run.tests() - 1 - merged.dropped.exit.tests()
+      and merged.run.accepts_all_of(run)
   }
 
   first = merge(run, known, from: later, into: earlier)

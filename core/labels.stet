@@ -10,6 +10,7 @@ pub fn with_unique_labels<Outcome: Owned + Copy + Equal>(
   edit used: Set<Text>,
 ) -> Tree<Outcome> {
   claim every input: Input { result.stands_in_for(tree, input, 0) }
+  claim result.accepts_all_of(tree)
   claim result.tests() == tree.tests()
 
   :split(node) = tree else return tree

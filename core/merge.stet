@@ -40,6 +40,7 @@ pub fn merge<Outcome: Owned + Copy + Equal>(
 
   claim if result is some(merged) {
     merged.run.tests() == run.tests() - 1 - merged.dropped.exit.tests()
+      and merged.run.accepts_all_of(run)
   }
 
   :split(top) = run else return none
@@ -61,6 +62,7 @@ fn drop_exit<Outcome: Owned + Copy + Equal>(
   value: Value?,
 ) -> (Tree<Outcome>, Dropped<Outcome>) {
   proved require run is :split(top) and top.test.field == field
+  claim result.0.accepts_all_of(run)
   claim result.0.tests() == run.tests() - 1 - result.1.exit.tests()
   claim every other: Value? {
     if result.1.values.has(other) { (old arriving).has(other) }
@@ -105,7 +107,7 @@ fn take_over<Outcome: Owned + Copy + Equal>(
   slack: Int,
   edit rewritten: List<Text>,
 ) -> Tree<Outcome>? {
-  claim if result is some(merged) { merged.tests() == run.tests() }
+  claim if result is some(merged) { merged.tests() == run.tests() and merged.accepts_all_of(run) }
   claim every input: Input {
     if result is some(merged) and request.known.has(input) {
       if request.dropped.values.has(input.get(request.field)) {

@@ -36,6 +36,7 @@ fn prune_below<Outcome: Owned + Copy + Equal>(
     if (old known).has(input) { result.stands_in_for(tree, input, 0) }
   }
 
+  claim result.accepts_all_of(tree)
   claim result.tests() <= tree.tests()
   claim removals.size - old removals.size == tree.tests() - result.tests()
   claim examples.size == first + result.leaves()

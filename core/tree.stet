@@ -242,6 +242,12 @@ pub spec fn Tree.accepts(self, input: Input) -> Bool {
   node.yes.accepts(input) and node.no.accepts(input)
 }
 
+pub spec fn Tree.accepts_all_of(self, other: Tree<Outcome>) -> Bool {
+  every input: Input {
+    if other.accepts(input) { @accepts(input) }
+  }
+}
+
 // Whether every test is for the kind that the map gives its field.
 pub spec fn Tree.has_kinds(self, kinds: Map<Text, Kind>) -> Bool {
   :split(node) = self else return true
