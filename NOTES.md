@@ -13,3 +13,16 @@
 3. The tree never has more tests than it had.
 4. Every leaf that's left comes with an example, and that example reaches it.
 5. Every test that's removed is reported once, with a reason that's true.
+
+## Other rules
+- An example has only the fields that its path asks about, and leaves one out only if it has to be
+  missing. Its numbers are round and near zero where the range allows.
+- If no test on the path names a category that fits, the example's is "other", or "other 2" and so on if
+  that's ruled out.
+- Categories and field names are matched by their exact spelling.
+- Outcomes are the same if they're `==`. So 0.0 may replace -0.0, and two NaN leaves are never joined.
+- Of two branches that are joined, the one that's kept is the one that leaves fewer tests, then the one
+  that needs fewer tests rewritten, and then the lower range or the earlier branch.
+- A test is only rewritten by a join, and then only with limits and categories that the tree already had.
+- Settled tests are reported first, from the top down, and then joins. A removal shows its test as it
+  was at that moment, which may be after an earlier join rewrote it.

@@ -1,2 +1,105 @@
 # decisions
-A Stet package that simplifies a tree of threshold and membership tests.
+A Stet package that simplifies a tree of threshold and membership tests. It carries what's known down
+each path, removes the tests that this settles, and joins branches that give the same outcomes. You get
+the smaller tree, a reason for each test that's gone, and an example input for each leaf.
+
+Add it to your program with `stet add PATH/TO/THIS/FOLDER local/decisions`.
+
+```stet
+import local/decisions { Input, ask, leaf, simplify }
+
+fn main() {
+  senior = ask("age", :at_least(:whole(65)), missing: :no, yes: leaf("half"), no: leaf("free"))
+  teen = ask("age", :below(:whole(18)), missing: :no, yes: leaf("free"), no: leaf("full"))
+  tree = ask("age", :below(:whole(12)), missing: :no, yes: senior, no: teen)
+
+  result = simplify(tree)
+  Console.print("{result.tree}")
+  for removal in result.removals { Console.print("{removal}") }
+  for example in result.examples { Console.print("{example.input} -> {example.outcome}") }
+
+  var input = Input()
+  input["age"] = :whole(15)
+  Console.print(result.tree.decide(input))
+}
+```
+
+```text
+#3: age < 18
+  yes -> free
+  no -> full
+#2: age >= 65; the answer is always no, since #1 was yes
+#1: age < 12; its yes branch was joined to the yes branch of #3, which gives the same outcomes
+Map { "age": 0 } -> free
+Map { "age": 18 } -> full
+free
+```
+
+demo/main.stet is a longer example.
+
+## Trees
+A tree is a `leaf(outcome)`, or a test made by `ask(field, condition, missing, yes, no, label = "")`.
+`missing` is `:yes` or `:no`, the branch for an input that doesn't have the field. An outcome can be of
+any type that has `==` and can be copied.
+
+| Condition | For |
+|-|-|
+| `:below(n)`, `:at_most(n)`, `:above(n)`, `:at_least(n)` | An ordered field. `n` is `:whole(18)` or `:real(0.5)`. |
+| `:one_of(names)`, `:none_of(names)` | A categorical field. |
+| `:present(kind)` with `missing: :no`, or `:absent(kind)` with `missing: :yes` | Giving missing values a branch of their own. `kind` is `:whole`, `:real` or `:category`. |
+
+An `Input` is a map from a field's name to `:whole(n)`, `:real(x)` or `:category(name)`. A field that it
+doesn't have is missing. A real number can't be NaN, so leave such a field out.
+
+- `tree.decide(input)` returns the outcome. It fails with `WrongKind` if a test meets a value of another
+  kind, such as a whole number for a real limit.
+- `simplify(tree)` fails with `WrongKind` if the tree tests one field for two kinds.
+- `tree.test_count()` counts the tests, and `"{tree}"` shows them. To convert a tree to your own form,
+  match on `:leaf(outcome)` and `:split(node)`, where `node` has `test`, `yes` and `no`.
+
+## The result
+`tree` is the smaller tree. Each test keeps its label. If that was empty or already used, the test's
+position in the original is added, as in `#3` or `Q2#7`.
+
+`examples` has an `input` and its `outcome` for each leaf, in the order that the tree shows them.
+
+`removals` has the `test` and a `reason` for each test that's gone:
+
+| Reason | Meaning |
+|-|-|
+| `:settled(answer, because)` | The earlier answers in `because` leave only this answer. |
+| `:unreachable(under)` | It's under a branch of a settled test that no input takes. |
+| `:joined(side, into, rewritten)` | The inputs on this side now take the branch `into`, which gives them the same outcomes. The tests named in `rewritten` were changed to send them there. |
+| `:redundant(under)` | It's under a branch that was joined to another. |
+
+Branches are joined when they hang from consecutive tests of one field, and are for neighboring ranges,
+for categories, or for missing values. They're compared by what they decide, so they needn't be written
+alike. Tests of different fields are never reordered, so the result isn't always the smallest possible.
+
+## What's proved
+These hold for every tree, with outcomes of type Text, Int or F64. They're claims on `simplify` in
+decisions.stet.
+- Every input gets the same outcome as before, whichever fields are missing. If its values are of the
+  kinds that the original tests for, `decide` doesn't refuse it.
+- No input meets more tests than before, and the tree has no more tests than before.
+- Each leaf has one example, which reaches it and has its outcome. So no dead branch is left.
+- There are as many removals as tests that are gone.
+- A tree that gives each field one kind is never refused.
+
+The proofs are about calls that return. That `simplify` ends without a panic is only tested.
+
+## What's only tested
+These are tried on examples and on random trees, against a plain model, with every input that a tree can
+tell apart.
+- Each condition means what its name says. The proofs take that meaning from the code.
+- Each reason is true, and names the right tests.
+- `decide` accepts each example, and a mix of kinds is refused.
+- Branches that can be joined are joined. A tree of one field ends with one leaf for each outcome, or for
+  each stretch of numbers with one outcome, and at most one more for missing numbers. Simplifying a
+  result again changes nothing.
+
+## Size
+A random tree of a million tests, of which 150,000 stay, takes about 3 seconds and under 1 GB. Time grows
+with the square of the length of an if-else chain, and of the number of branches for one field's
+categories: 2,000 take up to a few seconds, and 10,000 up to a minute. A path can be 70,000 tests long,
+but one of 100,000 overflows the stack, which is a panic.
