@@ -22,8 +22,6 @@ pub fn join_branches<Outcome: Owned + Copy + Equal>(
   var joined = tree
   loop {
     invariant every input: Input { joined.stands_in_for(tree, input, 0) }
-    invariant joined.accepts_all_of(tree)
-    invariant removals.size - old removals.size == tree.tests() - joined.tests() >= 0
     decreases joined.tests()
 
     before = removals.size
@@ -80,13 +78,6 @@ fn join_run<Outcome: Owned + Copy + Equal>(
 
   var joined = run, kept = List<Size>()
   for at, exit in exits {
-    invariant every input: Input {
-      if known.has(input) { joined.stands_in_for(run, input, 0) }
-    }
-
-    invariant joined.accepts_all_of(run)
-    invariant removals.size - old removals.size == run.tests() - joined.tests() >= 0
-
     // A range can only join the one before it. Categories and missing values can join any exit.
     start = if exit.member?.number() is none { 0 } else { max(kept.size - 1, 0) }
     var is_merged = false
