@@ -96,14 +96,18 @@ fn move_categories(condition: Condition, moved: Present, side: Side) -> Conditio
   }
 
   (names, listed) = listing_of(condition)
-  match moved {
-    :only(some_names) if side == listed => listing(names + unlisted(some_names, names), listed)
-    :only(some_names) => listing(names.filter(name => not some_names.has(name)), listed)
+  (new_names, new_listed) = match moved {
+    :only(some_names) if side == listed => (names + unlisted(some_names, names), listed)
+    :only(some_names) => (names.filter(name => not some_names.has(name)), listed)
     // All but a few categories go to `side` now, so the list is of those that don't.
-    :except(others) if side == listed => listing(unlisted(others, names), side.other())
-    :except(others) => listing(names.filter(name => others.has(name)), listed)
+    :except(others) if side == listed => (unlisted(others, names), side.other())
+    :except(others) => (names.filter(name => others.has(name)), listed)
     :numbers(_) => panic("a range has no categories")
   }
+
+  // `listing` would reword an empty list, and the join would report that as a change.
+  if new_names == names and new_listed == listed { return condition }
+  listing(new_names, new_listed)
 }
 
 // The categories that a condition names, and the branch that they take.

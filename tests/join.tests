@@ -75,3 +75,11 @@ test "outcomes can be of any type that has ==" {
   )
   expect "{simplify(tree).tree}" == "#2: x < 0.75\n  yes -> 1.5\n  no -> 2"
 }
+
+test "a test with an empty list isn't reworded by a join below it" {
+  tree = one_of("x", [], a, one_of("x", ["p"], b, b), missing: :yes)
+  expect simplified(tree) == one_of("x", [], a, b, missing: :yes)
+  expect reasons(tree) == [
+    `#2: x in ["p"]; its no branch was joined to the yes branch of #2, which gives the same outcomes`,
+  ]
+}

@@ -148,3 +148,40 @@ fn with_labels(tree: Tree<Int>, edit count: Int) -> Tree<Int> {
   no = with_labels(node.no, edit count)
   ask(node.test.field, node.test.condition, node.test.missing, yes, no, label)
 }
+
+// The branches above the test that has this label, from the top down.
+pub fn route_to(tree: Tree<Int>, label: Str) -> List<Branch>? {
+  :split(node) = tree else return none
+  if node.test.label == label { return [] }
+  if route_to(node.yes, label) is some(rest) {
+    return [Branch { label: node.test.label, side: :yes }] + rest
+  }
+
+  [Branch { label: node.test.label, side: :no }] + try route_to(node.no, label)
+}
+
+// What's at the end of a route.
+pub fn subtree(tree: Tree<Int>, route: [Branch]) -> Tree<Int> {
+  step = route.first() else return tree
+  :split(node) = tree else panic("the route goes past a leaf")
+  subtree(if step.side == :yes { node.yes } else { node.no }, route[1..])
+}
+
+pub fn with_subtree(tree: Tree<Int>, route: [Branch], new: Tree<Int>) -> Tree<Int> {
+  step = route.first() else return new
+  :split(node) = tree else panic("the route goes past a leaf")
+  yes = if step.side == :yes { with_subtree(node.yes, route[1..], new) } else { node.yes }
+  no = if step.side == :no { with_subtree(node.no, route[1..], new) } else { node.no }
+  ask(node.test.field, node.test.condition, node.test.missing, yes, no, node.test.label)
+}
+
+pub fn first_test(tree: Tree<Int>) -> Test? {
+  :split(node) = tree else return none
+  node.test
+}
+
+pub fn takes(tree: Tree<Int>, route: [Branch], input: Input) -> Bool {
+  step = route.first() else return true
+  :split(node) = tree else panic("the route goes past a leaf")
+  side_of(node.test, input) == step.side and takes(subtree(tree, route[..1]), route[1..], input)
+}

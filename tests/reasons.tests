@@ -1,6 +1,9 @@
-import decisions { Branch, ask, simplify }
+import decisions { Branch, Input, Reason, Removal, ask, simplify }
 import ./builders { a, b, below, c, one_of, reasons }
-import ./model { Field, every_input, random_tree, routes_to_leaves, side_of, tests_of, walk }
+import ./model {
+  Field, every_input, random_tree, routes_to_leaves, side_of, subtree, takes, tests_of, walk,
+}
+import ./replay { Change, replay, route_along }
 
 test "a settled test names the answer that settles it, and the tests that it cuts off" {
   tree = below("x", 10, below("x", 20, a, one_of("y", ["p"], b, c)), c)
@@ -57,7 +60,7 @@ test "each test is either kept or reported, and only once" (seed: u64) {
   expect accounted.all(test => rewritten.has(test.label) or tests_of(tree).has(test))
 }
 
-test "each reason is true" (seed: u64) {
+test "each reason is true of the original tree" (seed: u64) {
   tree = random_tree(seed, Field.all)
   result = simplify(tree)
   inputs = every_input(Field.all)
@@ -107,4 +110,65 @@ test "after a single join, the dropped branch's inputs take the one that's named
       }
     }
   }
+}
+
+test "each reason is true of the tree as it was at that moment" (seed: u64) {
+  tree = random_tree(seed, Field.all)
+  inputs = every_input(Field.all)
+  for change in replay(tree, inputs) {
+    under = change.dropped[change.dropped.size - 1]
+    reason: Reason = if change.removal.reason is :joined(_, into, rewritten) {
+      check_join(change, into, rewritten, inputs)
+      :redundant(under)
+    } else {
+      expect not inputs.any(input => takes(change.before, change.dropped, input))
+      :unreachable(under)
+    }
+
+    tests = tests_of(subtree(change.before, change.dropped))
+    expect change.others == tests.map(test => Removal { test, reason })
+  }
+}
+
+fn check_join(change: Change, into: Branch, rewritten: [Text], inputs: [Input]) {
+  (before, after) = (change.before, change.after)
+  gone = change.removal.test.label
+
+  // Both branches hang from the same run of tests, and `into` is where that run ends.
+  target = route_along(before, into)
+  field = change.removal.test.field
+  tests = Map.of(tests_of(before), test => (test.label, test))
+  shared = change.dropped.count(step => target.has(step))
+  expect (change.dropped[shared..] + target[shared..]).all(step => tests[step.label].field == field)
+  expect not (subtree(before, target) is :split(node) and node.test.field == field)
+
+  // The dropped branch's inputs take `into`, and no other input moves.
+  new_target = target.filter(step => step.label != gone)
+  for input in inputs {
+    (was, now) = (walk(before, input), walk(after, input))
+    expect now.outcome == was.outcome
+    if takes(before, change.dropped, input) {
+      expect now.route.first_items(new_target.size) == new_target
+    } else {
+      expect now.route == was.route.filter(step => step.label != gone)
+    }
+  }
+
+  // The tests that it names were changed, no others were, and each of them had to be.
+  expect rewritten
+    == tests_of(after).filter(test => test != tests[test.label]).map(test => test.label)
+  moved = inputs.filter(input => takes(before, change.dropped, input))
+  in_the_way =
+    new_target.filter(step => moved.any(input => side_of(tests[step.label], input) != step.side))
+  expect rewritten == in_the_way.map(step => step.label)
+}
+
+test "settled tests are reported first, from the top down" (seed: u64) {
+  tree = random_tree(seed, Field.all)
+  removals = simplify(tree).removals
+  first_join = removals.find_where(removal => removal.reason is :joined(..)) else removals.size
+  expect removals[first_join..].all(removal => removal.reason is :joined(..) | :redundant(_))
+
+  settled = removals.filter(removal => removal.reason is :settled(..)).map(removal => removal.test)
+  expect settled == tests_of(tree).filter(test => settled.has(test))
 }
