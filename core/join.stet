@@ -19,15 +19,25 @@ pub fn join_branches<Outcome: Owned + Copy + Equal>(
   claim result.accepts_all_of(tree)
   claim removals.size - old removals.size == tree.tests() - result.tests() >= 0
 
+  // Another pass would find nothing to join.
+  claim join_pass(result).1.is_empty()
+
   var joined = tree
   loop {
     invariant every input: Input { joined.stands_in_for(tree, input, 0) }
     decreases joined.tests()
 
-    before = removals.size
-    joined = join_below(joined, Known.nothing(), none, edit removals)
-    if removals.size == before { return joined }
+    (next, found) = join_pass(joined)
+    if found.is_empty() { return joined }
+    removals.append(found)
+    joined = next
   }
+}
+
+fn join_pass<Outcome: Owned + Copy + Equal>(tree: Tree<Outcome>) -> (Tree<Outcome>, List<Removal>) {
+  var removals = List<Removal>()
+  joined = join_below(tree, Known.nothing(), none, edit removals)
+  (joined, removals)
 }
 
 // Works from the leaves up, and handles each run when it gets back to the run's first test.

@@ -180,6 +180,11 @@ pub fn first_test(tree: Tree<Int>) -> Test? {
   node.test
 }
 
+// The test at the end of a route that stops short of a leaf.
+pub fn test_at(tree: Tree<Int>, route: [Branch]) -> Test {
+  first_test(subtree(tree, route)) else panic("the route ends at a leaf")
+}
+
 pub fn takes(tree: Tree<Int>, route: [Branch], input: Input) -> Bool {
   step = route.first() else return true
   :split(node) = tree else panic("the route goes past a leaf")

@@ -3,7 +3,7 @@
 import decisions { Branch, Input, Removal, Side, Tree, simplify }
 import ../core/known { Known }
 import ../core/merge { merge }
-import ./model { first_test, route_to, subtree, takes, tests_of, with_subtree }
+import ./model { route_to, subtree, takes, test_at, tests_of, with_subtree }
 
 // A settled or joined test goes, along with one of its branches.
 pub data Change {
@@ -21,7 +21,7 @@ pub fn replay(tree: Tree<Int>, inputs: [Input]) -> List<Change> {
   while result.removals.get(at) is some(removal) {
     label = removal.test.label
     above = route_to(before, label) else panic("{label} is already gone")
-    expect first_test(subtree(before, above)) == removal.test
+    expect test_at(before, above) == removal.test
 
     (side, after) = match removal.reason {
       :settled(answer, _) => {
@@ -58,10 +58,7 @@ pub fn route_along(tree: Tree<Int>, branch: Branch) -> List<Branch> {
 // model.
 fn joined(tree: Tree<Int>, from: Branch, into: Branch, inputs: [Input]) -> Tree<Int> {
   route = route_along(tree, from)
-  tests = List.filled_by(route.size, i => {
-    first_test(subtree(tree, route[..i])) else panic("a route is made of tests")
-  })
-
+  tests = List.filled_by(route.size, i => test_at(tree, route[..i]))
   field = tests[tests.size - 1].field
   start = (tests.find_last_where(test => test.field != field) else -1) + 1
   var known = Known.nothing()

@@ -1,6 +1,7 @@
 // The package's rules, tried on random trees with every input that those can tell apart.
 
 import decisions { simplify }
+import ./joinable { runs_of, try_join }
 import ./model { Field, every_input, random_tree, routes_to_leaves, tests_of, walk }
 
 test "every input keeps its outcome, on a path that's no longer" (seed: u64) {
@@ -29,6 +30,16 @@ test "simplifying again changes nothing" (seed: u64) {
   once = simplify(random_tree(seed, Field.all)).tree
   twice = simplify(once)
   expect twice.tree == once and twice.removals.is_empty()
+}
+
+test "no two branches are left that could be joined" (seed: u64) {
+  smaller = simplify(random_tree(seed, Field.all)).tree
+  inputs = every_input(Field.all)
+  for ends in runs_of(smaller) {
+    for from in ends {
+      expect ends.all(into => into == from or try_join(smaller, from, into, inputs) is none)
+    }
+  }
 }
 
 test "a tree with one outcome becomes a leaf" (seed: u64) {
