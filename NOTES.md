@@ -22,7 +22,8 @@
 - Categories and field names are matched by their exact spelling.
 - Outcomes are the same if they're `==`. So 0.0 may replace -0.0, and two NaN leaves are never joined.
 - Of two branches that are joined, the one that's kept is the one that leaves fewer tests, then the one
-  that needs fewer tests rewritten, and then the lower range or the earlier branch.
+  that needs fewer tests rewritten, and then the lower range or, for categories, the earlier branch. A
+  branch that's only for missing numbers counts as the highest range.
 - A test is only rewritten by a join, and then only with limits and categories that the tree already had.
 - Settled tests are reported first, from the top down, and then joins. A removal shows its test as it
   was at that moment, which may be after an earlier join rewrote it.

@@ -180,11 +180,25 @@ fn best_merge<Outcome: Owned + Copy + Equal>(
       and merged.run.accepts_all_of(run)
   }
 
+  // If only one way works, it's taken. A tie keeps the earlier exit.
+  claim identical(
+    result,
+    match (merge(run, known, later, earlier), merge(run, known, earlier, later)) {
+      (some(first), some(second)) => if is_better(second, first) { second } else { first }
+      (first, second) => first else second
+    },
+  )
+
   first = merge(run, known, from: later, into: earlier)
     else return merge(run, known, from: earlier, into: later)
 
   second = merge(run, known, from: earlier, into: later) else return first
   if cost(second) < cost(first) { second } else { first }
+}
+
+spec fn is_better<Outcome: Owned>(a: Merge<Outcome>, b: Merge<Outcome>) -> Bool {
+  a.run.tests() < b.run.tests()
+    or (a.run.tests() == b.run.tests() and a.rewritten.size < b.rewritten.size)
 }
 
 fn cost<Outcome: Owned>(merged: Merge<Outcome>) -> (Int, Int) {

@@ -113,8 +113,20 @@ fn grow(edit rng: random.Rng, fields: [Field], outcomes: Int, depth: Int) -> Tre
   yes = grow(edit rng, fields, outcomes, depth - 1)
 
   // Twins are rare by chance, and are pruned differently on their two sides.
-  no = if rng.below(8) == 0 { copy yes } else { grow(edit rng, fields, outcomes, depth - 1) }
+  no = match rng.below(8) {
+    0 => copy yes
+    1 => reordered(edit rng, yes)
+    else => grow(edit rng, fields, outcomes, depth - 1)
+  }
+
   ask(field.name, condition, pick(edit rng, Side.all), yes, no)
+}
+
+// Decides as the tree does, but asks one of its questions first. So it's often of another size.
+fn reordered(edit rng: random.Rng, tree: Tree<Int>) -> Tree<Int> {
+  if tree is :leaf(_) { return tree }
+  first = pick(edit rng, tests_of(tree))
+  ask(first.field, first.condition, first.missing, tree, tree)
 }
 
 fn random_condition(edit rng: random.Rng, field: Field) -> Condition {
