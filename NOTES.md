@@ -13,6 +13,7 @@
 3. The tree never has more tests than it had.
 4. Every leaf that's left comes with an example, and that example reaches it.
 5. Every test that's removed is reported once, with a reason that's true.
+6. No two tests of a result, kept or removed, have the same label, and none is empty.
 
 ## Other rules
 - An example has only the fields that its path asks about, and leaves one out only if it has to be
@@ -27,3 +28,5 @@
 - A test is only rewritten by a join, and then only with limits and categories that the tree already had.
 - Settled tests are reported first, from the top down, and then joins. A removal shows its test as it
   was at that moment, which may be after an earlier join rewrote it.
+- Labels are given out from the top down, and one that was made for an earlier test counts as used. So
+  tests labeled "" and "#1" become "#1" and "#1#2". A position is added as often as it takes.

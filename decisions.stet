@@ -86,9 +86,9 @@ pub fn simplify<Outcome: Owned + Copy + Equal>(tree: Tree<Outcome>) -> Simplifie
       and every leaf, example in result.examples { example.reaches(result.tree, leaf) }
   }
 
-  var kinds = Map<Text, Kind>(), used_labels = Set<Text>()
+  var kinds = Map<Text, Kind>()
   trees.check_kinds(tree, edit kinds)
-  labeled = labels.with_unique_labels(tree, edit used_labels)
+  labeled = labels.with_unique_labels(tree)
 
   var removals = List<Removal>()
   (pruned, _) = pruning.prune(labeled, edit removals)

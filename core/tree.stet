@@ -263,4 +263,11 @@ pub spec fn Tree.tests(self) -> Int {
   1 + node.yes.tests() + node.no.tests()
 }
 
+pub spec fn Tree.tests_labeled(self, label: Text) -> Int {
+  claim result >= 0
+
+  :split(node) = self else return 0
+  Int(node.test.label == label) + node.yes.tests_labeled(label) + node.no.tests_labeled(label)
+}
+
 pub spec fn Tree.leaves(self) -> Int { @tests() + 1 }
