@@ -80,6 +80,15 @@ pub fn simplify<Outcome: Owned + Copy + Equal>(tree: Tree<Outcome>) -> Simplifie
   // There are as many reasons as tests were removed.
   claim if succeeds { result.removals.size == tree.tests() - result.tree.tests() }
 
+  // Each test is either kept or reported, and no two have the same label.
+  claim if succeeds {
+    every label: Text {
+      result.tree.tests_labeled(label) + removal.times_reported(result.removals, label)
+        == labels.with_unique_labels(tree).tests_labeled(label)
+        <= if label.is_empty() { 0 } else { 1 }
+    }
+  }
+
   // Each leaf has an example, which reaches it.
   claim if succeeds {
     result.examples.size == result.tree.leaves()

@@ -4,7 +4,7 @@
 import ./compare { can_stand_in }
 import ./known { Known }
 import ./merge { Merge, merge }
-import ./removal { Branch, Removal, report_all }
+import ./removal { Branch, Removal, report_all, reports_the_difference, times_reported }
 import ./tree { Test, Tree, split }
 import ./value { Input, Value }
 import ./value_set { ValueSet }
@@ -18,6 +18,7 @@ pub fn join_branches<Outcome: Owned + Copy + Equal>(
   claim every input: Input { result.stands_in_for(tree, input, 0) }
   claim result.accepts_all_of(tree)
   claim removals.size - old removals.size == tree.tests() - result.tests() >= 0
+  claim reports_the_difference(old removals, removals, tree, result)
 
   // Another pass would find nothing to join.
   claim join_pass(result).1.is_empty()
@@ -53,6 +54,7 @@ fn join_below<Outcome: Owned + Copy + Equal>(
 
   claim result.accepts_all_of(tree)
   claim removals.size - old removals.size == tree.tests() - result.tests() >= 0
+  claim reports_the_difference(old removals, removals, tree, result)
 
   :split(node) = tree else return tree
   field = node.test.field
@@ -80,6 +82,7 @@ fn join_run<Outcome: Owned + Copy + Equal>(
 
   claim result.accepts_all_of(run)
   claim removals.size - old removals.size == run.tests() - result.tests() >= 0
+  claim reports_the_difference(old removals, removals, run, result)
 
   field = first.field
   var exits = List<Exit<Outcome>>()
@@ -178,6 +181,7 @@ fn best_merge<Outcome: Owned + Copy + Equal>(
   claim if result is some(merged) {
     merged.run.tests() == run.tests() - 1 - merged.dropped.exit.tests()
       and merged.run.accepts_all_of(run)
+      and merged.dropped.is_the_difference(run, merged.run)
   }
 
   // If only one way works, it's taken. A tie keeps the earlier exit.
@@ -215,6 +219,10 @@ fn branch_to_exit<Outcome: Owned>(run: Tree<Outcome>, value: Value?) -> Branch {
 
 fn report<Outcome: Owned>(merged: Merge<Outcome>, into: Branch, edit removals: List<Removal>) {
   claim removals.size == old removals.size + 1 + merged.dropped.exit.tests()
+  claim every label: Text {
+    times_reported(removals, label)
+      == times_reported(old removals, label) + merged.dropped.tests_labeled(label)
+  }
 
   dropped = merged.dropped
   removals.push(Removal {

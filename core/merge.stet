@@ -20,6 +20,17 @@ pub data Dropped<Outcome: Owned> {
   depth: Int,        // How many of the run's tests they met.
 }
 
+pub spec fn Dropped.tests_labeled(self, label: Text) -> Int {
+  Int(@test.label == label) + @exit.tests_labeled(label)
+}
+
+// Whether its tests are just the ones that `before` has and `after` lacks.
+pub spec fn Dropped.is_the_difference(self, before: Tree<Outcome>, after: Tree<Outcome>) -> Bool {
+  every label: Text {
+    @tests_labeled(label) == before.tests_labeled(label) - after.tests_labeled(label)
+  }
+}
+
 pub data Merge<Outcome: Owned> {
   run: Tree<Outcome>,
   dropped: Dropped<Outcome>,
@@ -41,6 +52,7 @@ pub fn merge<Outcome: Owned + Copy + Equal>(
   claim if result is some(merged) {
     merged.run.tests() == run.tests() - 1 - merged.dropped.exit.tests()
       and merged.run.accepts_all_of(run)
+      and merged.dropped.is_the_difference(run, merged.run)
   }
 
   :split(top) = run else return none
@@ -64,6 +76,7 @@ fn drop_exit<Outcome: Owned + Copy + Equal>(
   proved require run is :split(top) and top.test.field == field
   claim result.0.accepts_all_of(run)
   claim result.0.tests() == run.tests() - 1 - result.1.exit.tests()
+  claim result.1.is_the_difference(run, result.0)
   claim every other: Value? {
     if result.1.values.has(other) { (old arriving).has(other) }
   }
@@ -108,6 +121,10 @@ fn take_over<Outcome: Owned + Copy + Equal>(
   edit rewritten: List<Text>,
 ) -> Tree<Outcome>? {
   claim if result is some(merged) { merged.tests() == run.tests() and merged.accepts_all_of(run) }
+  claim every label: Text {
+    if result is some(merged) { merged.tests_labeled(label) == run.tests_labeled(label) }
+  }
+
   claim every input: Input {
     if result is some(merged) and request.known.has(input) {
       if request.dropped.values.has(input.get(request.field)) {

@@ -1,7 +1,7 @@
 // Removes the tests that earlier answers settle, and finds an example for each leaf that's left.
 
 import ./known { Known }
-import ./removal { Branch, Removal, report_all }
+import ./removal { Branch, Removal, report_all, reports_the_difference }
 import ./tree { Side, Test, Tree, split }
 import ./value { Input }
 import ./value_set { ValueSet }
@@ -39,6 +39,7 @@ fn prune_below<Outcome: Owned + Copy + Equal>(
   claim result.accepts_all_of(tree)
   claim result.tests() <= tree.tests()
   claim removals.size - old removals.size == tree.tests() - result.tests()
+  claim reports_the_difference(old removals, removals, tree, result)
   claim examples.size == first + result.leaves()
   claim every i in 0..first { identical(examples[i], (old examples)[i]) }
   claim every i in first..examples.size {

@@ -10,7 +10,9 @@ import ./value_set { Present, Threshold, ValueSet, threshold_of }
 pub fn redirect(test: Test, arriving: ValueSet, moved: ValueSet, side: Side) -> Test? {
   require arriving.kind() == test.condition.kind() and moved.kind() == test.condition.kind()
   claim if result is some(new) {
-    new.field == test.field and new.condition.kind() == test.condition.kind()
+    new.label == test.label
+      and new.field == test.field
+      and new.condition.kind() == test.condition.kind()
   }
 
   claim every value: Value? {

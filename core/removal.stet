@@ -51,9 +51,30 @@ pub fn report_all<Outcome: Owned>(
   edit removals: List<Removal>,
 ) {
   claim removals.size == old removals.size + tree.tests()
+  claim every label: Text {
+    times_reported(removals, label)
+      == times_reported(old removals, label) + tree.tests_labeled(label)
+  }
 
   :split(node) = tree else return
   removals.push(Removal { test: node.test, reason: copy reason })
   report_all(node.yes, reason, edit removals)
   report_all(node.no, reason, edit removals)
+}
+
+pub spec fn times_reported(removals: [Removal], label: Text) -> Int {
+  removals.count(removal => removal.test.label == label)
+}
+
+// Whether the removals that were added are for just the tests that `before` has and `after` lacks.
+pub spec fn reports_the_difference<Outcome: Owned>(
+  earlier: [Removal],
+  removals: [Removal],
+  before: Tree<Outcome>,
+  after: Tree<Outcome>,
+) -> Bool {
+  every label: Text {
+    times_reported(removals, label) - times_reported(earlier, label)
+      == before.tests_labeled(label) - after.tests_labeled(label)
+  }
 }
