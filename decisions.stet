@@ -59,6 +59,15 @@ pub fn simplify<Outcome: Owned + Copy + Equal>(tree: Tree<Outcome>) -> Simplifie
     if tree.has_kinds(kinds) { succeeds }
   }
 
+  // A tree that tests a field for two kinds always is.
+  claim every field: Text {
+    every first: Kind {
+      every second: Kind {
+        if tree.asks(field, first) and tree.asks(field, second) and first != second { fails }
+      }
+    }
+  }
+
   // Every input keeps its outcome.
   claim if succeeds {
     every input: Input {
@@ -93,6 +102,13 @@ pub fn simplify<Outcome: Owned + Copy + Equal>(tree: Tree<Outcome>) -> Simplifie
   claim if succeeds {
     result.examples.size == result.tree.leaves()
       and every leaf, example in result.examples { example.reaches(result.tree, leaf) }
+  }
+
+  // An example's values are of the right kinds, so neither tree's `decide` refuses it.
+  claim if succeeds {
+    every example in result.examples {
+      tree.accepts(example.input) and result.tree.accepts(example.input)
+    }
   }
 
   var kinds = Map<Text, Kind>()

@@ -23,3 +23,15 @@ pub fn decides_the_same(tree: Tree<Text>, input: Input) -> Bool {
   smaller = simplify(tree) catch _ { return true }
   (smaller.tree.decide(input) == tree.decide(input)) catch _ { false }
 }
+
+// A user who tries an example on either tree gets the outcome that it shows, and no refusal.
+pub fn example_works(tree: Tree<Text>, leaf: Size) -> Bool {
+  claim result
+
+  smaller = simplify(tree) catch _ { return true }
+  example = smaller.examples.get(leaf) else return true
+  (smaller.tree.decide(example.input) == example.outcome
+      and tree.decide(example.input) == example.outcome) catch _ {
+    false
+  }
+}

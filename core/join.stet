@@ -16,7 +16,7 @@ pub fn join_branches<Outcome: Owned + Copy + Equal>(
   edit removals: List<Removal>,
 ) -> Tree<Outcome> {
   claim every input: Input { result.stands_in_for(tree, input, 0) }
-  claim result.accepts_all_of(tree)
+  claim result.asks_no_more_than(tree)
   claim removals.size - old removals.size == tree.tests() - result.tests() >= 0
   claim reports_the_difference(old removals, removals, tree, result)
 
@@ -52,7 +52,7 @@ fn join_below<Outcome: Owned + Copy + Equal>(
     if (old known).has(input) { result.stands_in_for(tree, input, 0) }
   }
 
-  claim result.accepts_all_of(tree)
+  claim result.asks_no_more_than(tree)
   claim removals.size - old removals.size == tree.tests() - result.tests() >= 0
   claim reports_the_difference(old removals, removals, tree, result)
 
@@ -80,7 +80,7 @@ fn join_run<Outcome: Owned + Copy + Equal>(
     if known.has(input) { result.stands_in_for(run, input, 0) }
   }
 
-  claim result.accepts_all_of(run)
+  claim result.asks_no_more_than(run)
   claim removals.size - old removals.size == run.tests() - result.tests() >= 0
   claim reports_the_difference(old removals, removals, run, result)
 
@@ -180,7 +180,7 @@ fn best_merge<Outcome: Owned + Copy + Equal>(
 
   claim if result is some(merged) {
     merged.run.tests() == run.tests() - 1 - merged.dropped.exit.tests()
-      and merged.run.accepts_all_of(run)
+      and merged.run.asks_no_more_than(run)
       and merged.dropped.is_the_difference(run, merged.run)
   }
 

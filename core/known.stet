@@ -16,8 +16,12 @@ pub spec fn Known.has(self, input: Input) -> Bool {
   every field, values in @fields { values.has(input.get(field)) }
 }
 
+// It's none for a field that the path hasn't asked about.
+pub spec fn Known.kind_of(self, field: Text) -> Kind? { (try @fields.get(field)).kind() }
+
 pub fn Known.nothing() -> Known {
   claim every input: Input { result.has(input) }
+  claim every field: Text { result.kind_of(field) is none }
 
   Known { fields: Map() }
 }
@@ -33,6 +37,19 @@ pub fn Known.fork(take self, test: Test) -> Fork {
         yes.has(input) == ((old self).has(input) and test.passes(input))
           and no.has(input) == ((old self).has(input) and not test.passes(input))
       }
+    }
+  }
+
+  claim every field: Text {
+    kind: Kind? = if field == test.field {
+      test.condition.kind()
+    } else {
+      (old self).kind_of(field)
+    }
+
+    match result {
+      :settled(_, same) => same.kind_of(field) == kind
+      :open(yes, no) => yes.kind_of(field) == kind and no.kind_of(field) == kind
     }
   }
 
@@ -87,6 +104,7 @@ fn Known.with_values(take self, field: Str, take values: ValueSet) -> Known {
 // Returns an input that fits. It has only the fields that the path has asked about.
 pub fn Known.example(self) -> Input {
   claim @has(result)
+  claim every field, value in result { @kind_of(field) == value.kind() }
 
   var input = Input()
   for field, values in @fields {

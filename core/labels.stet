@@ -18,7 +18,7 @@ fn relabel<Outcome: Owned + Copy + Equal>(
   edit used: Set<Text>,
 ) -> Tree<Outcome> {
   claim every input: Input { result.stands_in_for(tree, input, 0) }
-  claim result.accepts_all_of(tree)
+  claim result.asks_no_more_than(tree)
   claim result.tests() == tree.tests()
   claim result.tests_labeled("") == 0
   claim every label: Text {

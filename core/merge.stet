@@ -51,7 +51,7 @@ pub fn merge<Outcome: Owned + Copy + Equal>(
 
   claim if result is some(merged) {
     merged.run.tests() == run.tests() - 1 - merged.dropped.exit.tests()
-      and merged.run.accepts_all_of(run)
+      and merged.run.asks_no_more_than(run)
       and merged.dropped.is_the_difference(run, merged.run)
   }
 
@@ -74,7 +74,7 @@ fn drop_exit<Outcome: Owned + Copy + Equal>(
   value: Value?,
 ) -> (Tree<Outcome>, Dropped<Outcome>) {
   proved require run is :split(top) and top.test.field == field
-  claim result.0.accepts_all_of(run)
+  claim result.0.asks_no_more_than(run)
   claim result.0.tests() == run.tests() - 1 - result.1.exit.tests()
   claim result.1.is_the_difference(run, result.0)
   claim every other: Value? {
@@ -120,7 +120,10 @@ fn take_over<Outcome: Owned + Copy + Equal>(
   slack: Int,
   edit rewritten: List<Text>,
 ) -> Tree<Outcome>? {
-  claim if result is some(merged) { merged.tests() == run.tests() and merged.accepts_all_of(run) }
+  claim if result is some(merged) {
+    merged.tests() == run.tests() and merged.asks_no_more_than(run)
+  }
+
   claim every label: Text {
     if result is some(merged) { merged.tests_labeled(label) == run.tests_labeled(label) }
   }

@@ -36,7 +36,7 @@ fn prune_below<Outcome: Owned + Copy + Equal>(
     if (old known).has(input) { result.stands_in_for(tree, input, 0) }
   }
 
-  claim result.accepts_all_of(tree)
+  claim result.asks_no_more_than(tree)
   claim result.tests() <= tree.tests()
   claim removals.size - old removals.size == tree.tests() - result.tests()
   claim reports_the_difference(old removals, removals, tree, result)
@@ -44,6 +44,12 @@ fn prune_below<Outcome: Owned + Copy + Equal>(
   claim every i in 0..first { identical(examples[i], (old examples)[i]) }
   claim every i in first..examples.size {
     (old known).has(examples[i].input) and examples[i].reaches(result, i - first)
+  }
+
+  claim every i in first..examples.size {
+    every field, value in examples[i].input {
+      (old known).kind_of(field) == value.kind() or tree.asks(field, value.kind())
+    }
   }
 
   match tree {

@@ -180,6 +180,15 @@ pub fn check_kinds<Outcome: Owned>(tree: Tree<Outcome>, edit kinds: Map<Text, Ki
     }
   }
 
+  claim every field, kind in old kinds { kinds.get(field) == kind }
+  claim if succeeds {
+    every field: Text {
+      every kind: Kind {
+        if tree.asks(field, kind) { kinds.get(field) == kind }
+      }
+    }
+  }
+
   :split(node) = tree else return
   found = node.test.condition.kind()
   expected = kinds.get_or_insert(node.test.field, found)
@@ -232,8 +241,32 @@ pub spec fn Tree.stands_in_for<Outcome: Owned + Equal>(
     and @path_length(input) <= other.path_length(input) + slack
 }
 
+// Whether one of the tree's tests is of this field, for this kind of value.
+pub spec fn Tree.asks(self, field: Text, kind: Kind) -> Bool {
+  :split(node) = self else return false
+  (node.test.field == field and node.test.condition.kind() == kind)
+    or node.yes.asks(field, kind)
+    or node.no.asks(field, kind)
+}
+
+pub spec fn Tree.asks_no_more_than(self, other: Tree<Outcome>) -> Bool {
+  claim if result { @accepts_all_of(other) }
+
+  every field: Text {
+    every kind: Kind {
+      if @asks(field, kind) { other.asks(field, kind) }
+    }
+  }
+}
+
 // Whether each field that the tree tests is either missing or of the kind that it's tested for.
 pub spec fn Tree.accepts(self, input: Input) -> Bool {
+  claim result == every field, value in input {
+    every kind: Kind {
+      if @asks(field, kind) { value.kind() == kind }
+    }
+  }
+
   :split(node) = self else return true
   if input.get(node.test.field) is some(given) and given.kind() != node.test.condition.kind() {
     return false
