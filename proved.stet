@@ -1,7 +1,7 @@
 // This file is only here for its proofs. Generic code is proved for the types that it's used with,
 // so these calls have the package's claims proved for the usual outcomes.
 
-import ./decisions { Input, Simplified, Tree, simplify }
+import ./decisions { Condition, Input, Simplified, Test, Tree, Value, ask, leaf, simplify }
 
 pub fn simplify_texts(tree: Tree<Text>) -> Simplified<Text> { simplify(tree) }
 
@@ -33,5 +33,42 @@ pub fn example_works(tree: Tree<Text>, leaf: Size) -> Bool {
   (smaller.tree.decide(example.input) == example.outcome
       and tree.decide(example.input) == example.outcome) catch _ {
     false
+  }
+}
+
+// The other claims take a test's answer from the code. This one says what that answer has to be.
+pub fn answer(test: Test, input: Input) -> Text {
+  claim match input.get(test.field) {
+    none => succeeds and result == if test.missing == :yes { "yes" } else { "no" }
+    some(value) => match is_met(test.condition, value) {
+      none => fails
+      some(met) => succeeds and result == if met { "yes" } else { "no" }
+    }
+  }
+
+  tree: Tree<Text> = ask(test.field, test.condition, test.missing, leaf("yes"), leaf("no"))
+  tree.decide(input)
+}
+
+// It's none for a value of the wrong kind. This mustn't call the package's own helpers.
+spec fn is_met(condition: Condition, value: Value) -> Bool? {
+  match (condition, value) {
+    (:below(:whole(limit)), :whole(n)) => n < limit
+    (:at_most(:whole(limit)), :whole(n)) => n <= limit
+    (:above(:whole(limit)), :whole(n)) => n > limit
+    (:at_least(:whole(limit)), :whole(n)) => n >= limit
+    (:below(:real(limit)), :real(x)) => x < limit
+    (:at_most(:real(limit)), :real(x)) => x <= limit
+    (:above(:real(limit)), :real(x)) => x > limit
+    (:at_least(:real(limit)), :real(x)) => x >= limit
+    (:one_of(names), :category(name)) => names.has(name)
+    (:none_of(names), :category(name)) => not names.has(name)
+    (:present(:whole), :whole(_))
+      | (:present(:real), :real(_))
+      | (:present(:category), :category(_)) => true
+    (:absent(:whole), :whole(_))
+      | (:absent(:real), :real(_))
+      | (:absent(:category), :category(_)) => false
+    else => none
   }
 }

@@ -149,6 +149,7 @@ internal fn Tree.starts_with_test_of(self, field: Str) -> Bool {
 pub fn Tree.decide<Outcome: Owned + Copy>(self, input: Input) -> Outcome fails WrongKind {
   claim if succeeds { identical(result, @outcome(input)) }
   claim if @accepts(input) { succeeds }
+  claim fails == @meets_wrong_kind(input)
 
   match self {
     :leaf(outcome) => outcome
@@ -273,6 +274,20 @@ pub spec fn Tree.accepts(self, input: Input) -> Bool {
   }
 
   node.yes.accepts(input) and node.no.accepts(input)
+}
+
+// Unlike `accepts`, this only looks at the tests on the input's own path.
+pub spec fn Tree.meets_wrong_kind(self, input: Input) -> Bool {
+  :split(node) = self else return false
+  if input.get(node.test.field) is some(given) and given.kind() != node.test.condition.kind() {
+    return true
+  }
+
+  if node.test.passes(input) {
+    node.yes.meets_wrong_kind(input)
+  } else {
+    node.no.meets_wrong_kind(input)
+  }
 }
 
 pub spec fn Tree.accepts_all_of(self, other: Tree<Outcome>) -> Bool {

@@ -53,3 +53,14 @@ test "an input is followed through nested tests" {
   expect tree.decide(Map.of_pairs([("job", :category("student"))])) == "half"
   expect tree.decide(Map.of_pairs([("age", :whole(18))])) == "full"
 }
+
+test "a value of the wrong kind is only refused by a test that it meets" {
+  adult = ask("job", :one_of(["student"]), missing: :no, yes: leaf("half"), no: leaf("full"))
+  tree = ask("age", :below(:whole(18)), missing: :no, yes: leaf("free"), no: adult)
+  expect tree.decide(Map.of_pairs([("age", :whole(9)), ("job", :whole(1))])) == "free"
+  expect tree.decide(Map.of_pairs([("age", :whole(18)), ("job", :whole(1))])) fails WrongKind {
+    field: "job",
+    expected: :category,
+    found: :whole,
+  }
+}
