@@ -3,7 +3,7 @@
 import decisions { Branch, Input, Tree }
 import ./builders { a, b, below, c, simplified }
 import ./joinable { rank, try_join }
-import ./model { Field, every_input, random_tree, takes, tests_of }
+import ./model { every_input, field_mixes, random_tree, takes, tests_of }
 import ./replay { replay, route_along }
 
 test "the branch that leaves fewer tests is kept, whether it comes first or last" {
@@ -15,20 +15,17 @@ test "the branch that leaves fewer tests is kept, whether it comes first or last
 }
 
 test "each join keeps the better of its two branches" (seed: u64) {
-  inputs = every_input(Field.all)
-  for change in replay(random_tree(seed, Field.all), inputs) {
+  fields = each(field_mixes)
+  inputs = every_input(fields)
+  for change in replay(random_tree(seed, fields), inputs) {
     :joined(_, into, _) = change.removal.reason else continue
     (tree, dropped) = (change.before, change.dropped)
     kept = route_along(tree, into)
     made = try_join(tree, dropped, kept, inputs) else panic("the model allows no such join")
     other = try_join(tree, kept, dropped, inputs) else continue
-    if made.tests_dropped != other.tests_dropped {
-      expect made.tests_dropped > other.tests_dropped
-    } else if made.tests_rewritten != other.tests_rewritten {
-      expect made.tests_rewritten < other.tests_rewritten
-    } else {
-      expect comes_first(tree, change.removal.test.field, kept, dropped, inputs)
-    }
+    is_later = not comes_first(tree, change.removal.test.field, kept, dropped, inputs)
+    expect (-made.tests_dropped, made.tests_rewritten, is_later)
+      < (-other.tests_dropped, other.tests_rewritten, not is_later)
   }
 }
 
@@ -56,7 +53,8 @@ fn lowest(tree: Tree<Int>, field: Str, route: [Branch], inputs: [Input]) -> F64?
 }
 
 test "a rewritten test has only limits and categories that its field's tests had" (seed: u64) {
-  for change in replay(random_tree(seed, Field.all), every_input(Field.all)) {
+  fields = each(field_mixes)
+  for change in replay(random_tree(seed, fields), every_input(fields)) {
     had = Set.of(mentioned(change.before))
     expect mentioned(change.after).all(each => had.has(each))
   }

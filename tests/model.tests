@@ -54,9 +54,12 @@ pub fn routes_to_leaves(tree: Tree<Int>) -> List<List<Branch>> {
     + routes_to_leaves(node.no).map(route => [Branch { label, side: :no }] + route)
 }
 
-// There's one field of each kind. The limits include the ends of each kind, and neighbors.
-pub type Field = whole | real | category
+pub type Field = whole | real | category | second_whole
 
+// One field of each kind, and two fields of the same kind, which only their names tell apart.
+pub const field_mixes: List<List<Field>> = [[:whole, :real, :category], [:whole, :second_whole]]
+
+// The limits include the ends of each kind, and neighbors.
 const whole_limits: List<Int> = [Int.min_value(), 0, 1, 2, 4, Int.max_value()]
 
 const real_limits: List<F64> = [
@@ -73,7 +76,8 @@ const categories: List<Text> = ["p", "q", "r", "other"]
 // Every value behaves as one of these does, in any tree that's made here. Numbers are in order.
 pub fn values_of(field: Field) -> List<Value> {
   match field {
-    :whole => [Int.min_value(), -1, 0, 1, 2, 3, 4, 5, Int.max_value()].map(n => Value.whole(n))
+    :whole | :second_whole =>
+      [Int.min_value(), -1, 0, 1, 2, 3, 4, 5, Int.max_value()].map(n => Value.whole(n))
     :real => {
       reals = [-F64.infinity(), -1.0, 0.0, 0.5, 1.0, 1.0 + F64.epsilon(), 2.0, F64.infinity()]
       reals.map(x => Value.real(x))
@@ -136,7 +140,7 @@ fn random_condition(edit rng: random.Rng, field: Field) -> Condition {
   }
 
   limit: Number = match field {
-    :whole => :whole(pick(edit rng, whole_limits))
+    :whole | :second_whole => :whole(pick(edit rng, whole_limits))
     :real => :real(pick(edit rng, real_limits))
     :category => {
       names = List.filled_by(rng.below(4), _ => pick(edit rng, categories))

@@ -1,7 +1,8 @@
 import decisions { Branch, Input, Reason, Removal, ask, simplify }
 import ./builders { a, b, below, c, one_of, reasons }
 import ./model {
-  Field, every_input, random_tree, routes_to_leaves, side_of, subtree, takes, tests_of, walk,
+  Field, every_input, field_mixes, random_tree, routes_to_leaves, side_of, subtree, takes, tests_of,
+  walk,
 }
 import ./replay { Change, replay, route_along }
 
@@ -46,7 +47,8 @@ test "labels are kept, and are made unique where they have to be" {
 }
 
 test "each test is either kept or reported, and only once" (seed: u64) {
-  tree = random_tree(seed, Field.all)
+  fields = each(field_mixes)
+  tree = random_tree(seed, fields)
   result = simplify(tree)
   accounted = tests_of(result.tree) + result.removals.map(removal => removal.test)
   expect accounted.map(test => test.label).sorted()
@@ -61,9 +63,10 @@ test "each test is either kept or reported, and only once" (seed: u64) {
 }
 
 test "each reason is true of the original tree" (seed: u64) {
-  tree = random_tree(seed, Field.all)
+  fields = each(field_mixes)
+  tree = random_tree(seed, fields)
   result = simplify(tree)
-  inputs = every_input(Field.all)
+  inputs = every_input(fields)
   tests = Map.of(tests_of(tree), test => (test.label, test))
   routes = routes_to_leaves(tree)
   taken = Set.of(inputs.flat_map(input => walk(tree, input).route))
@@ -113,8 +116,9 @@ test "after a single join, the dropped branch's inputs take the one that's named
 }
 
 test "each reason is true of the tree as it was at that moment" (seed: u64) {
-  tree = random_tree(seed, Field.all)
-  inputs = every_input(Field.all)
+  fields = each(field_mixes)
+  tree = random_tree(seed, fields)
+  inputs = every_input(fields)
   for change in replay(tree, inputs) {
     under = change.dropped[change.dropped.size - 1]
     reason: Reason = if change.removal.reason is :joined(_, into, rewritten) {
@@ -164,7 +168,8 @@ fn check_join(change: Change, into: Branch, rewritten: [Text], inputs: [Input]) 
 }
 
 test "settled tests are reported first, from the top down" (seed: u64) {
-  tree = random_tree(seed, Field.all)
+  fields = each(field_mixes)
+  tree = random_tree(seed, fields)
   removals = simplify(tree).removals
   first_join = removals.find_where(removal => removal.reason is :joined(..)) else removals.size
   expect removals[first_join..].all(removal => removal.reason is :joined(..) | :redundant(_))

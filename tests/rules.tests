@@ -2,13 +2,14 @@
 
 import decisions { simplify }
 import ./joinable { runs_of, try_join }
-import ./model { Field, every_input, random_tree, routes_to_leaves, tests_of, walk }
+import ./model { Field, every_input, field_mixes, random_tree, routes_to_leaves, tests_of, walk }
 
 test "every input keeps its outcome, on a path that's no longer" (seed: u64) {
-  tree = random_tree(seed, Field.all)
+  fields = each(field_mixes)
+  tree = random_tree(seed, fields)
   smaller = simplify(tree).tree
   expect tests_of(smaller).size <= tests_of(tree).size
-  for input in every_input(Field.all) {
+  for input in every_input(fields) {
     (before, after) = (walk(tree, input), walk(smaller, input))
     expect after.outcome == before.outcome and after.route.size <= before.route.size
     expect tree.decide(input) == before.outcome and smaller.decide(input) == before.outcome
@@ -16,7 +17,8 @@ test "every input keeps its outcome, on a path that's no longer" (seed: u64) {
 }
 
 test "each leaf is reached by its example" (seed: u64) {
-  tree = random_tree(seed, Field.all)
+  fields = each(field_mixes)
+  tree = random_tree(seed, fields)
   result = simplify(tree)
   routes = result.examples.map(example => walk(result.tree, example.input).route)
   expect routes == routes_to_leaves(result.tree)
@@ -27,14 +29,16 @@ test "each leaf is reached by its example" (seed: u64) {
 }
 
 test "simplifying again changes nothing" (seed: u64) {
-  once = simplify(random_tree(seed, Field.all)).tree
+  fields = each(field_mixes)
+  once = simplify(random_tree(seed, fields)).tree
   twice = simplify(once)
   expect twice.tree == once and twice.removals.is_empty()
 }
 
 test "no two branches are left that could be joined" (seed: u64) {
-  smaller = simplify(random_tree(seed, Field.all)).tree
-  inputs = every_input(Field.all)
+  fields = each(field_mixes)
+  smaller = simplify(random_tree(seed, fields)).tree
+  inputs = every_input(fields)
   for ends in runs_of(smaller) {
     for from in ends {
       expect ends.all(into => into == from or try_join(smaller, from, into, inputs) is none)
@@ -43,8 +47,9 @@ test "no two branches are left that could be joined" (seed: u64) {
 }
 
 test "a tree with one outcome becomes a leaf" (seed: u64) {
-  tree = random_tree(seed, Field.all)
-  outcomes = Set.of(every_input(Field.all).map(input => walk(tree, input).outcome))
+  fields = each(field_mixes)
+  tree = random_tree(seed, fields)
+  outcomes = Set.of(every_input(fields).map(input => walk(tree, input).outcome))
   expect (simplify(tree).tree is :leaf(_)) == (outcomes.size == 1)
 }
 
