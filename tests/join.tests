@@ -105,3 +105,11 @@ test "joining goes on for as many passes as it takes" {
   tree = one_of("x", codes + ["unused"], by_code, general)
   expect simplified(tree) == one_of("x", ["unused"], c, general)
 }
+
+test "0.0 and -0.0 are the same outcome, and two NaNs aren't" {
+  zeros = ask("x", :below(:whole(0)), :no, leaf(0.0), leaf(-0.0))
+  expect simplify(zeros).tree.test_count() == 0
+
+  nans = ask("x", :below(:whole(0)), :no, leaf(0.0 / 0.0), leaf(0.0 / 0.0))
+  expect simplify(nans).tree.test_count() == 1
+}

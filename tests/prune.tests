@@ -51,3 +51,11 @@ test "a field that's tested for two kinds is refused, even on different paths" {
   tree = below("y", 0, below("x", 1, a, b), one_of("x", ["p"], a, b))
   expect simplify(tree) fails WrongKind { field: "x", expected: :whole, found: :category }
 }
+
+test "fields and categories that are spelled differently settle nothing" {
+  fields = below("age", 10, below("Age", 20, a, b), c)
+  expect simplified(fields) == fields
+
+  categories = one_of("x", ["p"], a, one_of("x", ["P", "p "], b, c))
+  expect simplified(categories) == categories
+}

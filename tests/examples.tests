@@ -1,0 +1,35 @@
+// What an example input looks like. That it reaches its leaf is in rules.tests.
+
+import decisions { Test, Value, simplify }
+import ./model { every_input, field_mixes, random_tree, routes_to_leaves, takes, test_at }
+
+test "an example has a plain value for each field that its path asks about" (seed: u64) {
+  fields = each(field_mixes)
+  result = simplify(random_tree(seed, fields))
+  inputs = every_input(fields)
+  for leaf, route in routes_to_leaves(result.tree) {
+    example = result.examples[leaf].input
+    tests = List.filled_by(route.size, i => test_at(result.tree, route[..i]))
+    reaching = inputs.filter(input => takes(result.tree, route, input))
+    for field in fields {
+      asked = tests.filter(test => test.field == field.name)
+      fitting = reaching.filter_map(input => input.get(field.name))
+      expect example.has(field.name) == (not asked.is_empty() and not fitting.is_empty())
+      if example.get(field.name) is some(value) { expect is_plain(value, fitting, asked) }
+    }
+  }
+}
+
+fn is_plain(value: Value, fitting: [Value], asked: [Test]) -> Bool {
+  match value {
+    :whole(n) => not fitting.any(other => other is :whole(m) and F64(m).abs() < F64(n).abs())
+    :real(x) if fitting.has(:real(0.0)) => x == 0.0
+    :real(x) => x.is_finite() or fitting.all(other => other == value)
+    :category(name) if fitting.has(:category("unnamed")) => {
+      name == if fitting.has(:category("other")) { "other" } else { "other 2" }
+    }
+    :category(name) => asked.any(test => {
+      test.condition is :one_of(names) | :none_of(names) and names.has(name)
+    })
+  }
+}
