@@ -1,7 +1,7 @@
 // What the answers along a path have shown about an input.
 
 import ./tree { Side, Test }
-import ./value { Input, Kind }
+import ./value { Input, Kind, Value }
 import ./value_set { ValueSet }
 
 // The values that each field may still have. A field that isn't listed may have any.
@@ -16,12 +16,19 @@ pub spec fn Known.has(self, input: Input) -> Bool {
   every field, values in @fields { values.has(input.get(field)) }
 }
 
+pub spec fn Known.allows(self, field: Text, value: Value?) -> Bool {
+  if @fields.get(field) is some(values) { values.has(value) } else { true }
+}
+
 // It's none for a field that the path hasn't asked about.
 pub spec fn Known.kind_of(self, field: Text) -> Kind? { (try @fields.get(field)).kind() }
 
 pub fn Known.nothing() -> Known {
   claim every input: Input { result.has(input) }
   claim every field: Text { result.kind_of(field) is none }
+  claim every field: Text {
+    every value: Value? { result.allows(field, value) }
+  }
 
   Known { fields: Map() }
 }
@@ -36,6 +43,22 @@ pub fn Known.fork(take self, test: Test) -> Fork {
       :open(yes, no) => {
         yes.has(input) == ((old self).has(input) and test.passes(input))
           and no.has(input) == ((old self).has(input) and not test.passes(input))
+      }
+    }
+  }
+
+  // A value is only ruled out by an answer about its own field.
+  claim every field: Text {
+    every value: Value? {
+      if (old self).allows(field, value) {
+        match result {
+          :settled(answer, same) =>
+            same.allows(field, value) and (field != test.field or test.answer(value) == answer)
+          :open(yes, no) => {
+            (yes.allows(field, value) or (field == test.field and test.answer(value) == :no))
+              and (no.allows(field, value) or (field == test.field and test.answer(value) == :yes))
+          }
+        }
       }
     }
   }

@@ -3,7 +3,7 @@
 import ./known { Known }
 import ./removal { Branch, Removal, report_all, reports_the_difference }
 import ./tree { Side, Test, Tree, split }
-import ./value { Input }
+import ./value { Input, Value }
 import ./value_set { ValueSet }
 
 // An input that reaches one leaf, and that leaf's outcome.
@@ -22,6 +22,12 @@ pub fn prune<Outcome: Owned + Copy + Equal>(
 // An answer on the way to the test that's being looked at.
 data Step { test: Test, side: Side }
 
+spec fn Step.allows(self, field: Text, value: Value?) -> Bool {
+  @test.field != field or @test.answer(value) == @side
+}
+
+spec fn Step.branch(self) -> Branch { Branch { label: @test.label, side: @side } }
+
 // `known` is what the answers in `path` have shown.
 fn prune_below<Outcome: Owned + Copy + Equal>(
   tree: Tree<Outcome>,
@@ -30,8 +36,15 @@ fn prune_below<Outcome: Owned + Copy + Equal>(
   edit removals: List<Removal>,
   edit examples: List<Example<Outcome>>,
 ) -> Tree<Outcome> {
+  proved require every field: Text {
+    every value: Value? {
+      if every step in path { step.allows(field, value) } { known.allows(field, value) }
+    }
+  }
+
   spec first = old examples.size
 
+  claim identical(path, old path)
   claim every input: Input {
     if (old known).has(input) { result.stands_in_for(tree, input, 0) }
   }
@@ -80,9 +93,41 @@ fn prune_below<Outcome: Owned + Copy + Equal>(
 // Picks the earlier answers that settle a test. It starts from the values that would get the other
 // answer, and goes up the path until they're all ruled out, skipping answers that rule out none.
 fn causes(test: Test, answer: Side, path: [Step]) -> List<Branch> {
+  proved require every value: Value? {
+    if every step in path { step.allows(test.field, value) } { test.answer(value) == answer }
+  }
+
+  // The answers that it picks are on the path, and are enough by themselves.
+  claim every branch in result {
+    any step in path { step.branch() == branch }
+  }
+
+  claim every value: Value? {
+    if every step in path {
+      not result.has(step.branch()) or step.allows(test.field, value)
+    } {
+      test.answer(value) == answer
+    }
+  }
+
   var doubtful = ValueSet.all(test.condition.kind()).split_toward(test, answer.other()).0
   var found = List<Branch>()
-  for step in reverse path {
+  for at, step in reverse path {
+    invariant every branch in found {
+      any later in path { later.branch() == branch }
+    }
+
+    invariant every value: Value? {
+      if doubtful.has(value) {
+        test.answer(value) != answer
+          and every i in at..path.size { path[i].allows(test.field, value) }
+      } else {
+        test.answer(value) == answer or any later in path {
+          found.has(later.branch()) and not later.allows(test.field, value)
+        }
+      }
+    }
+
     if doubtful.is_empty() { break }
     if step.test.field != test.field { continue }
     (left, ruled_out) = doubtful.split_toward(step.test, step.side)

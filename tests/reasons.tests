@@ -1,4 +1,4 @@
-import decisions { Branch, Input, Reason, Removal, ask, simplify }
+import decisions { Branch, Input, Reason, Removal, ask, leaf, simplify }
 import ./builders { a, b, below, c, one_of, reasons }
 import ./model {
   Field, every_input, field_mixes, random_tree, routes_to_leaves, side_of, subtree, takes, tests_of,
@@ -19,6 +19,15 @@ test "a reason leaves out the answers that play no part" {
   tree = one_of("x", ["p"], a, one_of("x", ["q"], b, below("y", 0, a, one_of("x", ["r"], b, last))))
   expect reasons(tree)
     == [`#5: x in ["p", "r"]; the answer is always no, since #1 was no and #4 was no`]
+}
+
+test "a reason names every answer that it needs, however far up" {
+  codes = List.filled_by(30, i => "code {i}")
+  var tree = one_of("x", codes, a, b)
+  for code in reverse codes { tree = one_of("x", [code], leaf(code), tree) }
+
+  because = List.filled_by(30, i => Branch { label: "#{i + 1}", side: :no })
+  expect simplify(tree).removals.map(removal => removal.reason) == [:settled(:no, because)]
 }
 
 test "a reason names the answer that rules out a missing value" {
