@@ -32,6 +32,7 @@ test "a whole example is as near to zero as it can be" {
 test "a real example is a round number if there is one" {
   expect Range.onward(before(:real(2.5))).example() == :real(2.5)
   expect Range.onward(after(:real(2.5))).example() == :real(3.0)
+  expect Range.up_to(after(:real(-2.5))).example() == :real(-2.5)
   expect Range.up_to(before(:real(-2.5))).example() == :real(-3.0)
   expect between(after(:real(2.25)), before(:real(2.75))).example() == :real(2.5)
 }

@@ -53,6 +53,12 @@ test "a branch that asks about the field again can do the other's job" {
   expect simplified(below("x", 10, below("y", 0, a, b), general)) == general
 }
 
+test "a branch that asks about the field again can take over from a leaf" {
+  general = below("y", 0, one_of("x", ["p", "s"], a, b), one_of("x", ["p", "t"], a, c))
+  tree = one_of("x", ["p", "q", "r"], one_of("x", ["q"], b, one_of("x", ["r"], c, a)), general)
+  expect simplified(tree) == one_of("x", ["q", "r"], one_of("x", ["q"], b, c), general)
+}
+
 test "equivalent branches stay apart if joining them would lengthen a path" {
   p_first = below("p", 0, a, below("q", 0, a, below("r", 0, a, b)))
   r_first = below("r", 0, a, below("q", 0, a, below("p", 0, a, b)))

@@ -54,10 +54,13 @@ pub fn routes_to_leaves(tree: Tree<Int>) -> List<List<Branch>> {
     + routes_to_leaves(node.no).map(route => [Branch { label, side: :no }] + route)
 }
 
-pub type Field = whole | real | category | second_whole
+pub type Field = whole | real | category | second_whole | code
 
-// One field of each kind, and two fields of the same kind, which only their names tell apart.
-pub const field_mixes: List<List<Field>> = [[:whole, :real, :category], [:whole, :second_whole]]
+pub const field_mixes: List<List<Field>> = [
+  [:whole, :real, :category],
+  [:whole, :second_whole],  // Only their names tell these apart.
+  [:code],                  // It has enough categories for long runs of tests that aren't settled.
+]
 
 // The limits include the ends of each kind, and neighbors.
 const whole_limits: List<Int> = [Int.min_value(), 0, 1, 2, 4, Int.max_value()]
@@ -72,6 +75,7 @@ const real_limits: List<F64> = [
 ]
 
 const categories: List<Text> = ["p", "q", "r", "other"]
+const codes: List<Text> = List.filled_by(24, i => "code {i}")
 
 // Every value behaves as one of these does, in any tree that's made here. Numbers are in order.
 pub fn values_of(field: Field) -> List<Value> {
@@ -83,6 +87,7 @@ pub fn values_of(field: Field) -> List<Value> {
       reals.map(x => Value.real(x))
     }
     :category => (categories + ["unnamed"]).map(name => Value.category(name))
+    :code => (codes + ["other", "unnamed"]).map(name => Value.category(name))
   }
 }
 
@@ -142,8 +147,9 @@ fn random_condition(edit rng: random.Rng, field: Field) -> Condition {
   limit: Number = match field {
     :whole | :second_whole => :whole(pick(edit rng, whole_limits))
     :real => :real(pick(edit rng, real_limits))
-    :category => {
-      names = List.filled_by(rng.below(4), _ => pick(edit rng, categories))
+    :category | :code => {
+      choices = if field == :code { codes } else { categories }
+      names = List.filled_by(rng.below(choices.size), _ => pick(edit rng, choices))
       return if rng.below(2) == 0 { :one_of(names) } else { :none_of(names) }
     }
   }
