@@ -55,6 +55,13 @@ pub fn merge<Outcome: Owned + Copy + Equal>(
       and merged.dropped.is_the_difference(run, merged.run)
   }
 
+  // It names each test that it changes.
+  claim every test: Test {
+    if result is some(merged) and merged.run.has_test(test) {
+      run.has_test(test) or merged.rewritten.has(test.label)
+    }
+  }
+
   :split(top) = run else return none
   field = top.test.field
   arriving = known.values_of(field, top.test.condition.kind())
@@ -77,6 +84,10 @@ fn drop_exit<Outcome: Owned + Copy + Equal>(
   claim result.0.asks_no_more_than(run)
   claim result.0.tests() == run.tests() - 1 - result.1.exit.tests()
   claim result.1.is_the_difference(run, result.0)
+  claim every test: Test {
+    if result.0.has_test(test) { run.has_test(test) }
+  }
+
   claim every other: Value? {
     if result.1.values.has(other) { (old arriving).has(other) }
   }
@@ -126,6 +137,13 @@ fn take_over<Outcome: Owned + Copy + Equal>(
 
   claim every label: Text {
     if result is some(merged) { merged.tests_labeled(label) == run.tests_labeled(label) }
+  }
+
+  claim every label in old rewritten { rewritten.has(label) }
+  claim every test: Test {
+    if result is some(merged) and merged.has_test(test) {
+      run.has_test(test) or rewritten.has(test.label)
+    }
   }
 
   claim every input: Input {

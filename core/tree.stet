@@ -318,4 +318,8 @@ pub spec fn Tree.tests_labeled(self, label: Text) -> Int {
   Int(node.test.label == label) + node.yes.tests_labeled(label) + node.no.tests_labeled(label)
 }
 
+pub spec fn Tree.has_test(self, test: Test) -> Bool {
+  self is :split(node) and (node.test == test or node.yes.has_test(test) or node.no.has_test(test))
+}
+
 pub spec fn Tree.leaves(self) -> Int { @tests() + 1 }
