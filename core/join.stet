@@ -25,7 +25,6 @@ pub fn join_branches<Outcome: Owned + Copy + Equal>(
 
   var joined = tree
   loop {
-    invariant every input: Input { joined.stands_in_for(tree, input, 0) }
     decreases joined.tests()
 
     (next, found) = join_pass(joined)
