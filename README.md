@@ -72,34 +72,56 @@ position in the original is added, as in `#3` or `Q2#7`.
 | `:joined(side, into, rewritten)` | The inputs on this side now take the branch `into`, which gives them the same outcomes. The tests named in `rewritten` were changed to send them there. |
 | `:redundant(under)` | It's under a branch that was joined to another. |
 
+A reason is about the tree as it was after the removals before it. So `into` may be gone by the end, or
+be the other branch of the removed test itself.
+
 Branches are joined when they hang from consecutive tests of one field, and are for neighboring ranges,
 for categories, or for missing values. They're compared by what they decide, so they needn't be written
 alike. Tests of different fields are never reordered, so the result isn't always the smallest possible.
 
 ## What's proved
 These hold for every tree, with outcomes of type Text, Int or F64. They're claims on `simplify` in
-decisions.stet.
+decisions.stet, and on `decide` in core/tree.stet.
 - Every input gets the same outcome as before, whichever fields are missing. If its values are of the
   kinds that the original tests for, `decide` doesn't refuse it.
 - No input meets more tests than before, and the tree has no more tests than before.
-- Each leaf has one example, which reaches it and has its outcome. So no dead branch is left.
-- There are as many removals as tests that are gone.
-- A tree that gives each field one kind is never refused.
+- Each leaf has one example, which reaches it and has its outcome. So no dead branch is left. `decide`
+  accepts the example, on the original tree and on the smaller one.
+- Once the tests are labeled, no label is empty or used twice. Each is then either in the smaller tree or
+  in one removal, and never in both.
+- `simplify` refuses a tree if it tests a field for two kinds, and only then. `decide` refuses an input
+  if a test on its path meets a value of the wrong kind, and only then.
+
+proved.stet also proves that each condition means what its name says, and that a missing field takes the
+test's route, against a definition that shares no code with the package.
+
+These are proved of single steps inside `simplify`. That the steps add up to true reasons, and to the
+right joins, is only tested.
+- The earlier answers that are picked for a settled test are on its path, and are enough to settle it.
+- A merge of two branches names every test that it changes.
+- If two branches can be merged either way, the way that's taken leaves fewer tests, or else rewrites no
+  more of them.
+- Joining only stops when another pass would find nothing.
 
 The proofs are about calls that return. That `simplify` ends without a panic is only tested.
 
 ## What's only tested
 These are tried on examples and on random trees, against a plain model, with every input that a tree can
 tell apart.
-- Each condition means what its name says. The proofs take that meaning from the code.
-- Each reason is true, and names the right tests.
-- `decide` accepts each example, and a mix of kinds is refused.
-- Branches that can be joined are joined. A tree of one field ends with one leaf for each outcome, or for
-  each stretch of numbers with one outcome, and at most one more for missing numbers. Simplifying a
-  result again changes nothing.
+- Each reason is true, and names the right tests. The removals are made one at a time, each is checked on
+  the tree as it was then, and they have to end at the result.
+- No two branches are left that could be joined. A tree of one field ends with one leaf for each outcome,
+  or for each stretch of numbers with one outcome, and one more if missing numbers can't be joined.
+  Simplifying a result again changes nothing.
+- Each join keeps the branch that NOTES.md says, and writes no new limit or category.
+- An example has only the fields that its path asks about, with plain values.
+
+Which label a test gets, which field and kinds a `WrongKind` names, and how things are shown as text are
+tested on examples alone.
 
 ## Size
 A random tree of a million tests, of which 150,000 stay, takes about 3 seconds and under 1 GB. Time grows
 with the square of the length of an if-else chain, and of the number of branches for one field's
-categories: 2,000 take up to a few seconds, and 10,000 up to a minute. A path can be 70,000 tests long,
-but one of 100,000 overflows the stack, which is a panic.
+categories: 2,000 take up to a few seconds, and 10,000 up to a minute. It grows with the cube if one
+branch takes over from many earlier categories: 200 take a second, and 800 nearly a minute. A path can be
+70,000 tests long, but one of 100,000 overflows the stack, which is a panic.
