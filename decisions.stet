@@ -121,5 +121,12 @@ pub fn simplify<Outcome: Owned + Copy + Equal>(tree: Tree<Outcome>) -> Simplifie
 
   // Joining settles no test, so this is only for the examples of the leaves that are left.
   (smallest, examples) = pruning.prune(joined, edit removals)
+
+  // The claims about kinds follow from these, and take the prover much longer without them.
+  prove smallest.asks_no_more_than(tree)
+  prove every example in examples {
+    every field, value in example.input { tree.asks(field, value.kind()) }
+  }
+
   Simplified { tree: smallest, removals, examples }
 }
