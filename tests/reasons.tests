@@ -55,6 +55,12 @@ test "labels are kept, and are made unique where they have to be" {
     """
 }
 
+test "a result that's edited and simplified again keeps its labels" {
+  first = simplify(below("x", 10, a, b)).tree
+  expect reasons(below("x", 5, first, c))
+    == ["#1: x < 10; the answer is always yes, since #1#1 was yes"]
+}
+
 test "each test is either kept or reported, and only once" (seed: u64) {
   fields = each(field_mixes)
   tree = random_tree(seed, fields)
