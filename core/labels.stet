@@ -9,6 +9,15 @@ pub fn with_unique_labels<Outcome: Owned + Copy + Equal>(tree: Tree<Outcome>) ->
   claim every label: Text { result.tests_labeled(label) <= 1 }
   claim result.tests_labeled("") == 0
 
+  // A label that the user wrote is still there, and on a test that had it.
+  claim every label: Text {
+    if not label.is_empty() and tree.tests_labeled(label) > 0 { result.tests_labeled(label) > 0 }
+  }
+
+  claim every test: Test {
+    if result.has_test(test) and tree.tests_labeled(test.label) > 0 { tree.has_test(test) }
+  }
+
   var used = Set<Text>()
   relabel(tree, edit used)
 }

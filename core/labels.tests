@@ -16,17 +16,13 @@ test "a position is added again if that makes another test's label" {
   expect relabeled(["#3", "#3#3", ""]) == ["#3", "#3#3", "#3#3#3"]
 }
 
-test "a label that was made for an earlier test counts as used" {
-  expect relabeled(["", "#1"]) == ["#1", "#1#2"]
-}
-
 test "labels that clash in any way are made unique, and the others are kept" {
   choices: List<Text> = ["", "Q", "#2", "#4", "Q#2", "Q#3", "Q#4", "Q#4#4"]
   labels = List.filled_by(4, _ => each(choices))
   new = relabeled(labels)
   expect Set.of(new).size == 4 and not new.has("")
   for i, label in labels {
-    if label.is_empty() or new[..i].has(label) {
+    if label.is_empty() or labels[..i].has(label) {
       expect new[i].starts_with("{label}#{i + 1}")
     } else {
       expect new[i] == label
