@@ -13,7 +13,8 @@
 3. The tree never has more tests than it had.
 4. Every leaf that's left comes with an example, and that example reaches it.
 5. Every test that's removed is reported once, with a reason that's true.
-6. No two tests of a result, kept or removed, have the same label, and none is empty.
+6. No two tests of a result, kept or removed, have the same label, and none is empty. A label that the
+   user wrote never goes to a test that didn't have it.
 
 ## Other rules
 - An example has only the fields that its path asks about, and leaves one out only if it has to be
@@ -28,5 +29,5 @@
 - A test is only rewritten by a join, and then only with limits and categories that the tree already had.
 - Settled tests are reported first, from the top down, and then joins. A removal shows its test as it
   was at that moment, which may be after an earlier join rewrote it.
-- Labels are given out from the top down, and one that was made for an earlier test counts as used. So
-  tests labeled "" and "#1" become "#1" and "#1#2". A position is added as often as it takes.
+- Of the tests that share a label, the first that the tree shows keeps it. A position is added as often as
+  it takes to make a label that no test has, so tests labeled "" and "#1" become "#1#1" and "#1".

@@ -87,8 +87,8 @@ decisions.stet, and on `decide` in core/tree.stet.
 - No input meets more tests than before, and the tree has no more tests than before.
 - Each leaf has one example, which reaches it and has its outcome. So no dead branch is left. `decide`
   accepts the example, on the original tree and on the smaller one.
-- Once the tests are labeled, no label is empty or used twice. Each is then either in the smaller tree or
-  in one removal, and never in both.
+- Once the tests are labeled, no label is empty or used twice, and each one that you wrote is on a test
+  that had it. Each label is then either in the smaller tree or in one removal, and never in both.
 - `simplify` refuses a tree if it tests a field for two kinds, and only then. `decide` refuses an input
   if a test on its path meets a value of the wrong kind, and only then.
 
@@ -116,8 +116,8 @@ tell apart.
 - Each join keeps the branch that NOTES.md says, and writes no new limit or category.
 - An example has only the fields that its path asks about, with plain values.
 
-Which label a test gets, which field and kinds a `WrongKind` names, and how things are shown as text are
-tested on examples alone.
+How a new label is spelled, which of two tests keeps a label that they share, which field and kinds a
+`WrongKind` names, and how things are shown as text are tested on examples alone.
 
 ## Size
 A random tree of a million tests, of which 150,000 stay, takes about 3 seconds and under 1 GB. Time grows
