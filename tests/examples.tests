@@ -1,6 +1,7 @@
 // What an example input looks like. That it reaches its leaf is in rules.tests.
 
-import decisions { Test, Value, simplify }
+import decisions { Condition, Test, Value, ask, simplify }
+import ./builders { a, b, c }
 import ./model { every_input, field_mixes, random_tree, routes_to_leaves, takes, test_at }
 
 test "an example has a plain value for each field that its path asks about" (seed: u64) {
@@ -32,4 +33,19 @@ fn is_plain(value: Value, fitting: [Value], asked: [Test]) -> Bool {
       test.condition is :one_of(names) | :none_of(names) and names.has(name)
     })
   }
+}
+
+// The example for the real numbers that meet both conditions.
+fn example_between(first: Condition, second: Condition) -> F64 {
+  tree = ask("x", first, :no, ask("x", second, :no, a, b), c)
+  example =
+    simplify(tree).examples.first_where(example => example.outcome == "A") else panic("it's there")
+  some(:real(x)) = example.input.get("x") else panic("only real numbers get there")
+  x
+}
+
+test "an example between two fractions, or beyond a huge limit, is round" {
+  expect example_between(:above(:real(0.2)), :at_most(:real(0.7))) == 0.3
+  expect example_between(:above(:real(0.1)), :at_most(:real(0.2))) == 0.2
+  expect example_between(:above(:real(1e17)), :present(:real)) == 2e17
 }
