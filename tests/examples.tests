@@ -49,3 +49,44 @@ test "an example between two fractions, or beyond a huge limit, is round" {
   expect example_between(:above(:real(0.1)), :at_most(:real(0.2))) == 0.2
   expect example_between(:above(:real(1e17)), :present(:real)) == 2e17
 }
+
+type Hundredths = Int where -300 <= it <= 300
+
+test "a real example is zero, its limit, or else has the fewest decimal places and is nearest zero" (
+  one: Hundredths,
+  other: Hundredths,
+) {
+  if one == other { return }
+  (low, high) = (min(one, other) * 10, max(one, other) * 10)
+  (has_low, has_high, exponent) = (each(false, true), each(false, true), each(-3, -7, -300))
+
+  // Counting in thousandths leaves room for a number between any two limits.
+  fitting = List
+    .filled_by(high - low + 1, i => low + i)
+    .filter(n => (has_low or n != low) and (has_high or n != high))
+  nearest = fitting.min_by(n => n.abs()) else panic("there's room")
+  best = if nearest == low or nearest == high {
+    nearest
+  } else {
+    fitting.min_by(n => (places(n, exponent), n.abs())) else panic("there's room")
+  }
+
+  (from, to) = (F64.from_decimal(low, exponent), F64.from_decimal(high, exponent))
+  first: Condition = if has_low { :at_least(:real(from)) } else { :above(:real(from)) }
+  second: Condition = if has_high { :at_most(:real(to)) } else { :below(:real(to)) }
+  expect example_between(first, second) == F64.from_decimal(best, exponent)
+}
+
+// How many decimal places it takes to write `digits` times 10 to the `exponent`.
+fn places(digits: Int, exponent: Int) -> Int {
+  if digits == 0 or exponent == 0 { return 0 }
+  if digits % 10 == 0 { places(digits / 10, exponent + 1) } else { -exponent }
+}
+
+test "a real example beyond a limit of any size stays near it" (x: F64) {
+  limit = x.abs()
+  if not (limit < F64.max_value()) { return }
+  above = example_between(:above(:real(limit)), :present(:real))
+  expect above.is_finite() and above <= max(2.0 * limit, limit + 1.0)
+  expect example_between(:below(:real(-limit)), :present(:real)) == -above
+}
