@@ -18,7 +18,8 @@
 
 ## Other rules
 - An example has only the fields that its path asks about, and leaves one out only if it has to be
-  missing. Its numbers are round and near zero where the range allows.
+  missing. Each number is zero if that fits, or else the limit nearer to zero, or else a round number just
+  beyond it: 0.3 for 0.2 < x < 0.7, and 2e17 for x > 1e17.
 - If no test on the path names a category that fits, the example's is "other", or "other 2" and so on if
   that's ruled out.
 - Categories and field names are matched by their exact spelling.

@@ -16,6 +16,8 @@ const all_whole = Range {
 
 const all_real = Range { from: before(:real(-F64.infinity())), to: after(:real(F64.infinity())) }
 
+const last_place = -324  // The smallest F64 above zero is 5e-324.
+
 pub fn before(limit: Number) -> Cut { Cut { limit, is_after: false } }
 
 pub fn after(limit: Number) -> Cut { Cut { limit, is_after: true } }
@@ -88,32 +90,48 @@ pub fn Range.example(self) -> Number? {
   claim (result is none) == @is_empty()
 
   least = try @least()
-  for number in @plain_numbers() {
-    if @has(number) { return number }
-  }
-
-  least
+  if @plain_number() is some(number) and @has(number) { number } else { least }
 }
 
-// Guesses at examples, best first: zero, the limit that's nearer to zero, the next whole number
-// beyond that, and the middle.
-fn Range.plain_numbers(self) -> List<Number> {
+// Guesses at an example: zero, or the limit that's nearer to zero, or a round number beyond that.
+fn Range.plain_number(self) -> Number? {
   match (@from.limit, @to.limit) {
     (:whole(_), :whole(high)) => {
       // Above zero, the range's least number is already the best.
-      if high > 0 { return [:whole(0)] }
-      [:whole(high), :whole(high.checked_sub(1) else return [])]
+      if high > 0 { return :whole(0) }
+      if @has(:whole(high)) { :whole(high) } else { :whole(try high.checked_sub(1)) }
     }
     (:real(low), :real(high)) => {
-      middle = max(low, -F64.max_value()) / 2.0 + min(high, F64.max_value()) / 2.0
-      guesses: List<F64> = if high <= 0.0 {
-        [0.0, high, high.ceil() - 1.0, middle]
-      } else {
-        [0.0, low, low.floor() + 1.0, middle]
-      }
-
-      guesses.filter_map(x => Real.of(x).map(real => Number.real(real)))
+      if @has(:real(0.0)) { return :real(0.0) }
+      (near, sign) = if high <= 0.0 { (high, -1.0) } else { (low, 1.0) }
+      if @has(:real(near)) { return :real(near) }
+      size = roundest_above(near.abs(), x => Real.of(sign * x) is some(y) and @has(:real(y)))
+        else near.abs().nextafter(F64.infinity())
+      :real(try Real.of(sign * size))
     }
     else => panic("a range's ends are of one kind")
   }
+}
+
+// Tries the next whole number, then the next tenth and so on, until one fits. Whole numbers that
+// are too large to tell apart start at their first digit instead.
+fn roundest_above(limit: F64, fits: fn(F64) -> Bool) -> F64? {
+  (digits, exponent) = try limit.decimal_digits()
+  first_place = if limit < 1e15 { 0 } else { exponent + "{digits}".size - 1 }
+  for place in reverse last_place..=first_place {
+    units = if digits == 0 {
+      0
+    } else if place <= exponent {
+      try digits.checked_mul(try 10.checked_pow(exponent - place))
+    } else if 10.checked_pow(place - exponent) is some(unit) {
+      digits / unit
+    } else {
+      0  // The unit is larger than any Int, and so than the digits.
+    }
+
+    next = F64.from_decimal(try units.checked_add(1), place)
+    if next.is_finite() and fits(next) { return next }
+  }
+
+  none
 }

@@ -34,11 +34,14 @@ test "a real example is a round number if there is one" {
   expect Range.onward(after(:real(2.5))).example() == :real(3.0)
   expect Range.up_to(after(:real(-2.5))).example() == :real(-2.5)
   expect Range.up_to(before(:real(-2.5))).example() == :real(-3.0)
-  expect between(after(:real(2.25)), before(:real(2.75))).example() == :real(2.5)
+  expect between(after(:real(2.25)), before(:real(2.75))).example() == :real(2.3)
 }
 
 test "a real example is only infinite if it has to be" {
   expect Range.onward(after(:real(1e300))).example() is some(:real(x)) and x.is_finite()
   expect Range.up_to(before(:real(-1e300))).example() is some(:real(y)) and y.is_finite()
   expect Range.onward(after(:real(F64.max_value()))).example() == :real(F64.infinity())
+  expect Range.up_to(before(:real(-1.7e308))).example() == :real(-1.71e308)
+  last = F64.max_value().nextafter(0.0)
+  expect Range.up_to(before(:real(-last))).example() == :real(-F64.max_value())
 }
