@@ -38,14 +38,14 @@ fn code(i: Int) -> Condition { :one_of(["code {i}"]) }
 
 fn follow_up(limit: Int) -> Tree<Int> { ask("y", rising(limit), :no, leaf(0), leaf(1)) }
 
-// Asks about a new field each time, and has one outcome if any of them is set.
-fn checklist(length: Int) -> Tree<Int> {
-  var tree = leaf(0)
-  for i in 0..length { tree = ask("flag {i}", :one_of(["set"]), :no, leaf(1), tree) }
+// Asks about a new field each time, and goes to one branch if any of them is set.
+fn checklist(length: Int, if_set: Tree<Int>) -> Tree<Int> {
+  var tree = leaf(-1)
+  for i in 0..length { tree = ask("flag {i}", :one_of(["set"]), :no, if_set, tree) }
   tree
 }
 
-fn check(name: Str, tree: Tree<Int>, expected_tests: Int?) {
+fn check(name: Str, tree: Tree<Int>, expected_tests: Int?) -> ignorable Duration {
   start = Clock.monotonic()
   result = simplify(tree)
   time = Clock.monotonic() - start
@@ -57,6 +57,8 @@ fn check(name: Str, tree: Tree<Int>, expected_tests: Int?) {
     if tree.decide(example.input) != example.outcome { panic("an outcome has changed") }
     if result.tree.decide(example.input) != example.outcome { panic("an example is wrong") }
   }
+
+  time
 }
 
 fn main() {
@@ -71,5 +73,8 @@ fn main() {
   check("a chain of categories", chain(n, code, i => leaf(i % 10)), 10)
   check("a chain of distinct categories", chain(n, code, i => leaf(i)), n)
   check("a chain of categories with follow-ups", chain(n, code, i => follow_up(i)), 2 * n)
-  check("a checklist", checklist(n), n)
+  plain = check("a checklist", checklist(n, leaf(1)), n)
+  if check("a checklist with a follow-up", checklist(n, follow_up(0)), 2 * n) > plain * 20 {
+    panic("a follow-up makes a checklist far slower")
+  }
 }
