@@ -1,0 +1,77 @@
+// Checks that time grows with no more than the square of a chain's length, whatever its shape.
+
+import ../decisions { Condition, Side, Tree, ask, leaf, simplify }
+
+type Fields = one_field | two_fields | new_fields
+type Tests = ranges | categories
+type Branches = distinct_leaves | paired_leaves | one_follow_up | distinct_follow_ups
+
+// Each test sends a few values to a branch of its own, and the rest to the side that goes on.
+fn chain(length: Int, fields: Fields, tests: Tests, onward: Side, branches: Branches) -> Tree<Int> {
+  var tree = leaf(-1)
+  for i in reverse 0..length {
+    field = match fields {
+      :one_field => "x"
+      :two_fields => "x{i % 2}"
+      :new_fields => "x{i}"
+    }
+
+    condition: Condition = match (tests, onward) {
+      (:ranges, :yes) => :at_least(:whole(i))
+      (:ranges, :no) => :below(:whole(i))
+      (:categories, :yes) => :none_of(["code {i}"])
+      (:categories, :no) => :one_of(["code {i}"])
+    }
+
+    branch = match branches {
+      :distinct_leaves => leaf(i)
+      :paired_leaves => leaf(i / 2)
+      :one_follow_up => follow_up(1)
+      :distinct_follow_ups => follow_up(i + 1)
+    }
+
+    (yes, no) = if onward == :yes { (tree, branch) } else { (branch, tree) }
+    tree = ask(field, condition, missing: onward, yes, no)
+  }
+
+  tree
+}
+
+fn follow_up(outcome: Int) -> Tree<Int> { ask("y", :below(:whole(0)), :no, leaf(0), leaf(outcome)) }
+
+fn time_of(tree: Tree<Int>) -> Duration {
+  start = Clock.monotonic()
+  _ = simplify(tree) catch e { panic("{e}") }
+  Clock.monotonic() - start
+}
+
+// Eight times the length takes 64 times as long by the square, and 512 times by the cube. A busy
+// machine may slow one run, so there are three tries.
+fn grows_gently(name: Str, tree_of: fn(Int) -> Tree<Int>) -> Bool {
+  for _ in 0..3 {
+    (short, long) = (time_of(tree_of(100)), time_of(tree_of(800)))
+    Console.print("{name}: {short}, then {long}")
+    if long <= short * 200 { return true }
+  }
+
+  Log.line("too slow: {name}")
+  false
+}
+
+fn main() -> u8 {
+  var too_slow = 0
+  for fields in Fields.all {
+    for tests in Tests.all {
+      for onward in Side.all {
+        for branches in Branches.all {
+          name = "{fields}, {tests}, on by {onward}, {branches}"
+          if not grows_gently(name, length => chain(length, fields, tests, onward, branches)) {
+            too_slow += 1
+          }
+        }
+      }
+    }
+  }
+
+  if too_slow == 0 { 0 } else { 1 }
+}
