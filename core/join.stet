@@ -162,7 +162,7 @@ fn covers<Outcome: Owned + Equal>(
   // be slow at each test of a long list such as "refuse if any of these is set".
   if keeper.tree is :leaf(_) and other.tree is :split(_) { return false }
 
-  can_stand_in(keeper.tree, other.tree, (copy known).given(field, copy other.values), slack)
+  can_stand_in(keeper.tree, other.tree, known.given(field, other.values), slack)
 }
 
 // Tries keeping each exit, and prefers the way that leaves fewer tests, and then the one that

@@ -20,6 +20,14 @@ pub spec fn Known.allows(self, field: Text, value: Value?) -> Bool {
   if @fields.get(field) is some(values) { values.has(value) } else { true }
 }
 
+pub spec fn Known.allows_all_of(self, other: Known) -> Bool {
+  every field: Text {
+    every value: Value? {
+      if other.allows(field, value) { @allows(field, value) }
+    }
+  }
+}
+
 // It's none for a field that the path hasn't asked about.
 pub spec fn Known.kind_of(self, field: Text) -> Kind? { (try @fields.get(field)).kind() }
 
@@ -92,18 +100,25 @@ pub fn Known.values_of(self, field: Str, kind: Kind) -> ValueSet {
 }
 
 // Replaces what's known of one field.
-pub fn Known.given(take self, field: Str, take values: ValueSet) -> Known {
+pub fn Known.set(edit self, field: Str, take values: ValueSet) {
   require not values.is_empty()
+
+  @fields[field] = Frozen.of(values)
+}
+
+// Like `set`, but on a copy.
+pub fn Known.given(self, field: Str, values: ValueSet) -> Known {
   claim every input: Input {
-    if (old self).has(input) and (old values).has(input.get(field)) { result.has(input) }
+    if @has(input) and values.has(input.get(field)) { result.has(input) }
   }
 
-  _ = @fields.swap_remove(field)
-  @with_values(field, values)
+  var narrowed = copy self
+  narrowed.set(field, values)
+  narrowed
 }
 
 // Takes out what's known of one field.
-fn Known.forget(edit self, field: Str, kind: Kind) -> ValueSet {
+pub fn Known.forget(edit self, field: Str, kind: Kind) -> ValueSet {
   claim not @fields.has(field) and not result.is_empty()
   claim every input: Input {
     (old self).has(input) == (@has(input) and result.has(input.get(field)))

@@ -54,6 +54,20 @@ pub fn Range.intersection(self, other: Range) -> Range {
   }
 }
 
+// Both ranges, and any numbers between them.
+pub fn Range.span(self, other: Range) -> Range {
+  require @from.limit.kind() == other.from.limit.kind()
+  claim result.from.limit.kind() == @from.limit.kind()
+  claim every number: Number {
+    if @has(number) or other.has(number) { result.has(number) }
+  }
+
+  Range {
+    from: if @from.is_before(other.from) { @from } else { other.from },
+    to: if other.to.is_before(@to) { @to } else { other.to },
+  }
+}
+
 // Returns none if the range is empty, as it also is between two neighboring numbers.
 pub fn Range.least(self) -> Number? {
   claim if result is some(number) { @has(number) }

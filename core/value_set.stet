@@ -117,6 +117,28 @@ fn Present.take_out(edit self, names: [Text]) -> Present {
   :only(taken)
 }
 
+// Undoes a split. Like that, it only visits the categories that the test listed.
+fn Present.joined_to(take self, take other: Present) -> Present {
+  require @kind() == other.kind()
+  claim result.kind() == (old self).kind()
+  claim every value: Value {
+    if (old self).has(value) or (old other).has(value) { result.has(value) }
+  }
+
+  match (take self, take other) {
+    (:numbers(first), :numbers(second)) => :numbers(first.span(second))
+    (:only(first), :only(second)) => {
+      :only(if first.size < second.size { second.union(first) } else { first.union(second) })
+    }
+    (:only(listed), :except(others)) | (:except(others), :only(listed)) => {
+      var excluded = take others
+      for name in listed { excluded.swap_remove(name) }
+      :except(excluded)
+    }
+    else => panic("these aren't the two sides of a split")
+  }
+}
+
 fn Present.example(self) -> Value? {
   claim (result is none) == @is_empty()
   claim if result is some(value) { @has(value) and value.kind() == @kind() }
@@ -187,6 +209,16 @@ pub fn ValueSet.split(take self, test: Test) -> (ValueSet, ValueSet) {
     ValueSet { present: yes, has_missing: has_missing and test.missing == :yes },
     ValueSet { present: no, has_missing: has_missing and test.missing == :no },
   )
+}
+
+// Puts the two sides of a split together again.
+pub fn ValueSet.joined_to(take self, take other: ValueSet) -> ValueSet {
+  claim every value: Value? {
+    if (old self).has(value) or (old other).has(value) { result.has(value) }
+  }
+
+  has_missing = @has_missing or other.has_missing
+  ValueSet { present: (take @present).joined_to(take other.present), has_missing }
 }
 
 // Returns the values that the test sends to this side, and then the rest.

@@ -1,3 +1,5 @@
+import ../tests/model { Field, random_tree, tests_of, values_of }
+
 fn test_of(condition: Condition, missing: Side) -> Test {
   Test { label: "", field: "x", condition, missing }
 }
@@ -38,4 +40,16 @@ test "a test of absence leaves only missing values for its yes branch" {
 test "a category is made up if no test names one" {
   (_, rest) = ValueSet.all(:category).split(test_of(:one_of(["other", "other 2"]), :no))
   expect rest.example() == :category("other 3")
+}
+
+test "the two sides of a split join to the same values again" (seed: u64) {
+  field = each(Field.all)
+  var values = ValueSet.all(values_of(field)[0].kind())
+  for test in tests_of(random_tree(seed, [field])) {
+    (yes, no) = values.split(test)
+    joined = yes.joined_to(no)
+    expect joined.has(none) == values.has(none)
+    expect values_of(field).all(value => joined.has(value) == values.has(value))
+    values = if yes.is_empty() { no } else { yes }
+  }
 }
