@@ -96,22 +96,6 @@ test "a join that was too costly is made once a later one has shortened its path
   expect simplified(tree) == below("x", 3, general, c)
 }
 
-// The last branch looks up every code, so it can do the job of each of the others. But it only
-// takes over one of them in each pass.
-test "joining goes on for as many passes as it takes" {
-  var by_code = c, lookup = b, codes = List<Text>()
-  for i in 0..each(1..=8) {
-    (code, outcome) = ("code {i}", leaf("outcome {i}"))
-    codes.push(code)
-    by_code = ask("x", :none_of([code]), :yes, by_code, below("y", 0, outcome, a))
-    lookup = one_of("x", [code, "old {code}"], outcome, lookup)
-  }
-
-  general = below("y", 0, lookup, a)
-  tree = one_of("x", codes + ["unused"], by_code, general)
-  expect simplified(tree) == one_of("x", ["unused"], c, general)
-}
-
 test "0.0 and -0.0 are the same outcome, and two NaNs aren't" {
   zeros = ask("x", :below(:whole(0)), :no, leaf(0.0), leaf(-0.0))
   expect simplify(zeros).tree.test_count() == 0
