@@ -37,6 +37,23 @@ fn chain(length: Int, fields: Fields, tests: Tests, onward: Side, branches: Bran
   tree
 }
 
+// One branch looks up each code and its old name, so it can do the job of every branch of a chain.
+fn takeover(length: Int, general_side: Side, onward: Side) -> Tree<Int> {
+  var lookup = leaf(-1)
+  for i in reverse 0..length {
+    lookup = ask("x", :one_of(["code {i}", "old code {i}"]), :no, leaf(i + 1), lookup)
+  }
+
+  general = ask("y", :below(:whole(0)), :no, leaf(0), lookup)
+  by_code = chain(length, :one_field, :categories, onward, :distinct_follow_ups)
+  codes = List.filled_by(length + 1, i => "code {i}")
+  if general_side == :yes {
+    ask("x", :none_of(codes), :yes, general, by_code)
+  } else {
+    ask("x", :one_of(codes), :no, by_code, general)
+  }
+}
+
 fn follow_up(outcome: Int) -> Tree<Int> { ask("y", :below(:whole(0)), :no, leaf(0), leaf(outcome)) }
 
 fn time_of(tree: Tree<Int>) -> Duration {
@@ -70,6 +87,13 @@ fn main() -> u8 {
           }
         }
       }
+    }
+  }
+
+  for side in Side.all {
+    for onward in Side.all {
+      name = "a takeover by the {side} branch, on by {onward}"
+      if not grows_gently(name, length => takeover(length, side, onward)) { too_slow += 1 }
     }
   }
 
