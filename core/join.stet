@@ -90,27 +90,37 @@ fn join_run<Outcome: Owned + Copy + Equal>(
 
   var joined = run, kept = List<Size>()
   for at, exit in exits {
-    // A range can only join the one before it. Categories and missing values can join any exit.
-    start = if exit.member?.number() is none { 0 } else { max(kept.size - 1, 0) }
-    var is_merged = false
-    for slot in start..kept.size {
-      earlier = exits[kept[slot]]
-      if not look_alike(earlier, exit, field, known) { continue }
+    var is_kept = true
+    for partner in partners(exit, exits, kept, field, known) {
+      earlier = exits[partner]
       merged = best_merge(joined, known, earlier.member, exit.member) else continue
 
-      is_earlier_dropped = merged.dropped.values.has(earlier.member)
-      keeper = if is_earlier_dropped { exit.member } else { earlier.member }
+      is_kept = merged.dropped.values.has(earlier.member)
+      keeper = if is_kept { exit.member } else { earlier.member }
       report(merged, branch_to_exit(joined, keeper), edit removals)
-      if is_earlier_dropped { kept[slot] = at }
       joined = merged.run
-      is_merged = true
-      break
+      if not is_kept { break }
+      _ = kept.remove(kept.find_last_where(other => other == partner) else panic("it was kept"))
     }
 
-    if not is_merged { kept.push(at) }
+    if is_kept { kept.push(at) }
   }
 
   joined
+}
+
+// Picks the kept exits that this one might join. The deepest come first, since dropping one
+// shortens the paths below it, which leaves those less room to move.
+fn partners<Outcome: Owned + Equal>(
+  exit: Exit<Outcome>,
+  exits: [Exit<Outcome>],
+  kept: [Size],
+  field: Str,
+  known: Known,
+) -> List<Size> {
+  // A range can only join the one before it. Categories and missing values can join any exit.
+  near = if exit.member?.number() is none { kept } else { kept.last_items(1) }
+  near.filter(at => look_alike(exits[at], exit, field, known)).sorted_by(at => -exits[at].depth)
 }
 
 fn list_exits<Outcome: Owned + Copy>(
