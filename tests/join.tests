@@ -16,6 +16,12 @@ test "branches are joined if they only differ in how they're written" {
   expect simplified(below("x", 10, below("y", 0, a, b), mirrored)) == below("y", 0, a, b)
 }
 
+test "copies of a branch are joined, even if each has a test that its own range settles" {
+  twin = below("y", 0, below("x", 5, a, b), below("x", 15, b, c))
+  expect simplified(below("x", 10, twin, twin)) == twin
+  expect simplified(below("x", 10, twin, below("x", 20, twin, a))) == below("x", 20, twin, a)
+}
+
 test "a join leaves the other tests as they were written, if it can" {
   tree = below("x", 10, a, below("x", 20, a, b))
   expect reasons(tree) == [
