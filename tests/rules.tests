@@ -1,6 +1,6 @@
 // The package's rules, tried on random trees with every input that those can tell apart.
 
-import decisions { simplify }
+import decisions { Tree, ask, leaf, simplify }
 import ./joinable { runs_of, try_join }
 import ./model { Field, every_input, field_mixes, random_tree, routes_to_leaves, tests_of, walk }
 
@@ -69,5 +69,33 @@ test "a tree of one ordered field ends with a leaf for each stretch of one outco
     // This leaves out a leaf that's only for missing values.
     smaller = simplify(tree).tree
     expect Set.of(inputs.map(input => walk(smaller, input).route)).size == stretches.size
+  }
+}
+
+// The answer is known from the run that the copies are pasted into, and not from the result.
+test "one copy of a block is left for each stretch of numbers, or for all categories" (
+  run_seed: u64,
+  block_seed: u64,
+) {
+  fields = each(field_mixes)
+  field = each(fields)
+  run = random_tree(run_seed, [field])
+  smaller = simplify(pasted(random_tree(block_seed, fields), run)).tree
+
+  inputs = every_input([field]).filter(input => input.has(field.name))
+  var blocks = inputs.map(input => walk(run, input).outcome)
+  if field is :category | :code { blocks.sort() }
+  blocks.dedup()
+  expect Set.of(inputs.map(input => walk(smaller, input).route)).size == blocks.size
+}
+
+// Replaces each leaf by the block, behind a test that gives any other input the leaf's outcome.
+fn pasted(block: Tree<Int>, run: Tree<Int>) -> Tree<Int> {
+  match run {
+    :leaf(outcome) => ask("gate", :one_of(["open"]), :no, block, leaf(-1 - outcome))
+    :split(node) => {
+      test = node.test
+      ask(test.field, test.condition, test.missing, pasted(block, node.yes), pasted(block, node.no))
+    }
   }
 }
