@@ -28,7 +28,9 @@
   that needs fewer tests rewritten, and then the lower range or, for categories, the earlier branch. A
   branch that's only for missing numbers counts as the highest range.
 - A test is only rewritten by a join, and then only with limits and categories that the tree already had.
-- Settled tests are reported first, from the top down, and then joins. A removal shows its test as it
-  was at that moment, which may be after an earlier join rewrote it.
+- Settled tests are reported from the top down, and then joins. But if a branch asks about its field
+  again further down, a join to or from it is tried before the settled tests inside it are removed.
+- A removal shows its test as it was at that moment, which may be after an earlier join rewrote it. The
+  same goes for the tests that its reason names.
 - Of the tests that share a label, the first that the tree shows keeps it. A position is added as often as
   it takes to make a label that no test has, so tests labeled "" and "#1" become "#1#1" and "#1".

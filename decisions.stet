@@ -2,6 +2,7 @@
 
 pub module
 
+import ./core/descend { descend }
 import ./core/join
 import ./core/labels
 import ./core/prune as pruning
@@ -116,7 +117,7 @@ pub fn simplify<Outcome: Owned + Copy + Equal>(tree: Tree<Outcome>) -> Simplifie
   labeled = labels.with_unique_labels(tree)
 
   var removals = List<Removal>()
-  (pruned, _) = pruning.prune(labeled, edit removals)
+  pruned = descend(labeled, edit removals)
   joined = join.join_branches(pruned, edit removals)
 
   // Joining settles no test, so this is only for the examples of the leaves that are left.

@@ -63,16 +63,26 @@ fn join_below<Outcome: Owned + Copy + Equal>(
   yes = join_below(node.yes, if_yes, field, edit removals)
   no = join_below(node.no, if_no, field, edit removals)
   run = split(node.test, yes, no)
-  join_run(run, node.test, known_for_run else return run, edit removals)
+  join_run(run, node.test, known_for_run else return run, :every_pair, edit removals)
 }
 
-// An exit as it was before any of its run's merges.
-data Exit<Outcome: Owned> { tree: Tree<Outcome>, values: ValueSet, member: Value?, depth: Int }
+// An exit as it was before any of its run's merges. A pair is only tried if one of them is due.
+data Exit<Outcome: Owned> {
+  tree: Tree<Outcome>,
+  values: ValueSet,
+  member: Value?,
+  depth: Int,
+  is_due: Bool,
+}
 
-fn join_run<Outcome: Owned + Copy + Equal>(
+// Which pairs of exits to try. An exit is *asking again* if it tests the run's field further down.
+pub type Pairs = every_pair | asking_again
+
+pub fn join_run<Outcome: Owned + Copy + Equal>(
   run: Tree<Outcome>,
   first: Test,
   known: Known,
+  pairs: Pairs,
   edit removals: List<Removal>,
 ) -> Tree<Outcome> {
   claim every input: Input {
@@ -85,7 +95,7 @@ fn join_run<Outcome: Owned + Copy + Equal>(
 
   field = first.field
   var exits = List<Exit<Outcome>>()
-  list_exits(run, field, known.values_of(field, first.condition.kind()), 0, edit exits)
+  list_exits(run, field, known.values_of(field, first.condition.kind()), 0, pairs, edit exits)
   exits.sort_with(comes_before)
 
   var joined = run, kept = List<Size>()
@@ -128,15 +138,17 @@ fn list_exits<Outcome: Owned + Copy>(
   field: Str,
   take values: ValueSet,
   depth: Int,
+  pairs: Pairs,
   edit exits: List<Exit<Outcome>>,
 ) {
   if run is :split(node) and node.test.field == field {
     (yes, no) = values.split(node.test)
-    list_exits(node.yes, field, yes, depth + 1, edit exits)
-    list_exits(node.no, field, no, depth + 1, edit exits)
+    list_exits(node.yes, field, yes, depth + 1, pairs, edit exits)
+    list_exits(node.no, field, no, depth + 1, pairs, edit exits)
   } else {
     member = values.example()
-    exits.push(Exit { tree: run, values, member, depth })
+    is_due = pairs == :every_pair or run.has_test_of(field)
+    exits.push(Exit { tree: run, values, member, depth, is_due })
   }
 }
 
@@ -154,6 +166,7 @@ fn look_alike<Outcome: Owned + Equal>(
   field: Str,
   known: Known,
 ) -> Bool {
+  if not a.is_due and not b.is_due { return false }
   if (a.tree, b.tree) is (:leaf(first), :leaf(second)) { return first == second }
 
   // This is the most that either could gain by moving to the other's place.

@@ -2,7 +2,7 @@
 
 import ./known { Known }
 import ./removal { Branch, Removal, report_all, reports_the_difference }
-import ./tree { Side, Test, Tree, split }
+import ./tree { Side, Split, Test, Tree, split }
 import ./value { Input, Value }
 import ./value_set { ValueSet }
 
@@ -20,15 +20,23 @@ pub fn prune<Outcome: Owned + Copy + Equal>(
 }
 
 // An answer on the way to the test that's being looked at.
-data Step { test: Test, side: Side }
+pub data Step { test: Test, side: Side }
 
-spec fn Step.allows(self, field: Text, value: Value?) -> Bool {
+pub spec fn Step.allows(self, field: Text, value: Value?) -> Bool {
   @test.field != field or @test.answer(value) == @side
 }
 
 spec fn Step.branch(self) -> Branch { Branch { label: @test.label, side: @side } }
 
-// `known` is what the answers in `path` have shown.
+// Whether the answers in `path` are enough to show all that's `known`.
+pub spec fn shows(path: [Step], known: Known) -> Bool {
+  every field: Text {
+    every value: Value? {
+      if every step in path { step.allows(field, value) } { known.allows(field, value) }
+    }
+  }
+}
+
 fn prune_below<Outcome: Owned + Copy + Equal>(
   tree: Tree<Outcome>,
   take known: Known,
@@ -36,11 +44,7 @@ fn prune_below<Outcome: Owned + Copy + Equal>(
   edit removals: List<Removal>,
   edit examples: List<Example<Outcome>>,
 ) -> Tree<Outcome> {
-  proved require every field: Text {
-    every value: Value? {
-      if every step in path { step.allows(field, value) } { known.allows(field, value) }
-    }
-  }
+  proved require shows(path, known)
 
   spec first = old examples.size
 
@@ -72,10 +76,7 @@ fn prune_below<Outcome: Owned + Copy + Equal>(
     }
     :split(node) => match known.fork(node.test) {
       :settled(answer, same) => {
-        because = causes(node.test, answer, path)
-        removals.push(Removal { test: node.test, reason: :settled(answer, because) })
-        dead = Branch { label: node.test.label, side: answer.other() }
-        report_all(node.branch(dead.side), :unreachable(dead), edit removals)
+        report_settled(node, answer, path, edit removals)
         prune_below(node.branch(answer), same, edit path, edit removals, edit examples)
       }
       :open(if_yes, if_no) => {
@@ -88,6 +89,25 @@ fn prune_below<Outcome: Owned + Copy + Equal>(
       }
     }
   }
+}
+
+// Reports a settled test, and the tests of the branch that no input takes.
+pub fn report_settled<Outcome: Owned>(
+  node: Split<Outcome>,
+  answer: Side,
+  path: [Step],
+  edit removals: List<Removal>,
+) {
+  proved require every value: Value? {
+    if every step in path { step.allows(node.test.field, value) } {
+      node.test.answer(value) == answer
+    }
+  }
+
+  because = causes(node.test, answer, path)
+  removals.push(Removal { test: node.test, reason: :settled(answer, because) })
+  dead = Branch { label: node.test.label, side: answer.other() }
+  report_all(node.branch(dead.side), :unreachable(dead), edit removals)
 }
 
 // Picks the earlier answers that settle a test. It starts from the values that would get the other

@@ -144,6 +144,11 @@ internal fn Tree.starts_with_test_of(self, field: Str) -> Bool {
   self is :split(node) and node.test.field == field
 }
 
+internal fn Tree.has_test_of(self, field: Str) -> Bool {
+  :split(node) = self else return false
+  node.test.field == field or node.yes.has_test_of(field) or node.no.has_test_of(field)
+}
+
 // Follows the tests down to a leaf, and returns its outcome. It fails if one of those tests meets a
 // value of another kind, since any answer would be a guess.
 pub fn Tree.decide<Outcome: Owned + Copy>(self, input: Input) -> Outcome fails WrongKind {

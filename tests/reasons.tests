@@ -1,4 +1,4 @@
-import decisions { Branch, Input, Reason, Removal, ask, leaf, simplify }
+import decisions { Branch, Input, Reason, Removal, Side, Test, Tree, ask, leaf, simplify }
 import ./builders { a, b, below, c, one_of, reasons }
 import ./model {
   Field, every_input, field_mixes, random_tree, routes_to_leaves, side_of, subtree, takes, tests_of,
@@ -85,6 +85,7 @@ test "each reason is true of the original tree" (seed: u64) {
   tests = Map.of(tests_of(tree), test => (test.label, test))
   routes = routes_to_leaves(tree)
   taken = Set.of(inputs.flat_map(input => walk(tree, input).route))
+  var reworded = Set<Text>()
   for removal in result.removals {
     label = removal.test.label
     route =
@@ -93,19 +94,31 @@ test "each reason is true of the original tree" (seed: u64) {
     match removal.reason {
       :settled(answer, because) => {
         expect because.all(branch => above.has(branch))
-        for input in inputs {
-          if because.all(branch => side_of(tests[branch.label], input) == branch.side) {
-            expect side_of(removal.test, input) == answer
-          }
+
+        // An answer to a test that a join has rewritten is about its new wording.
+        if not because.any(branch => reworded.has(branch.label)) {
+          check_settled(tree, removal.test, answer, because, inputs)
         }
       }
       :unreachable(under) => expect above.has(under) and not taken.has(under)
-      :joined(_, into, _) => expect tests.has(into.label)
+      :joined(_, into, rewritten) => {
+        expect tests.has(into.label)
+        reworded.extend(rewritten)
+      }
       :redundant(under) => expect result.removals.any(other => {
         other.test.label == under.label
           and other.reason is :joined(side, _, _)
           and side == under.side
       })
+    }
+  }
+}
+
+fn check_settled(tree: Tree<Int>, test: Test, answer: Side, because: [Branch], inputs: [Input]) {
+  tests = Map.of(tests_of(tree), each => (each.label, each))
+  for input in inputs {
+    if because.all(branch => side_of(tests[branch.label], input) == branch.side) {
+      expect side_of(test, input) == answer
     }
   }
 }
@@ -140,6 +153,9 @@ test "each reason is true of the tree as it was at that moment" (seed: u64) {
       check_join(change, into, rewritten, inputs)
       :redundant(under)
     } else {
+      :settled(answer, because) = change.removal.reason else panic("it's one of the two")
+      expect because.all(branch => change.dropped.has(branch) and branch != under)
+      check_settled(change.before, change.removal.test, answer, because, inputs)
       expect not inputs.any(input => takes(change.before, change.dropped, input))
       :unreachable(under)
     }
@@ -182,13 +198,21 @@ fn check_join(change: Change, into: Branch, rewritten: [Text], inputs: [Input]) 
   expect rewritten == in_the_way.map(step => step.label)
 }
 
-test "settled tests are reported first, from the top down" (seed: u64) {
+test "settled tests are reported from the top down, and before most joins" (seed: u64) {
   fields = each(field_mixes)
-  tree = random_tree(seed, fields)
-  removals = simplify(tree).removals
-  first_join = removals.find_where(removal => removal.reason is :joined(..)) else removals.size
-  expect removals[first_join..].all(removal => removal.reason is :joined(..) | :redundant(_))
-
-  settled = removals.filter(removal => removal.reason is :settled(..)).map(removal => removal.test)
-  expect settled == tests_of(tree).filter(test => settled.has(test))
+  changes = replay(random_tree(seed, fields), every_input(fields))
+  var still_to_settle = Set<Text>()
+  for change in reverse changes {
+    test = change.removal.test
+    if change.removal.reason is :joined(_, into, _) {
+      // Only a branch that asks about the field again has to be joined before it's pruned.
+      below_both = [change.dropped, route_along(change.before, into)].flat_map(
+        route => tests_of(subtree(change.before, route))
+      )
+      expect still_to_settle.is_empty() or below_both.any(other => other.field == test.field)
+    } else {
+      expect not change.dropped.any(step => still_to_settle.has(step.label))
+      still_to_settle.add(test.label)
+    }
+  }
 }

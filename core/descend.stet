@@ -1,0 +1,96 @@
+// The first pass, which goes down the tree a run at a time. merge.stet says what a run is.
+//
+// Two exits that are copies of each other stop being alike once each has lost the tests that its
+// own values settle. So a run's exits that ask about its field again get their chance to be joined
+// before they're pruned.
+
+import ./join { join_run }
+import ./known { Known }
+import ./prune { Step, report_settled, shows }
+import ./removal { Removal, reports_the_difference }
+import ./tree { Tree, split }
+import ./value { Input }
+
+// Returns the tree without its settled tests.
+pub fn descend<Outcome: Owned + Copy + Equal>(
+  tree: Tree<Outcome>,
+  edit removals: List<Removal>,
+) -> Tree<Outcome> {
+  var path = List<Step>()
+  descend_below(tree, Known.nothing(), none, edit path, edit removals)
+}
+
+// `run_field` is the field of the last run that was handled.
+// allow(may-not-terminate): a run is handled once, and the next call goes down it or is for a
+// smaller tree.
+fn descend_below<Outcome: Owned + Copy + Equal>(
+  tree: Tree<Outcome>,
+  take known: Known,
+  run_field: Str?,
+  edit path: List<Step>,
+  edit removals: List<Removal>,
+) -> Tree<Outcome> {
+  proved require shows(path, known)
+  claim identical(path, old path)
+  claim every input: Input {
+    if (old known).has(input) { result.stands_in_for(tree, input, 0) }
+  }
+
+  claim result.asks_no_more_than(tree)
+  claim removals.size - old removals.size == tree.tests() - result.tests() >= 0
+  claim reports_the_difference(old removals, removals, tree, result)
+
+  :split(node) = tree else return tree
+  if run_field != node.test.field {
+    run = prune_run(tree, copy known, none, edit path, edit removals)
+    :split(first) = run else return run
+    joined = join_run(run, first.test, known, :asking_again, edit removals)
+    return descend_below(joined, known, first.test.field, edit path, edit removals)
+  }
+
+  :open(if_yes, if_no) = known.fork(node.test) else panic("the run has been pruned")
+  path.push(Step { test: node.test, side: :yes })
+  yes = descend_below(node.yes, if_yes, run_field, edit path, edit removals)
+  path[path.size - 1].side = :no
+  no = descend_below(node.no, if_no, run_field, edit path, edit removals)
+  _ = path.pop()
+  split(node.test, yes, no)
+}
+
+// Removes settled tests, as far as the first test of another field that isn't settled. The run's
+// field is none until its first test has been found.
+fn prune_run<Outcome: Owned + Copy + Equal>(
+  tree: Tree<Outcome>,
+  take known: Known,
+  run_field: Str?,
+  edit path: List<Step>,
+  edit removals: List<Removal>,
+) -> Tree<Outcome> {
+  proved require shows(path, known)
+  claim identical(path, old path)
+  claim every input: Input {
+    if (old known).has(input) { result.stands_in_for(tree, input, 0) }
+  }
+
+  claim result.asks_no_more_than(tree)
+  claim removals.size - old removals.size == tree.tests() - result.tests() >= 0
+  claim reports_the_difference(old removals, removals, tree, result)
+
+  :split(node) = tree else return tree
+  match known.fork(node.test) {
+    :settled(answer, same) => {
+      report_settled(node, answer, path, edit removals)
+      prune_run(node.branch(answer), same, run_field, edit path, edit removals)
+    }
+    :open(if_yes, if_no) => {
+      field = node.test.field
+      if run_field is not none and run_field != field { return tree }
+      path.push(Step { test: node.test, side: :yes })
+      yes = prune_run(node.yes, if_yes, field, edit path, edit removals)
+      path[path.size - 1].side = :no
+      no = prune_run(node.no, if_no, field, edit path, edit removals)
+      _ = path.pop()
+      split(node.test, yes, no)
+    }
+  }
+}
