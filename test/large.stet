@@ -77,4 +77,10 @@ fn main() {
   if check("a checklist with a follow-up", checklist(n, follow_up(0)), 2 * n) > plain * 20 {
     panic("a follow-up makes a checklist far slower")
   }
+
+  // The longest path that README.md promises. Trying each of its examples would take too long.
+  deep = chain(70_000, rising, i => leaf(i))
+  if simplify(ask("y", rising(0), :no, deep, deep)).tree.test_count() != 70_000 {
+    panic("the deep twins weren't joined")
+  }
 }
