@@ -12,6 +12,10 @@ pub type Known { fields: Map<Text, Frozen<ValueSet>> }
 // Where a test sends the inputs that reach it, and what's known of them there.
 pub type Fork = settled(Side, Known) | open(Known, Known)
 
+// Like a Fork, but an open test's yes branch has been taken, and these values were set aside for
+// no. They're behind a pointer since a deep walk holds one for each test, on the stack.
+pub type Narrowed = settled(Side) | open(Frozen<ValueSet>)
+
 pub spec fn Known.has(self, input: Input) -> Bool {
   every field, values in @fields { values.has(input.get(field)) }
 }
@@ -91,6 +95,41 @@ pub fn Known.fork(take self, test: Test) -> Fork {
   :open(rest.with_values(test.field, yes), rest.with_values(test.field, no))
 }
 
+// Does the job of `fork` without a copy. After an open test, `exchange` moves on to its no branch,
+// and `widen` goes back to what was known before.
+pub fn Known.narrow(edit self, test: Test) -> Narrowed {
+  claim every input: Input {
+    if (old self).has(input) {
+      match result {
+        :settled(answer) => @has(input) and test.passes(input) == (answer == :yes)
+        :open(no) => if test.passes(input) { @has(input) } else { no.has(input.get(test.field)) }
+      }
+    }
+  }
+
+  (yes, no) = @forget(test.field, test.condition.kind()).split(test)
+  if yes.is_empty() {
+    @set(test.field, no)
+    return :settled(:no)
+  }
+
+  @set(test.field, yes)
+  if no.is_empty() { :settled(:yes) } else { :open(Frozen.of(no)) }
+}
+
+// Replaces a field's values, and returns the ones that it had.
+pub fn Known.exchange(edit self, field: Str, take values: Frozen<ValueSet>) -> Frozen<ValueSet> {
+  had = @forget(field, values.kind())
+  @set(field, values.into_owned())
+  Frozen.of(had)
+}
+
+// Gives a field back the values for the other side of the test that last divided it.
+pub fn Known.widen(edit self, field: Str, take values: Frozen<ValueSet>) {
+  had = @forget(field, values.kind())
+  @set(field, had.joined_to(values.into_owned()))
+}
+
 pub fn Known.values_of(self, field: Str, kind: Kind) -> ValueSet {
   claim every input: Input {
     if @has(input) { result.has(input.get(field)) }
@@ -100,7 +139,7 @@ pub fn Known.values_of(self, field: Str, kind: Kind) -> ValueSet {
 }
 
 // Replaces what's known of one field.
-pub fn Known.set(edit self, field: Str, take values: ValueSet) {
+fn Known.set(edit self, field: Str, take values: ValueSet) {
   require not values.is_empty()
 
   @fields[field] = Frozen.of(values)
@@ -118,7 +157,7 @@ pub fn Known.given(self, field: Str, values: ValueSet) -> Known {
 }
 
 // Takes out what's known of one field.
-pub fn Known.forget(edit self, field: Str, kind: Kind) -> ValueSet {
+fn Known.forget(edit self, field: Str, kind: Kind) -> ValueSet {
   claim not @fields.has(field) and not result.is_empty()
   claim every input: Input {
     (old self).has(input) == (@has(input) and result.has(input.get(field)))
