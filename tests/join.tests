@@ -1,4 +1,4 @@
-import decisions { ask, leaf, simplify }
+import decisions { Input, WrongKind, ask, leaf, simplify }
 import ./builders { a, b, below, c, one_of, reasons, simplified }
 
 test "a test whose branches are the same is removed, with one of the copies" {
@@ -20,6 +20,11 @@ test "copies of a branch are joined, even if each has a test that its own range 
   twin = below("y", 0, below("x", 5, a, b), below("x", 15, b, c))
   expect simplified(below("x", 10, twin, twin)) == twin
   expect simplified(below("x", 10, twin, below("x", 20, twin, a))) == below("x", 20, twin, a)
+}
+
+test "a branch takes over before it loses the test that lets it" {
+  general = below("y", 0, below("x", 5, a, b), c)
+  expect simplified(below("x", 5, below("y", 0, a, c), general)) == general
 }
 
 test "a join leaves the other tests as they were written, if it can" {
@@ -70,6 +75,20 @@ test "equivalent branches stay apart if joining them would lengthen a path" {
   r_first = below("r", 0, a, below("q", 0, a, below("p", 0, a, b)))
   tree = below("x", 10, p_first, r_first)
   expect simplified(tree) == tree
+}
+
+// NOTES.md asks the owner about this.
+test "a join can ask an input about a new field, and so refuse a value of the wrong kind" {
+  p_first = below("p", 0, a, below("q", 0, a, b))
+  q_first = below("q", 0, a, below("p", 0, a, b))
+  tree = below("x", 10, p_first, q_first)
+  input: Input = Map.of_pairs([("x", :whole(10)), ("q", :whole(-1)), ("p", :category("n/a"))])
+  expect tree.decide(input) == "A"
+  expect simplified(tree).decide(input) fails WrongKind {
+    field: "p",
+    expected: :whole,
+    found: :category,
+  }
 }
 
 test "a join can expose another" {
