@@ -5,10 +5,22 @@
   tests for "yes" and for "no", a third branch stays, since some other category would reach it.
 - **What does "no path gets longer" compare?** It's taken in its strictest sense: each input meets at
   most as many tests as it did. So two equivalent branches stay apart if joining them would cost some
-  input another test.
+  input another test. A join is judged on the tree as it is by then, so it never gives back a test that
+  an earlier removal saved. The alternative is to compare with the original, which would join a few more
+  branches, such as one that's only for missing numbers.
+- **Does "every input" include one with a value of the wrong kind?** It's assumed not to. A join can ask
+  an input about a field that it wasn't asked about before. If that holds the wrong kind, such as "n/a"
+  for a number, the smaller tree refuses an input that the original decided. It never decides it
+  differently. The alternative is to keep branches apart if they ask their questions in another order.
+- **How long a path has to work?** 70,000 tests is assumed to be enough. At about 100,000 the stack
+  overflows, which is a panic. The alternative is a limit on depth, with a failure that callers can catch.
+- **Are long if-else chains common?** They're assumed not to be, since their time grows with the square of
+  their length (README.md has figures). Less would take a different way to make joins, and for a chain
+  that asks about a new field each time, examples that leave out more fields.
 
 ## Rules that must always hold
-1. Every input gets the outcome that it got before, whichever of its fields are missing.
+1. Every input whose values are of the right kinds gets the outcome that it got before, whichever of its
+   fields are missing. No input gets a different outcome.
 2. No input has to pass more tests than it did before.
 3. The tree never has more tests than it had.
 4. Every leaf that's left comes with an example, and that example reaches it.

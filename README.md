@@ -77,13 +77,15 @@ be the other branch of the removed test itself.
 
 Branches are joined when they hang from consecutive tests of one field, and are for neighboring ranges,
 for categories, or for missing values. They're compared by what they decide, so they needn't be written
-alike. Tests of different fields are never reordered, so the result isn't always the smallest possible.
+alike, and an input may be asked about other fields than before. Tests of different fields are never
+reordered, and a join is never undone for a better one, so the result isn't always the smallest possible.
 
 ## What's proved
 These hold for every tree, with outcomes of type Text, Int or F64. They're claims on `simplify` in
 decisions.stet, and on `decide` in core/tree.stet.
-- Every input gets the same outcome as before, whichever fields are missing. If its values are of the
-  kinds that the original tests for, `decide` doesn't refuse it.
+- Every input gets the same outcome as before, whichever fields are missing, if its values are of the
+  kinds that the original tests for. Any other input may be refused by one tree and decided by the other,
+  but never gets two different outcomes.
 - No input meets more tests than before, and the tree has no more tests than before.
 - Each leaf has one example, which reaches it and has its outcome. So no dead branch is left. `decide`
   accepts the example, on the original tree and on the smaller one.
@@ -113,6 +115,8 @@ tell apart.
 - No two branches are left that could be joined. A tree of one field ends with one leaf for each outcome,
   or for each stretch of numbers with one outcome, and one more if missing numbers can't be joined.
   Simplifying a result again changes nothing.
+- Of the copies of a block that hang from consecutive tests of one field, one is left for each stretch of
+  numbers, or for all the categories, even if the block asks about that field again.
 - Each join keeps the branch that NOTES.md says, and writes no new limit or category.
 - An example has only the fields that its path asks about, with plain values.
 
@@ -122,6 +126,7 @@ How a new label is spelled, which of two tests keeps a label that they share, wh
 ## Size
 A random tree of a million tests, of which 150,000 stay, takes about 3 seconds and under 1 GB. Time grows
 with the square of the length of an if-else chain, and of the number of branches for one field's
-categories: 2,000 take up to a few seconds, and 10,000 up to a minute. It grows with the cube if one
-branch takes over from many earlier categories: 200 take a second, and 800 nearly a minute. A path can be
-70,000 tests long, but one of 100,000 overflows the stack, which is a panic.
+categories: 2,000 take up to 10 seconds, and 10,000 from a few seconds to a few minutes. test/growth.stet
+checks that growth for 52 shapes of chain. If each test of a chain asks about a new field, its examples
+also take memory by the square: 2 GB for 5,000 tests. A path can be 70,000 tests long, but one of 100,000
+may overflow the stack, which is a panic.
