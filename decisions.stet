@@ -3,6 +3,7 @@
 pub module
 
 import ./core/descend { descend }
+import ./core/explain
 import ./core/join
 import ./core/labels
 import ./core/prune as pruning
@@ -122,6 +123,7 @@ pub fn simplify<Outcome: Owned + Copy + Equal>(tree: Tree<Outcome>) -> Simplifie
 
   // Joining settles no test, so this is only for the examples of the leaves that are left.
   (smallest, examples) = pruning.prune(joined, edit removals)
+  explain.restate(labeled, edit removals)
 
   // The claims about kinds follow from these, and take the prover much longer without them.
   prove smallest.asks_no_more_than(tree)

@@ -4,9 +4,10 @@
 // own values settle. So a run's exits that ask about its field again get their chance to be joined
 // before they're pruned.
 
+import ./explain { Step }
 import ./join { join_run }
 import ./known { Known }
-import ./prune { Step, report_settled, shows }
+import ./prune { report_settled, shows }
 import ./removal { Removal, reports_the_difference }
 import ./tree { Tree, split }
 import ./value { Input }

@@ -1,10 +1,10 @@
 // Removes the tests that earlier answers settle, and finds an example for each leaf that's left.
 
+import ./explain { Step, explain }
 import ./known { Known }
 import ./removal { Branch, Removal, report_all, reports_the_difference }
-import ./tree { Side, Split, Test, Tree, split }
+import ./tree { Side, Split, Tree, split }
 import ./value { Input, Value }
-import ./value_set { ValueSet }
 
 // An input that reaches one leaf, and that leaf's outcome.
 pub data Example<Outcome: Owned> { input: Input, outcome: Outcome }
@@ -18,15 +18,6 @@ pub fn prune<Outcome: Owned + Copy + Equal>(
   pruned = prune_below(tree, Known.nothing(), edit path, edit removals, edit examples)
   (pruned, examples)
 }
-
-// An answer on the way to the test that's being looked at.
-pub data Step { test: Test, side: Side }
-
-pub spec fn Step.allows(self, field: Text, value: Value?) -> Bool {
-  @test.field != field or @test.answer(value) == @side
-}
-
-spec fn Step.branch(self) -> Branch { Branch { label: @test.label, side: @side } }
 
 // Whether the answers in `path` are enough to show all that's `known`.
 pub spec fn shows(path: [Step], known: Known) -> Bool {
@@ -104,61 +95,10 @@ pub fn report_settled<Outcome: Owned>(
     }
   }
 
-  because = causes(node.test, answer, path)
-  removals.push(Removal { test: node.test, reason: :settled(answer, because) })
+  reason = explain(node.test, answer, path) else panic("the test is settled")
+  removals.push(Removal { test: node.test, reason })
   dead = Branch { label: node.test.label, side: answer.other() }
   report_all(node.branch(dead.side), :unreachable(dead), edit removals)
-}
-
-// Picks the earlier answers that settle a test. It starts from the values that would get the other
-// answer, and goes up the path until they're all ruled out, skipping answers that rule out none.
-fn causes(test: Test, answer: Side, path: [Step]) -> List<Branch> {
-  proved require every value: Value? {
-    if every step in path { step.allows(test.field, value) } { test.answer(value) == answer }
-  }
-
-  // The answers that it picks are on the path, and are enough by themselves.
-  claim every branch in result {
-    any step in path { step.branch() == branch }
-  }
-
-  claim every value: Value? {
-    if every step in path {
-      not result.has(step.branch()) or step.allows(test.field, value)
-    } {
-      test.answer(value) == answer
-    }
-  }
-
-  var doubtful = ValueSet.all(test.condition.kind()).split_toward(test, answer.other()).0
-  var found = List<Branch>()
-  for at, step in reverse path {
-    invariant every branch in found {
-      any later in path { later.branch() == branch }
-    }
-
-    invariant every value: Value? {
-      if doubtful.has(value) {
-        test.answer(value) != answer
-          and every i in at..path.size { path[i].allows(test.field, value) }
-      } else {
-        test.answer(value) == answer or any later in path {
-          found.has(later.branch()) and not later.allows(test.field, value)
-        }
-      }
-    }
-
-    if doubtful.is_empty() { break }
-    if step.test.field != test.field { continue }
-    (left, ruled_out) = doubtful.split_toward(step.test, step.side)
-    if not ruled_out.is_empty() {
-      found.push(Branch { label: step.test.label, side: step.side })
-    }
-
-    doubtful = left
-  }
-
-  found.reversed()
 }
 
 pub spec fn Example.reaches(self, tree: Tree<Outcome>, leaf: Int) -> Bool {

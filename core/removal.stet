@@ -9,6 +9,7 @@ pub data Branch { label: Text, side: Side }
 
 pub type Reason =
   // Every input that gets to the test has this answer, since it has taken those earlier branches.
+  // That's true of the tests as the user wrote them.
   | settled(answer: Side, because: List<Branch>)
   // The test is under a branch that no input takes.
   | unreachable(under: Branch)

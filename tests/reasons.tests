@@ -1,8 +1,8 @@
 import decisions { Branch, Input, Reason, Removal, Side, Test, Tree, ask, leaf, simplify }
-import ./builders { a, b, below, c, one_of, reasons }
+import ./builders { a, b, below, c, one_of, reasons, simplified }
 import ./model {
-  Field, every_input, field_mixes, random_tree, routes_to_leaves, side_of, subtree, takes, tests_of,
-  walk,
+  Field, every_input, field_mixes, random_tree, routes_to_leaves, side_of, subtree, takes, test_at,
+  tests_of, walk,
 }
 import ./replay { Change, replay, route_along }
 
@@ -37,6 +37,13 @@ test "a reason names the answer that rules out a missing value" {
 
 test "a test can be settled with no earlier answer" {
   expect reasons(one_of("x", [], a, b)) == ["#1: x in []; the answer is no for every input"]
+}
+
+test "a reason doesn't rest on the wording that a join gave to an earlier test" {
+  block = one_of("member", ["yes"], c, below("age", 65, c, a))
+  tree = below("age", 30, c, below("age", 65, block, block))
+  expect simplified(tree) == below("age", 65, c, one_of("member", ["yes"], c, a))
+  expect reasons(tree).has("#6: age < 65; the answer is always no, since #2 was no")
 }
 
 test "labels are kept, and are made unique where they have to be" {
@@ -85,7 +92,6 @@ test "each reason is true of the original tree" (seed: u64) {
   tests = Map.of(tests_of(tree), test => (test.label, test))
   routes = routes_to_leaves(tree)
   taken = Set.of(inputs.flat_map(input => walk(tree, input).route))
-  var reworded = Set<Text>()
   for removal in result.removals {
     label = removal.test.label
     route =
@@ -94,17 +100,11 @@ test "each reason is true of the original tree" (seed: u64) {
     match removal.reason {
       :settled(answer, because) => {
         expect because.all(branch => above.has(branch))
-
-        // An answer to a test that a join has rewritten is about its new wording.
-        if not because.any(branch => reworded.has(branch.label)) {
-          check_settled(tree, removal.test, answer, because, inputs)
-        }
+        expect removal.test == tests[label]
+        check_settled(tree, removal.test, answer, because, inputs)
       }
       :unreachable(under) => expect above.has(under) and not taken.has(under)
-      :joined(_, into, rewritten) => {
-        expect tests.has(into.label)
-        reworded.extend(rewritten)
-      }
+      :joined(_, into, _) => expect tests.has(into.label)
       :redundant(under) => expect result.removals.any(other => {
         other.test.label == under.label
           and other.reason is :joined(side, _, _)
@@ -147,6 +147,7 @@ test "each reason is true of the tree as it was at that moment" (seed: u64) {
   fields = each(field_mixes)
   tree = random_tree(seed, fields)
   inputs = every_input(fields)
+  written = tests_of(tree)
   for change in replay(tree, inputs) {
     under = change.dropped[change.dropped.size - 1]
     reason: Reason = if change.removal.reason is :joined(_, into, rewritten) {
@@ -154,9 +155,15 @@ test "each reason is true of the tree as it was at that moment" (seed: u64) {
       :redundant(under)
     } else {
       :settled(answer, because) = change.removal.reason else panic("it's one of the two")
-      expect because.all(branch => change.dropped.has(branch) and branch != under)
-      check_settled(change.before, change.removal.test, answer, because, inputs)
       expect not inputs.any(input => takes(change.before, change.dropped, input))
+
+      // Below a test that a join has reworded, the answers may be those of the original tree.
+      above = List.filled_by(change.dropped.size, i => test_at(change.before, change.dropped[..i]))
+      if above.all(test => written.has(test)) {
+        expect because.all(branch => change.dropped.has(branch) and branch != under)
+        check_settled(change.before, change.removal.test, answer, because, inputs)
+      }
+
       :unreachable(under)
     }
 

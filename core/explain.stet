@@ -1,0 +1,119 @@
+// Says why a test is settled.
+
+import ./removal { Branch, Reason, Removal }
+import ./tree { Side, Test, Tree }
+import ./value { Value }
+import ./value_set { ValueSet }
+
+// An answer on the way to the test that's being looked at.
+pub data Step { test: Test, side: Side }
+
+pub spec fn Step.allows(self, field: Text, value: Value?) -> Bool {
+  @test.field != field or @test.answer(value) == @side
+}
+
+spec fn Step.branch(self) -> Branch { Branch { label: @test.label, side: @side } }
+
+// Returns none if the path doesn't settle the test.
+pub fn explain(test: Test, answer: Side, path: [Step]) -> Reason? {
+  :settled(answer, try causes(test, answer, path))
+}
+
+// Picks the earlier answers that settle a test. It starts from the values that would get the other
+// answer, and goes up the path until they're all ruled out, skipping answers that rule out none.
+fn causes(test: Test, answer: Side, path: [Step]) -> List<Branch>? {
+  // It finds some if the whole path is enough.
+  claim if every value: Value? {
+    if every step in path { step.allows(test.field, value) } { test.answer(value) == answer }
+  } {
+    result is not none
+  }
+
+  // The answers that it picks are on the path, and are enough by themselves.
+  claim if result is some(picked) {
+    every branch in picked {
+      any step in path { step.branch() == branch }
+    }
+  }
+
+  claim every value: Value? {
+    if result is some(picked) and every step in path {
+      not picked.has(step.branch()) or step.allows(test.field, value)
+    } {
+      test.answer(value) == answer
+    }
+  }
+
+  var doubtful = ValueSet.all(test.condition.kind()).split_toward(test, answer.other()).0
+  var found = List<Branch>()
+  for at, step in reverse path {
+    invariant every branch in found {
+      any later in path { later.branch() == branch }
+    }
+
+    invariant every value: Value? {
+      if doubtful.has(value) {
+        test.answer(value) != answer
+          and every i in at..path.size { path[i].allows(test.field, value) }
+      } else {
+        test.answer(value) == answer or any later in path {
+          found.has(later.branch()) and not later.allows(test.field, value)
+        }
+      }
+    }
+
+    if doubtful.is_empty() { break }
+    if step.test.field != test.field { continue }
+    (left, ruled_out) = doubtful.split_toward(step.test, step.side)
+    if not ruled_out.is_empty() {
+      found.push(Branch { label: step.test.label, side: step.side })
+    }
+
+    doubtful = left
+  }
+
+  if doubtful.is_empty() { found.reversed() } else { none }
+}
+
+// A test is explained by its path at the moment that it's removed, when a join may have reworded a
+// test above it. This explains those tests again, by their paths in the user's own tree.
+pub fn restate<Outcome: Owned>(original: Tree<Outcome>, edit removals: List<Removal>) {
+  var reworded = Set<Text>(), due = Map<Text, Due>()
+  for at, removal in removals {
+    match removal.reason {
+      :joined(_, _, rewritten) => reworded.extend(rewritten)
+      :settled(answer, because)
+        if because.any(branch => reworded.has(branch.label)) => due[removal.test.label] = Due {
+          at,
+          answer,
+        }
+      :settled(..) | :unreachable(_) | :redundant(_) => {}
+    }
+  }
+
+  if due.is_empty() { return }
+  var path = List<Step>()
+  restate_below(original, due, edit path, edit removals)
+}
+
+// A settled test that's to be explained again, and its position among the removals.
+data Due { at: Size, answer: Side }
+
+fn restate_below<Outcome: Owned>(
+  tree: Tree<Outcome>,
+  due: Map<Text, Due>,
+  edit path: List<Step>,
+  edit removals: List<Removal>,
+) {
+  :split(node) = tree else return
+  if due.get(node.test.label) is some(Due { at, answer }) {
+    removals[at].reason = explain(node.test, answer, path)
+      else panic("a join only adds to the values that reach a test below it")
+  }
+
+  path.push(Step { test: node.test, side: :yes })
+  restate_below(node.yes, due, edit path, edit removals)
+  path[path.size - 1].side = :no
+  restate_below(node.no, due, edit path, edit removals)
+  _ = path.pop()
+}
