@@ -2,6 +2,7 @@
 
 pub module
 
+import ./core/declaration
 import ./core/descend { descend }
 import ./core/explain
 import ./core/join
@@ -24,6 +25,13 @@ pub type Split<Outcome: Owned> = trees.Split<Outcome>
 pub type Tree<Outcome: Owned> = trees.Tree<Outcome>
 pub type WrongKind = trees.WrongKind
 
+pub type Declaration = declaration.Declaration
+pub type Domain = declaration.Domain
+pub type BadDeclaration = declaration.BadDeclaration
+pub type DeclarationProblem = declaration.DeclarationProblem
+pub type NotAllowed = declaration.NotAllowed
+pub type InputProblem = declaration.InputProblem
+
 pub type Example<Outcome: Owned> = pruning.Example<Outcome>
 pub type Removal = removal.Removal
 pub type Reason = removal.Reason
@@ -35,6 +43,15 @@ pub data Simplified<Outcome: Owned> {
   removals: List<Removal>,
   // One for each leaf, in the order that the tree shows them.
   examples: List<Example<Outcome>>,
+  // The tree is only right for the inputs that keep these.
+  declarations: List<Declaration> = [],
+}
+
+// Checks the input against every declaration, which `tree.decide` doesn't, and then decides it.
+pub fn Simplified.decide<Outcome: Owned + Copy>(self, input: Input) -> Outcome
+    fails NotAllowed | WrongKind {
+  declaration.check_input(@declarations, input)
+  @tree.decide(input)
 }
 
 pub fn leaf<Outcome: Owned>(take outcome: Outcome) -> Tree<Outcome> { :leaf(outcome) }
@@ -50,6 +67,11 @@ pub fn ask<Outcome: Owned>(
   take label: Text = "",
 ) -> Tree<Outcome> {
   trees.split(Test { label, field, condition, missing }, yes, no)
+}
+
+// Says what a field can hold, as in `declare("age", :whole(0, 120), required: true)`.
+pub fn declare(take field: Text, take holds: Domain, required: Bool) -> Declaration {
+  Declaration { field, holds, is_required: required }
 }
 
 // Removes the tests that the tree doesn't need. It fails if the tree tests one field for two kinds
@@ -113,8 +135,18 @@ pub fn simplify<Outcome: Owned + Copy + Equal>(tree: Tree<Outcome>) -> Simplifie
     }
   }
 
+  simplify_with(tree, []) catch BadDeclaration(_) { panic("nothing is declared") }
+}
+
+// Like `simplify`, but for just the inputs that keep the declarations. It also fails if one of
+// those is bad.
+pub fn simplify_with<Outcome: Owned + Copy + Equal>(
+  tree: Tree<Outcome>,
+  declarations: [Declaration],
+) -> Simplified<Outcome> fails WrongKind | BadDeclaration {
   var kinds = Map<Text, Kind>()
   trees.check_kinds(tree, edit kinds)
+  declaration.check_declarations(declarations, kinds)
   labeled = labels.with_unique_labels(tree)
 
   var removals = List<Removal>()
@@ -131,5 +163,5 @@ pub fn simplify<Outcome: Owned + Copy + Equal>(tree: Tree<Outcome>) -> Simplifie
     every field, value in example.input { tree.asks(field, value.kind()) }
   }
 
-  Simplified { tree: smallest, removals, examples }
+  Simplified { tree: smallest, removals, examples, declarations }
 }
