@@ -3,8 +3,8 @@
 
 import ./value { Number, Real }
 
-// The place just before or just after a limit.
-pub data Cut { limit: Number, is_after: Bool }
+// The place just before or just after a limit. A declared one is a field's bound, and not a test's.
+pub data Cut { limit: Number, is_after: Bool, is_declared: Bool = false }
 
 // The numbers between two cuts. It's empty if they're the wrong way round.
 pub data Range { from: Cut, to: Cut } where from.limit.kind() == to.limit.kind()
@@ -38,6 +38,23 @@ pub fn Range.around(number: Number) -> Range {
 pub fn Range.up_to(cut: Cut) -> Range { Range { from: Range.around(cut.limit).from, to: cut } }
 
 pub fn Range.onward(cut: Cut) -> Range { Range { from: cut, to: Range.around(cut.limit).to } }
+
+// The numbers from one declared bound to the other, inclusive.
+pub fn Range.declared(lowest: Number, highest: Number) -> Range {
+  Range {
+    from: Cut { ..before(lowest), is_declared: true },
+    to: Cut { ..after(highest), is_declared: true },
+  }
+}
+
+// Moves each end that's a declared bound out to the end of its kind.
+pub fn Range.without_bounds(self) -> Range {
+  all = Range.around(@from.limit)
+  Range {
+    from: if @from.is_declared { all.from } else { @from },
+    to: if @to.is_declared { all.to } else { @to },
+  }
+}
 
 pub fn Range.has(self, number: Number) -> Bool {
   @from.precedes(number) and not @to.precedes(number)

@@ -27,6 +27,8 @@ pub fn redirect(test: Test, arriving: ValueSet, moved: ValueSet, side: Side) -> 
 
   condition = if (arriving.present, moved.present) is (:numbers(here), :numbers(range)) {
     try move_threshold(test.condition, here, range, side)
+  } else if moved.present is :rest(..) {
+    move_rest(test.condition, arriving.present, moved.present, side)
   } else {
     move_categories(test.condition, moved.present, side)
   }
@@ -53,8 +55,11 @@ fn move_threshold(condition: Condition, arriving: Range, moved: Range, side: Sid
 
   staying = arriving.intersection(current.range(side))
   leaving = arriving.intersection(current.range(side.other()))
-  raised = Threshold { cut: moved.to, lower: side }
-  lowered = Threshold { cut: moved.from, lower: side.other() }
+
+  // A test is only given limits that the tree had, and a declared bound isn't one.
+  ends = moved.without_bounds()
+  raised = Threshold { cut: ends.to, lower: side }
+  lowered = Threshold { cut: ends.from, lower: side.other() }
   for threshold in [raised, lowered] {
     sent = threshold.range(side)
     if staying.is_within(sent) and leaving.intersection(sent).is_within(moved) {
@@ -104,12 +109,36 @@ fn move_categories(condition: Condition, moved: Present, side: Side) -> Conditio
     // All but a few categories go to `side` now, so the list is of those that don't.
     :except(others) if side == listed => (unlisted(others, names), side.other())
     :except(others) => (names.filter(name => others.has(name)), listed)
-    :numbers(_) => panic("a range has no categories")
+    :numbers(_) | :rest(..) => panic("these are moved another way")
   }
 
   // `listing` would reword an empty list, and the join would report that as a change.
   if new_names == names and new_listed == listed { return condition }
   listing(new_names, new_listed)
+}
+
+// Moves what's left of a closed list. The tree may never have named those categories, so they
+// aren't added to a test's list. It lists the ones that take its other branch instead.
+fn move_rest(condition: Condition, arriving: Present, moved: Present, side: Side) -> Condition {
+  require condition.kind() == :category
+  claim result.kind() == :category
+  claim every name: Text {
+    if moved.has(:category(name)) {
+      result.is_met_by(:category(name)) == (side == :yes)
+    } else if arriving.has(:category(name)) {
+      result.is_met_by(:category(name)) == condition.is_met_by(:category(name))
+    }
+  }
+
+  (names, listed) = listing_of(condition)
+  if side != listed {
+    staying = names.filter(name => not moved.has(:category(name)))
+    return if staying == names { condition } else { listing(staying, listed) }
+  }
+
+  left = moved.names()
+  if unlisted(left, names).is_empty() { return condition }
+  listing(unlisted(arriving.names().difference(left), names), side.other())
 }
 
 // The categories that a condition names, and the branch that they take.

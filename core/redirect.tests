@@ -52,3 +52,28 @@ test "categories are added to a list, or taken off it" {
   expect shown(:one_of(["p"]), all, except(["p", "q"]), :yes) == `x not in ["q"] or missing`
   expect shown(:one_of(["p", "q"]), all, except(["q"]), :no) == `x in ["q"]`
 }
+
+test "a threshold that takes every number up to a declared bound becomes a test of presence" {
+  ages = ValueSet { present: :numbers(Range.declared(:whole(0), :whole(120))), has_missing: false }
+  (young, rest) =
+    ages.split(Test { label: "", field: "x", condition: :below(:whole(10)), missing: :no })
+  expect shown(:below(:whole(10)), ages, rest, :yes) == "x is present"
+  expect shown(:at_least(:whole(10)), ages, young, :yes) == "x is present"
+}
+
+// What's left of the closed list of p, q, r and s.
+fn rest(excluded: [Text]) -> ValueSet {
+  closed = Frozen.of(Set<Text>.of(["p", "q", "r", "s"]))
+  ValueSet { present: :rest(closed, Set.of(excluded)), has_missing: false }
+}
+
+test "the rest of a closed list is moved without being named" {
+  expect shown(:one_of(["p"]), rest([]), rest(["p", "q"]), :yes) == `x not in ["q"]`
+  expect shown(:one_of(["p", "s", "typo"]), rest([]), rest(["p"]), :no) == `x in ["p", "typo"]`
+}
+
+test "a list stays if the rest of a closed list already goes the right way" {
+  moved = rest(["p", "q"])
+  expect shown(:one_of(["s", "typo", "r"]), rest([]), moved, :yes) == `x in ["s", "typo", "r"]`
+  expect shown(:one_of(["p", "typo"]), rest([]), moved, :no) == `x in ["p", "typo"]`
+}

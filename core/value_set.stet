@@ -4,7 +4,13 @@ import ./range { Cut, Range, after, before }
 import ./tree { Condition, Side, Test }
 import ./value { Kind, Value }
 
-pub type Present = numbers(Range) | only(Set<Text>) | except(Set<Text>)
+pub type Present =
+  | numbers(Range)
+  | only(Set<Text>)
+  | except(Set<Text>)
+  // What's left of a closed list. The list is shared, so a long one costs nothing to copy.
+  | rest(closed: Frozen<Set<Text>>, excluded: Set<Text>)
+
 pub data ValueSet { present: Present, has_missing: Bool }
 
 // A condition on numbers, as the place where it cuts them and the branch for the lower ones.
@@ -38,6 +44,8 @@ pub fn Present.has(self, value: Value) -> Bool {
     :numbers(range) => value.number() is some(number) and range.has(number)
     :only(names) => value is :category(name) and names.has(name)
     :except(names) => value is :category(name) and not names.has(name)
+    :rest(closed, excluded) =>
+      value is :category(name) and closed.has(name) and not excluded.has(name)
   }
 }
 
@@ -50,6 +58,8 @@ pub fn Present.is_empty(self) -> Bool {
     :numbers(range) => range.is_empty()
     :only(names) => names.is_empty()
     :except(_) => false
+    // The sizes nearly always decide, without a look at each name.
+    :rest(closed, excluded) => excluded.size >= closed.size and excluded.has_all(closed.value)
   }
 }
 
@@ -111,10 +121,24 @@ fn Present.take_out(edit self, names: [Text]) -> Present {
     :except(excluded) => for name in names {
       if excluded.add(name) { taken.add(name) }
     }
+    :rest(closed, excluded) => for name in names {
+      if closed.has(name) and excluded.add(name) { taken.add(name) }
+    }
     :numbers(_) => panic("a range has no categories")
   }
 
   :only(taken)
+}
+
+// Lists a set of categories that isn't endless.
+pub fn Present.names(self) -> Set<Text> {
+  claim every name: Text { result.has(name) == @has(:category(name)) }
+
+  match self {
+    :only(names) => names
+    :rest(closed, excluded) => closed.difference(excluded)
+    :numbers(_) | :except(_) => panic("these can't be listed")
+  }
 }
 
 // Undoes a split. Like that, it only visits the categories that the test listed.
@@ -135,6 +159,12 @@ fn Present.joined_to(take self, take other: Present) -> Present {
       for name in listed { excluded.swap_remove(name) }
       :except(excluded)
     }
+    (:only(listed), :rest(closed, others)) | (:rest(closed, others), :only(listed)) => {
+      if not closed.has_all(listed) { panic("these aren't the two sides of a split") }
+      var excluded = take others
+      excluded.remove_all(listed)
+      :rest(closed, excluded)
+    }
     else => panic("these aren't the two sides of a split")
   }
 }
@@ -147,7 +177,18 @@ fn Present.example(self) -> Value? {
     :numbers(range) => (try range.example()).value()
     :only(names) => if names.is_empty() { none } else { :category(names.key_at(0)) }
     :except(names) => :category(unused_name(names))
+    :rest(closed, _) => @first_of(closed.value)
   }
+}
+
+// The first of these names that the set has.
+pub fn Present.first_of(self, names: Set<Text>) -> Value? {
+  for name in names {
+    value: Value = :category(name)
+    if @has(value) { return value }
+  }
+
+  none
 }
 
 fn unused_name(used: Set<Text>) -> Text {
