@@ -6,6 +6,7 @@ import ./core/declaration
 import ./core/descend { descend }
 import ./core/explain
 import ./core/join
+import ./core/known { Known }
 import ./core/labels
 import ./core/prune as pruning
 import ./core/removal
@@ -146,16 +147,16 @@ pub fn simplify_with<Outcome: Owned + Copy + Equal>(
 ) -> Simplified<Outcome> fails WrongKind | BadDeclaration {
   var kinds = Map<Text, Kind>()
   trees.check_kinds(tree, edit kinds)
-  declaration.check_declarations(declarations, kinds)
+  known = Known.only(declaration.declared_values(declarations, kinds))
   labeled = labels.with_unique_labels(tree)
 
   var removals = List<Removal>()
-  pruned = descend(labeled, edit removals)
-  joined = join.join_branches(pruned, edit removals)
+  pruned = descend(labeled, known, edit removals)
+  joined = join.join_branches(pruned, known, edit removals)
 
   // Joining settles no test, so this is only for the examples of the leaves that are left.
-  (smallest, examples) = pruning.prune(joined, edit removals)
-  explain.restate(labeled, edit removals)
+  (smallest, examples) = pruning.prune(joined, known, edit removals)
+  explain.restate(labeled, known, edit removals)
 
   // The claims about kinds follow from these, and take the prover much longer without them.
   prove smallest.asks_no_more_than(tree)

@@ -1,6 +1,8 @@
 // What the user says that each field can hold.
 
+import ./range { Range }
 import ./value { Input, Kind, Real, Value }
+import ./value_set { Present, ValueSet }
 
 // A required field is never missing.
 pub data Declaration { field: Text, holds: Domain, is_required: Bool }
@@ -46,7 +48,7 @@ pub NotAllowed is Shown {
   }
 }
 
-pub fn Domain.kind(self) -> Kind {
+fn Domain.kind(self) -> Kind {
   match self {
     :whole(..) => :whole
     :real(..) => :real
@@ -54,17 +56,37 @@ pub fn Domain.kind(self) -> Kind {
   }
 }
 
-// Fails for the first bad declaration. `kinds` has the kind that the tree tests each field for.
-pub fn check_declarations(declarations: [Declaration], kinds: Map<Text, Kind>)
+fn Declaration.values(self) -> ValueSet {
+  present: Present = match @holds {
+    :whole(lowest, highest) => :numbers(
+      Range.declared(:whole(lowest else Int.min_value()), :whole(highest else Int.max_value()))
+    )
+    :real(lowest, highest) => :numbers(
+      Range.declared(:real(lowest else -F64.infinity()), :real(highest else F64.infinity()))
+    )
+    :category(some(names)) => :rest(Frozen.of(Set.of(names)), Set())
+    :category(none) => :except(Set())
+  }
+
+  ValueSet { present, has_missing: not @is_required }
+}
+
+// Returns the values that each declared field may have, or fails for the first bad declaration.
+// `kinds` has the kind that the tree tests each field for.
+pub fn declared_values(declarations: [Declaration], kinds: Map<Text, Kind>) -> Map<Text, ValueSet>
     fails BadDeclaration {
-  var seen = Set<Text>()
+  var declared = Map<Text, ValueSet>()
   for declaration in declarations {
     field = declaration.field
-    if not seen.add(field) { fail BadDeclaration { field, problem: :declared_twice } }
+    if declared.has(field) { fail BadDeclaration { field, problem: :declared_twice } }
     if declaration.holds.problem(kinds.get(field)) is some(problem) {
       fail BadDeclaration { field, problem }
     }
+
+    declared[field] = declaration.values()
   }
+
+  declared
 }
 
 fn Domain.problem(self, tested: Kind?) -> DeclarationProblem? {

@@ -15,10 +15,11 @@ import ./value { Input }
 // Returns the tree without its settled tests.
 pub fn descend<Outcome: Owned + Copy + Equal>(
   tree: Tree<Outcome>,
+  known: Known,
   edit removals: List<Removal>,
 ) -> Tree<Outcome> {
   var path = List<Step>()
-  descend_below(tree, Known.nothing(), none, edit path, edit removals)
+  descend_below(tree, known, none, edit path, edit removals)
 }
 
 // `run_field` is the field of the last run that was handled.
@@ -80,7 +81,7 @@ fn prune_run<Outcome: Owned + Copy + Equal>(
   :split(node) = tree else return tree
   match known.fork(node.test) {
     :settled(answer, same) => {
-      report_settled(node, answer, path, edit removals)
+      report_settled(node, answer, path, same, edit removals)
       prune_run(node.branch(answer), same, run_field, edit path, edit removals)
     }
     :open(if_yes, if_no) => {

@@ -1,5 +1,6 @@
 // Says why a test is settled.
 
+import ./known { Known }
 import ./removal { Branch, Reason, Removal }
 import ./tree { Side, Test, Tree }
 import ./value { Value }
@@ -14,14 +15,20 @@ pub spec fn Step.allows(self, field: Text, value: Value?) -> Bool {
 
 spec fn Step.branch(self) -> Branch { Branch { label: @test.label, side: @side } }
 
-// Returns none if the path doesn't settle the test.
-pub fn explain(test: Test, answer: Side, path: [Step]) -> Reason? {
-  :settled(answer, try causes(test, answer, path))
+// Only turns to the field's declaration if the path isn't enough. It's none if both aren't.
+pub fn explain(test: Test, answer: Side, path: [Step], known: Known) -> Reason? {
+  kind = test.condition.kind()
+  if causes(test, answer, path, ValueSet.all(kind)) is some(because) {
+    return :settled(answer, because)
+  }
+
+  because = try causes(test, answer, path, known.declared_values(test.field, kind))
+  :settled_by_declaration(answer, because, test.field)
 }
 
 // Picks the earlier answers that settle a test. It starts from the values that would get the other
 // answer, and goes up the path until they're all ruled out, skipping answers that rule out none.
-fn causes(test: Test, answer: Side, path: [Step]) -> List<Branch>? {
+fn causes(test: Test, answer: Side, path: [Step], take possible: ValueSet) -> List<Branch>? {
   // It finds some if the whole path is enough.
   claim if every value: Value? {
     if every step in path { step.allows(test.field, value) } { test.answer(value) == answer }
@@ -44,7 +51,7 @@ fn causes(test: Test, answer: Side, path: [Step]) -> List<Branch>? {
     }
   }
 
-  var doubtful = ValueSet.all(test.condition.kind()).split_toward(test, answer.other()).0
+  var doubtful = possible.split_toward(test, answer.other()).0
   var found = List<Branch>()
   for at, step in reverse path {
     invariant every branch in found {
@@ -76,8 +83,13 @@ fn causes(test: Test, answer: Side, path: [Step]) -> List<Branch>? {
 }
 
 // A test is explained by its path at the moment that it's removed, when a join may have reworded a
-// test above it. This explains those tests again, by their paths in the user's own tree.
-pub fn restate<Outcome: Owned>(original: Tree<Outcome>, edit removals: List<Removal>) {
+// test above it, and a removed test's answer may have been enough without the declaration. This
+// explains such tests again, by their paths in the user's own tree.
+pub fn restate<Outcome: Owned>(
+  original: Tree<Outcome>,
+  known: Known,
+  edit removals: List<Removal>,
+) {
   var reworded = Set<Text>(), due = Map<Text, Due>()
   for at, removal in removals {
     match removal.reason {
@@ -87,13 +99,14 @@ pub fn restate<Outcome: Owned>(original: Tree<Outcome>, edit removals: List<Remo
           at,
           answer,
         }
+      :settled_by_declaration(answer, _, _) => due[removal.test.label] = Due { at, answer }
       :settled(..) | :unreachable(_) | :redundant(_) => {}
     }
   }
 
   if due.is_empty() { return }
   var path = List<Step>()
-  restate_below(original, due, edit path, edit removals)
+  restate_below(original, known, due, edit path, edit removals)
 }
 
 // A settled test that's to be explained again, and its position among the removals.
@@ -101,19 +114,20 @@ data Due { at: Size, answer: Side }
 
 fn restate_below<Outcome: Owned>(
   tree: Tree<Outcome>,
+  known: Known,
   due: Map<Text, Due>,
   edit path: List<Step>,
   edit removals: List<Removal>,
 ) {
   :split(node) = tree else return
   if due.get(node.test.label) is some(Due { at, answer }) {
-    removals[at].reason = explain(node.test, answer, path)
+    removals[at].reason = explain(node.test, answer, path, known)
       else panic("a join only adds to the values that reach a test below it")
   }
 
   path.push(Step { test: node.test, side: :yes })
-  restate_below(node.yes, due, edit path, edit removals)
+  restate_below(node.yes, known, due, edit path, edit removals)
   path[path.size - 1].side = :no
-  restate_below(node.no, due, edit path, edit removals)
+  restate_below(node.no, known, due, edit path, edit removals)
   _ = path.pop()
 }

@@ -13,30 +13,37 @@ import ./value_set { ValueSet }
 // shortens other paths and gives its exit new neighbors.
 pub fn join_branches<Outcome: Owned + Copy + Equal>(
   tree: Tree<Outcome>,
+  known: Known,
   edit removals: List<Removal>,
 ) -> Tree<Outcome> {
-  claim every input: Input { result.stands_in_for(tree, input, 0) }
+  claim every input: Input {
+    if known.has(input) { result.stands_in_for(tree, input, 0) }
+  }
+
   claim result.asks_no_more_than(tree)
   claim removals.size - old removals.size == tree.tests() - result.tests() >= 0
   claim reports_the_difference(old removals, removals, tree, result)
 
   // Another pass would find nothing to join.
-  claim join_pass(result).1.is_empty()
+  claim join_pass(result, known).1.is_empty()
 
   var joined = tree
   loop {
     decreases joined.tests()
 
-    (next, found) = join_pass(joined)
+    (next, found) = join_pass(joined, known)
     if found.is_empty() { return joined }
     removals.append(found)
     joined = next
   }
 }
 
-fn join_pass<Outcome: Owned + Copy + Equal>(tree: Tree<Outcome>) -> (Tree<Outcome>, List<Removal>) {
+fn join_pass<Outcome: Owned + Copy + Equal>(
+  tree: Tree<Outcome>,
+  known: Known,
+) -> (Tree<Outcome>, List<Removal>) {
   var removals = List<Removal>()
-  joined = join_below(tree, Known.nothing(), none, edit removals)
+  joined = join_below(tree, known, none, edit removals)
   (joined, removals)
 }
 

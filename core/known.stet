@@ -1,13 +1,15 @@
-// What the answers along a path have shown about an input.
+// What the declarations, and the answers along a path, have shown about an input.
 
 import ./tree { Side, Test }
 import ./value { Input, Kind, Value }
 import ./value_set { ValueSet }
 
-// The values that each field may still have. A field that isn't listed may have any.
-pub type Known { fields: Map<Text, Frozen<ValueSet>> }
+// The values that each field may still have. `fields` has those that the path has asked about. Any
+// other may have its declared values, which are kept apart so that a fork doesn't copy them.
+pub type Known { declared: Frozen<Map<Text, ValueSet>>, fields: Map<Text, Frozen<ValueSet>> }
   // Some input always fits, so a path that's followed is never a dead one.
   claim every _, values in @fields { not values.is_empty() }
+  claim every _, values in @declared.value { not values.is_empty() }
 
 // Where a test sends the inputs that reach it, and what's known of them there.
 pub type Fork = settled(Side, Known) | open(Known, Known)
@@ -17,11 +19,17 @@ pub type Fork = settled(Side, Known) | open(Known, Known)
 pub type Narrowed = settled(Side) | open(Frozen<ValueSet>)
 
 pub spec fn Known.has(self, input: Input) -> Bool {
-  every field, values in @fields { values.has(input.get(field)) }
+  (every field, values in @declared.value { values.has(input.get(field)) })
+    and every field, values in @fields { values.has(input.get(field)) }
+}
+
+pub spec fn Known.declares(self, field: Text, value: Value?) -> Bool {
+  if @declared.get(field) is some(values) { values.has(value) } else { true }
 }
 
 pub spec fn Known.allows(self, field: Text, value: Value?) -> Bool {
-  if @fields.get(field) is some(values) { values.has(value) } else { true }
+  @declares(field, value)
+    and if @fields.get(field) is some(values) { values.has(value) } else { true }
 }
 
 pub spec fn Known.allows_all_of(self, other: Known) -> Bool {
@@ -42,7 +50,14 @@ pub fn Known.nothing() -> Known {
     every value: Value? { result.allows(field, value) }
   }
 
-  Known { fields: Map() }
+  Known.only(Map())
+}
+
+// What's known before any test is asked.
+pub fn Known.only(take declared: Map<Text, ValueSet>) -> Known {
+  proved require every _, values in declared { not values.is_empty() }
+
+  Known { declared: Frozen.of(declared), fields: Map() }
 }
 
 pub fn Known.fork(take self, test: Test) -> Fork {
@@ -135,7 +150,11 @@ pub fn Known.values_of(self, field: Str, kind: Kind) -> ValueSet {
     if @has(input) { result.has(input.get(field)) }
   }
 
-  if @fields.get(field) is some(values) { values.value } else { ValueSet.all(kind) }
+  if @fields.get(field) is some(values) { values.value } else { @declared_values(field, kind) }
+}
+
+pub fn Known.declared_values(self, field: Str, kind: Kind) -> ValueSet {
+  if @declared.get(field) is some(values) { values } else { ValueSet.all(kind) }
 }
 
 // Replaces what's known of one field.
@@ -163,7 +182,11 @@ fn Known.forget(edit self, field: Str, kind: Kind) -> ValueSet {
     (old self).has(input) == (@has(input) and result.has(input.get(field)))
   }
 
-  if @fields.swap_remove(field) is some(values) { values.into_owned() } else { ValueSet.all(kind) }
+  if @fields.swap_remove(field) is some(values) {
+    values.into_owned()
+  } else {
+    @declared_values(field, kind)
+  }
 }
 
 fn Known.with_values(take self, field: Str, take values: ValueSet) -> Known {
@@ -172,21 +195,37 @@ fn Known.with_values(take self, field: Str, take values: ValueSet) -> Known {
     result.has(input) == ((old self).has(input) and (old values).has(input.get(field)))
   }
 
-  Known { fields } = take self
+  Known { declared, fields } = take self
   var more = take fields
   more[field] = Frozen.of(values)
-  Known { fields: more }
+  Known { declared, fields: more }
 }
 
-// Returns an input that fits. It has only the fields that the path has asked about.
+// Returns an input that fits. It has only the required fields, and those that the path has asked
+// about.
 pub fn Known.example(self) -> Input {
   claim @has(result)
   claim every field, value in result { @kind_of(field) == value.kind() }
 
   var input = Input()
+  for field, declared in @declared.value {
+    if not declared.has_missing and not @fields.has(field) and declared.example() is some(value) {
+      input[field] = value
+    }
+  }
+
   for field, values in @fields {
-    if values.example() is some(value) { input[field] = value }
+    if @example_of(field, values) is some(value) { input[field] = value }
   }
 
   input
+}
+
+// Tests reorder the categories that they pick out, so a closed list is searched in its own order.
+fn Known.example_of(self, field: Str, values: ValueSet) -> Value? {
+  if @declared.get(field) is some(declared) and declared.present is :rest(closed, _) {
+    return values.present.first_of(closed.value)
+  }
+
+  values.example()
 }

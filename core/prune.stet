@@ -12,10 +12,11 @@ pub data Example<Outcome: Owned> { input: Input, outcome: Outcome }
 // Returns the tree without its settled tests, and an example for each of its leaves, in order.
 pub fn prune<Outcome: Owned + Copy + Equal>(
   tree: Tree<Outcome>,
+  known: Known,
   edit removals: List<Removal>,
 ) -> (Tree<Outcome>, List<Example<Outcome>>) {
   var path = List<Step>(), examples = List<Example<Outcome>>()
-  pruned = prune_below(tree, Known.nothing(), edit path, edit removals, edit examples)
+  pruned = prune_below(tree, known, edit path, edit removals, edit examples)
   (pruned, examples)
 }
 
@@ -67,7 +68,7 @@ fn prune_below<Outcome: Owned + Copy + Equal>(
     }
     :split(node) => match known.fork(node.test) {
       :settled(answer, same) => {
-        report_settled(node, answer, path, edit removals)
+        report_settled(node, answer, path, same, edit removals)
         prune_below(node.branch(answer), same, edit path, edit removals, edit examples)
       }
       :open(if_yes, if_no) => {
@@ -87,6 +88,7 @@ pub fn report_settled<Outcome: Owned>(
   node: Split<Outcome>,
   answer: Side,
   path: [Step],
+  known: Known,
   edit removals: List<Removal>,
 ) {
   proved require every value: Value? {
@@ -95,7 +97,7 @@ pub fn report_settled<Outcome: Owned>(
     }
   }
 
-  reason = explain(node.test, answer, path) else panic("the test is settled")
+  reason = explain(node.test, answer, path, known) else panic("the test is settled")
   removals.push(Removal { test: node.test, reason })
   dead = Branch { label: node.test.label, side: answer.other() }
   report_all(node.branch(dead.side), :unreachable(dead), edit removals)

@@ -7,10 +7,13 @@ pub data Removal { test: Test, reason: Reason }
 // One branch of the test that has this label.
 pub data Branch { label: Text, side: Side }
 
+// Where there are declarations, these speak of the allowed inputs.
 pub type Reason =
   // Every input that gets to the test has this answer, since it has taken those earlier branches.
   // That's true of the tests as the user wrote them.
   | settled(answer: Side, because: List<Branch>)
+  // The same, but the answers on its path aren't enough without this field's declaration.
+  | settled_by_declaration(answer: Side, because: List<Branch>, field: Text)
   // The test is under a branch that no input takes.
   | unreachable(under: Branch)
   // The inputs that took this side of the test now take `into`, which gives them the same outcomes.
@@ -27,9 +30,10 @@ pub Reason is Shown {
   fn text(self) -> Text {
     match self {
       :settled(answer, []) => "the answer is {answer} for every input"
-      :settled(answer, because) => {
-        answers = because.map(branch => "{branch.label} was {branch.side}")
-        "the answer is always {answer}, since {answers.join(" and ")}"
+      :settled(answer, because) => "the answer is always {answer}, since {answers(because)}"
+      :settled_by_declaration(answer, because, field) => {
+        more = if because.is_empty() { "" } else { " and since {answers(because)}" }
+        "the answer is always {answer}, by the declaration of {field}{more}"
       }
       :unreachable(under) => "it's under {under}, which no input takes"
       :joined(side, into, rewritten) => {
@@ -39,6 +43,10 @@ pub Reason is Shown {
       :redundant(under) => "it's under {under}, which was joined to another"
     }
   }
+}
+
+fn answers(branches: [Branch]) -> Text {
+  branches.map(branch => "{branch.label} was {branch.side}").join(" and ")
 }
 
 pub Removal is Shown {

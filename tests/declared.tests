@@ -1,8 +1,8 @@
 // Simplifying with declarations, on examples.
 
 import decisions {
-  BadDeclaration, Condition, Declaration, Input, NotAllowed, Value, WrongKind, ask, declare, leaf,
-  simplify_with,
+  BadDeclaration, Branch, Condition, Declaration, Input, NotAllowed, Simplified, Test, Value,
+  WrongKind, ask, declare, leaf, simplify_with,
 }
 import ./builders { TextTree, a, b, below }
 
@@ -24,6 +24,104 @@ fn insurance() -> TextTree {
 
 fn applicant(years: Int, smokes: Str) -> Input {
   input([("age", :whole(years)), ("smoker", :category(smokes))])
+}
+
+// The labels of the tests that stay, each of which has to be as it was written.
+fn kept(result: Simplified<Text>, original: TextTree) -> List<Text> {
+  expect tests_in(result.tree).all(test => tests_in(original).has(test))
+  tests_in(result.tree).map(test => test.label)
+}
+
+fn tests_in(tree: TextTree) -> List<Test> {
+  :split(node) = tree else return []
+  [node.test] + tests_in(node.yes) + tests_in(node.no)
+}
+
+fn reasons(result: Simplified<Text>) -> List<Text> { result.removals.map(removal => "{removal}") }
+
+fn examples(result: Simplified<Text>) -> List<(Input, Text)> {
+  result.examples.map(example => (example.input, example.outcome))
+}
+
+test "tests that the declarations settle go, and examples have every required field" {
+  result = simplify_with(insurance(), [age, smoker])
+  expect kept(result, insurance()) == ["B", "C"]
+  expect result.removals.map(removal => removal.reason) == [
+    :settled_by_declaration(:no, [], "age"),
+    :settled_by_declaration(:yes, [Branch { label: "C", side: :no }], "smoker"),
+  ]
+
+  expect reasons(result) == [
+    "A: age < 0; the answer is always no, by the declaration of age",
+    `D: smoker in ["no"]; the answer is always yes, by the declaration of smoker and since C was no`,
+  ]
+
+  expect examples(result) == [
+    (applicant(0, "yes"), "decline"),
+    (applicant(18, "yes"), "refer"),
+    (applicant(18, "no"), "accept"),
+  ]
+}
+
+test "a field that isn't required keeps its branch for missing values" {
+  result = simplify_with(insurance(), [age, Declaration { ..smoker, is_required: false }])
+  expect kept(result, insurance()) == ["B", "C", "D"]
+  expect examples(result) == [
+    (input([("age", :whole(0))]), "decline"),
+    (applicant(18, "yes"), "refer"),
+    (applicant(18, "no"), "accept"),
+    (input([("age", :whole(18))]), "error"),
+  ]
+}
+
+test "branches are joined if they agree on allowed inputs" {
+  young = question("B", "plan", :one_of(["basic"]), leaf("low"), leaf("high"))
+  older = question("C", "plan", :one_of(["plus"]), leaf("high"), leaf("low"))
+  tree = question("A", "age", :below(:whole(40)), young, older)
+  result = simplify_with(tree, [declare("plan", :category(["basic", "plus"]), true)])
+  expect kept(result, tree) == ["B"]
+  expect reasons(result) == [
+    "A: age < 40; its no branch was joined to the yes branch of A, which gives the same outcomes",
+    `C: plan in ["plus"]; it's under the no branch of A, which was joined to another`,
+  ]
+
+  expect kept(simplify_with(tree, []), tree) == ["A", "B", "C"]
+}
+
+test "bounds settle tests and limit examples, also for a field that no test asks about" {
+  thin = question("D", "bmi", :below(:real(90.0)), leaf("low"), leaf("error"))
+  usual = question("C", "bmi", :below(:real(18.5)), thin, leaf("fine"))
+  possible = question("B", "bmi", :at_least(:real(80.0)), leaf("refer"), usual)
+  tree = question("A", "bmi", :above(:real(80.0)), leaf("error"), possible)
+  result = simplify_with(tree, [
+    declare("bmi", :real(10.0, 80.0), false),
+    declare("term", :whole(5, 5), true),
+  ])
+  expect kept(result, tree) == ["B", "C"]
+  expect reasons(result) == [
+    "A: bmi > 80; the answer is always no, by the declaration of bmi",
+    "D: bmi < 90; the answer is always yes, since C was yes",
+  ]
+
+  expect examples(result) == [
+    (input([("term", :whole(5)), ("bmi", :real(80.0))]), "refer"),
+    (input([("term", :whole(5)), ("bmi", :real(10.0))]), "low"),
+    (input([("term", :whole(5)), ("bmi", :real(18.5))]), "fine"),
+  ]
+}
+
+test "a reason doesn't rest on the declaration if a removed test's answer is enough" {
+  expect reasons(simplify_with(below("age", 0, a, below("age", -5, a, b)), [age])) == [
+    "#1: age < 0; the answer is always no, by the declaration of age",
+    "#2: age < -5; the answer is always no, since #1 was no",
+  ]
+}
+
+test "an example takes a closed list's first name that fits, whatever the test's order" {
+  tree = question("A", "x", :one_of(["s", "q"]), a, b)
+  result = simplify_with(tree, [declare("x", :category(["r", "q", "p", "s", "r"]), true)])
+  expect examples(result)
+    == [(input([("x", :category("q"))]), "A"), (input([("x", :category("r"))]), "B")]
 }
 
 fn refusal(declarations: [Declaration]) -> Text {

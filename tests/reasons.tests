@@ -103,6 +103,7 @@ test "each reason is true of the original tree" (seed: u64) {
         expect removal.test == tests[label]
         check_settled(tree, removal.test, answer, because, inputs)
       }
+      :settled_by_declaration(..) => panic("nothing is declared")
       :unreachable(under) => expect above.has(under) and not taken.has(under)
       :joined(_, into, _) => expect tests.has(into.label)
       :redundant(under) => expect result.removals.any(other => {

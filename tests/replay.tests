@@ -24,7 +24,7 @@ pub fn replay(tree: Tree<Int>, inputs: [Input]) -> List<Change> {
     expect test_at(before, above) == removal.test
 
     (side, after) = match removal.reason {
-      :settled(answer, _) => {
+      :settled(answer, _) | :settled_by_declaration(answer, _, _) => {
         kept = subtree(before, above + [Branch { label, side: answer }])
         (opposite(answer), with_subtree(before, above, kept))
       }
