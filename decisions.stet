@@ -11,6 +11,7 @@ import ./core/labels
 import ./core/prune as pruning
 import ./core/removal
 import ./core/tree as trees
+import ./core/unknown
 import ./core/value
 
 pub type Real = value.Real
@@ -32,6 +33,7 @@ pub type BadDeclaration = declaration.BadDeclaration
 pub type DeclarationProblem = declaration.DeclarationProblem
 pub type NotAllowed = declaration.NotAllowed
 pub type InputProblem = declaration.InputProblem
+pub type UnknownCategory = unknown.UnknownCategory
 
 pub type Example<Outcome: Owned> = pruning.Example<Outcome>
 pub type Removal = removal.Removal
@@ -44,6 +46,8 @@ pub data Simplified<Outcome: Owned> {
   removals: List<Removal>,
   // One for each leaf, in the order that the tree shows them.
   examples: List<Example<Outcome>>,
+  // Each category that a test of the original names and its field's closed list lacks.
+  unknown_categories: List<UnknownCategory> = [],
   // The tree is only right for the inputs that keep these.
   declarations: List<Declaration> = [],
 }
@@ -164,5 +168,6 @@ pub fn simplify_with<Outcome: Owned + Copy + Equal>(
     every field, value in example.input { tree.asks(field, value.kind()) }
   }
 
-  Simplified { tree: smallest, removals, examples, declarations }
+  unknown_categories = unknown.unknown_categories(labeled, declarations)
+  Simplified { tree: smallest, removals, examples, unknown_categories, declarations }
 }

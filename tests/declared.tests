@@ -124,6 +124,34 @@ test "an example takes a closed list's first name that fits, whatever the test's
     == [(input([("x", :category("q"))]), "A"), (input([("x", :category("r"))]), "B")]
 }
 
+const region = declare("region", :category(["north", "south", "east"]), required: true)
+
+fn unknown(result: Simplified<Text>) -> List<(Text, Text)> {
+  result.unknown_categories.map(category => (category.label, category.name))
+}
+
+test "a category that the closed list lacks is reported, and its test isn't rewritten" {
+  rest = question("B", "region", :one_of(["west"]), leaf("2"), leaf("3"))
+  tree = question("A", "region", :one_of(["North", "east"]), leaf("1"), rest)
+  result = simplify_with(tree, [region])
+  expect kept(result, tree) == ["A"]
+  expect reasons(result)
+    == [`B: region in ["west"]; the answer is always no, by the declaration of region`]
+  expect unknown(result) == [("A", "North"), ("B", "west")]
+  expect "{result.unknown_categories[0]}" == `A names "North", which isn't listed for region`
+  expect examples(result) == [
+    (input([("region", :category("east"))]), "1"),
+    (input([("region", :category("north"))]), "3"),
+  ]
+}
+
+test "an unknown category is reported once for each test, even one that no input reaches" {
+  dead = question("", "region", :none_of(["z", "south", "y", "z"]), a, b)
+  undeclared = question("", "pet", :one_of(["z"]), a, b)
+  tree = question("", "region", :one_of(["z"]), dead, undeclared)
+  expect unknown(simplify_with(tree, [region])) == [("#1", "z"), ("#2", "z"), ("#2", "y")]
+}
+
 fn refusal(declarations: [Declaration]) -> Text {
   _ = simplify_with(insurance(), declarations) catch BadDeclaration(e) { return "{e}" }
   "accepted"
