@@ -1,6 +1,7 @@
 // Which of two joined branches is kept, and what a join may write in a test.
 
 import decisions { Branch, Input, Tree }
+import ./allowed { allowed_inputs, none_or_random }
 import ./builders { a, b, below, c, simplified }
 import ./joinable { rank, try_join }
 import ./model { every_input, field_mixes, random_tree, takes, tests_of }
@@ -16,8 +17,9 @@ test "the branch that leaves fewer tests is kept, whether it comes first or last
 
 test "each join keeps the better of its two branches" (seed: u64) {
   fields = each(field_mixes)
-  inputs = every_input(fields)
-  for change in replay(random_tree(seed, fields), inputs) {
+  declarations = none_or_random(seed, fields)
+  inputs = allowed_inputs(fields, declarations)
+  for change in replay(random_tree(seed, fields), declarations, inputs) {
     :joined(_, into, _) = change.removal.reason else continue
     (tree, dropped) = (change.before, change.dropped)
     kept = route_along(tree, into)
@@ -54,7 +56,12 @@ fn lowest(tree: Tree<Int>, field: Str, route: [Branch], inputs: [Input]) -> F64?
 
 test "a rewritten test has only limits and categories that its field's tests had" (seed: u64) {
   fields = each(field_mixes)
-  for change in replay(random_tree(seed, fields), every_input(fields)) {
+  declarations = none_or_random(seed, fields)
+  for change in replay(
+    random_tree(seed, fields),
+    declarations,
+    allowed_inputs(fields, declarations),
+  ) {
     had = Set.of(mentioned(change.before))
     expect mentioned(change.after).all(each => had.has(each))
   }

@@ -1,4 +1,7 @@
-import decisions { Branch, Input, Reason, Removal, Side, Test, Tree, ask, leaf, simplify }
+import decisions {
+  Branch, Input, Reason, Removal, Side, Test, Tree, ask, leaf, simplify, simplify_with,
+}
+import ./allowed { allowed_inputs, none_or_random }
 import ./builders { a, b, below, c, one_of, reasons, simplified }
 import ./model {
   Field, every_input, field_mixes, random_tree, routes_to_leaves, side_of, subtree, takes, test_at,
@@ -70,8 +73,9 @@ test "a result that's edited and simplified again keeps its labels" {
 
 test "each test is either kept or reported, and only once" (seed: u64) {
   fields = each(field_mixes)
+  declarations = none_or_random(seed, fields)
   tree = random_tree(seed, fields)
-  result = simplify(tree)
+  result = simplify_with(tree, declarations)
   accounted = tests_of(result.tree) + result.removals.map(removal => removal.test)
   expect accounted.map(test => test.label).sorted()
     == tests_of(tree).map(test => test.label).sorted()
@@ -86,9 +90,11 @@ test "each test is either kept or reported, and only once" (seed: u64) {
 
 test "each reason is true of the original tree" (seed: u64) {
   fields = each(field_mixes)
+  declarations = none_or_random(seed, fields)
   tree = random_tree(seed, fields)
-  result = simplify(tree)
-  inputs = every_input(fields)
+  result = simplify_with(tree, declarations)
+  inputs = allowed_inputs(fields, declarations)
+  free = every_input(fields)
   tests = Map.of(tests_of(tree), test => (test.label, test))
   routes = routes_to_leaves(tree)
   taken = Set.of(inputs.flat_map(input => walk(tree, input).route))
@@ -101,9 +107,21 @@ test "each reason is true of the original tree" (seed: u64) {
       :settled(answer, because) => {
         expect because.all(branch => above.has(branch))
         expect removal.test == tests[label]
-        check_settled(tree, removal.test, answer, because, inputs)
+        check_settled(tree, removal.test, answer, because, free)
       }
-      :settled_by_declaration(..) => panic("nothing is declared")
+      :settled_by_declaration(answer, because, field) => {
+        expect because.all(branch => above.has(branch))
+        expect removal.test == tests[label] and field == removal.test.field
+        own = declarations.filter(declaration => declaration.field == field)
+        check_settled(tree, removal.test, answer, because, allowed_inputs(fields, own))
+
+        // The whole path isn't enough without the declaration.
+        asked = above.filter(branch => tests[branch.label].field == field)
+        expect free.any(input => {
+          asked.all(branch => side_of(tests[branch.label], input) == branch.side)
+            and side_of(removal.test, input) != answer
+        })
+      }
       :unreachable(under) => expect above.has(under) and not taken.has(under)
       :joined(_, into, _) => expect tests.has(into.label)
       :redundant(under) => expect result.removals.any(other => {
@@ -146,21 +164,23 @@ test "after a single join, the dropped branch's inputs take the one that's named
 
 test "each reason is true of the tree as it was at that moment" (seed: u64) {
   fields = each(field_mixes)
+  declarations = none_or_random(seed, fields)
   tree = random_tree(seed, fields)
-  inputs = every_input(fields)
+  inputs = allowed_inputs(fields, declarations)
   written = tests_of(tree)
-  for change in replay(tree, inputs) {
+  for change in replay(tree, declarations, inputs) {
     under = change.dropped[change.dropped.size - 1]
     reason: Reason = if change.removal.reason is :joined(_, into, rewritten) {
       check_join(change, into, rewritten, inputs)
       :redundant(under)
     } else {
-      :settled(answer, because) = change.removal.reason else panic("it's one of the two")
+      (:settled(answer, because) | :settled_by_declaration(answer, because, _)) =
+        change.removal.reason else panic("it's settled or joined")
       expect not inputs.any(input => takes(change.before, change.dropped, input))
 
-      // Below a test that a join has reworded, the answers may be those of the original tree.
+      // With declarations, or below a reworded test, the answers may be those of the original tree.
       above = List.filled_by(change.dropped.size, i => test_at(change.before, change.dropped[..i]))
-      if above.all(test => written.has(test)) {
+      if declarations.is_empty() and above.all(test => written.has(test)) {
         expect because.all(branch => change.dropped.has(branch) and branch != under)
         check_settled(change.before, change.removal.test, answer, because, inputs)
       }
@@ -208,7 +228,8 @@ fn check_join(change: Change, into: Branch, rewritten: [Text], inputs: [Input]) 
 
 test "settled tests are reported from the top down, and before most joins" (seed: u64) {
   fields = each(field_mixes)
-  changes = replay(random_tree(seed, fields), every_input(fields))
+  declarations = none_or_random(seed, fields)
+  changes = replay(random_tree(seed, fields), declarations, allowed_inputs(fields, declarations))
   var still_to_settle = Set<Text>()
   for change in reverse changes {
     test = change.removal.test

@@ -1,6 +1,7 @@
 // Makes a result's removals one at a time, since a reason is about the tree as it was just then.
 
-import decisions { Branch, Input, Removal, Side, Tree, simplify }
+import decisions { Branch, Declaration, Input, Removal, Side, Tree, simplify_with }
+import ../core/declaration { declared_values }
 import ../core/known { Known }
 import ../core/merge { merge }
 import ./model { route_to, subtree, takes, test_at, tests_of, with_subtree }
@@ -15,8 +16,9 @@ pub data Change {
 }
 
 // Fails the test unless the changes lead from the tree to its result.
-pub fn replay(tree: Tree<Int>, inputs: [Input]) -> List<Change> {
-  result = simplify(tree)
+pub fn replay(tree: Tree<Int>, declarations: [Declaration], inputs: [Input]) -> List<Change> {
+  result = simplify_with(tree, declarations)
+  declared = Known.only(declared_values(declarations, Map()))
   var changes = List<Change>(), before = tree, at = 0
   while result.removals.get(at) is some(removal) {
     label = removal.test.label
@@ -28,7 +30,9 @@ pub fn replay(tree: Tree<Int>, inputs: [Input]) -> List<Change> {
         kept = subtree(before, above + [Branch { label, side: answer }])
         (opposite(answer), with_subtree(before, above, kept))
       }
-      :joined(side, into, _) => { (side, joined(before, Branch { label, side }, into, inputs)) }
+      :joined(side, into, _) => {
+        (side, joined(before, declared, Branch { label, side }, into, inputs))
+      }
       :unreachable(_) | :redundant(_) => panic("{label} isn't under a branch that was dropped")
     }
 
@@ -56,12 +60,18 @@ pub fn route_along(tree: Tree<Int>, branch: Branch) -> List<Branch> {
 // A reason doesn't give the new wording of the tests that it rewrites, so this asks the package's
 // `merge` for the tree after a join. That isn't trusted, since the tests check it against the
 // model.
-fn joined(tree: Tree<Int>, from: Branch, into: Branch, inputs: [Input]) -> Tree<Int> {
+fn joined(
+  tree: Tree<Int>,
+  declared: Known,
+  from: Branch,
+  into: Branch,
+  inputs: [Input],
+) -> Tree<Int> {
   route = route_along(tree, from)
   tests = List.filled_by(route.size, i => test_at(tree, route[..i]))
   field = tests[tests.size - 1].field
   start = (tests.find_last_where(test => test.field != field) else -1) + 1
-  var known = Known.nothing()
+  var known = declared
   for i in 0..start {
     :open(if_yes, if_no) = known.fork(tests[i]) else panic("a settled test was left")
     known = if route[i].side == :yes { if_yes } else { if_no }

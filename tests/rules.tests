@@ -1,15 +1,19 @@
 // The package's rules, tried on random trees with every input that those can tell apart.
 
-import decisions { Tree, ask, leaf, simplify }
+import decisions { NotAllowed, Tree, UnknownCategory, ask, leaf, simplify, simplify_with }
+import ./allowed {
+  allowed_inputs, closed_list, is_allowed, none_or_random, problem_of, random_declarations,
+}
 import ./joinable { runs_of, try_join }
 import ./model { Field, every_input, field_mixes, random_tree, routes_to_leaves, tests_of, walk }
 
 test "every input keeps its outcome, on a path that's no longer" (seed: u64) {
   fields = each(field_mixes)
+  declarations = none_or_random(seed, fields)
   tree = random_tree(seed, fields)
-  smaller = simplify(tree).tree
+  smaller = simplify_with(tree, declarations).tree
   expect tests_of(smaller).size <= tests_of(tree).size
-  for input in every_input(fields) {
+  for input in allowed_inputs(fields, declarations) {
     (before, after) = (walk(tree, input), walk(smaller, input))
     expect after.outcome == before.outcome and after.route.size <= before.route.size
     expect tree.decide(input) == before.outcome and smaller.decide(input) == before.outcome
@@ -18,11 +22,13 @@ test "every input keeps its outcome, on a path that's no longer" (seed: u64) {
 
 test "each leaf is reached by its example" (seed: u64) {
   fields = each(field_mixes)
+  declarations = none_or_random(seed, fields)
   tree = random_tree(seed, fields)
-  result = simplify(tree)
+  result = simplify_with(tree, declarations)
   routes = result.examples.map(example => walk(result.tree, example.input).route)
   expect routes == routes_to_leaves(result.tree)
   for example in result.examples {
+    expect is_allowed(declarations, example.input)
     expect result.tree.decide(example.input) == example.outcome
     expect tree.decide(example.input) == example.outcome
   }
@@ -30,15 +36,17 @@ test "each leaf is reached by its example" (seed: u64) {
 
 test "simplifying again changes nothing" (seed: u64) {
   fields = each(field_mixes)
-  once = simplify(random_tree(seed, fields)).tree
-  twice = simplify(once)
+  declarations = none_or_random(seed, fields)
+  once = simplify_with(random_tree(seed, fields), declarations).tree
+  twice = simplify_with(once, declarations)
   expect twice.tree == once and twice.removals.is_empty()
 }
 
 test "no two branches are left that could be joined" (seed: u64) {
   fields = each(field_mixes)
-  smaller = simplify(random_tree(seed, fields)).tree
-  inputs = every_input(fields)
+  declarations = none_or_random(seed, fields)
+  smaller = simplify_with(random_tree(seed, fields), declarations).tree
+  inputs = allowed_inputs(fields, declarations)
   for ends in runs_of(smaller) {
     for from in ends {
       expect ends.all(into => into == from or try_join(smaller, from, into, inputs) is none)
@@ -48,26 +56,30 @@ test "no two branches are left that could be joined" (seed: u64) {
 
 test "a tree with one outcome becomes a leaf" (seed: u64) {
   fields = each(field_mixes)
+  declarations = none_or_random(seed, fields)
   tree = random_tree(seed, fields)
-  outcomes = Set.of(every_input(fields).map(input => walk(tree, input).outcome))
-  expect (simplify(tree).tree is :leaf(_)) == (outcomes.size == 1)
+  outcomes = Set.of(allowed_inputs(fields, declarations).map(input => walk(tree, input).outcome))
+  expect (simplify_with(tree, declarations).tree is :leaf(_)) == (outcomes.size == 1)
 }
 
 test "a tree of one categorical field ends with a leaf for each outcome" (seed: u64) {
+  declarations = none_or_random(seed, [:category])
   tree = random_tree(seed, [:category])
-  outcomes = Set.of(every_input([:category]).map(input => walk(tree, input).outcome))
-  expect simplify(tree).examples.size == outcomes.size
+  outcomes =
+    Set.of(allowed_inputs([:category], declarations).map(input => walk(tree, input).outcome))
+  expect simplify_with(tree, declarations).examples.size == outcomes.size
 }
 
 test "a tree of one ordered field ends with a leaf for each stretch of one outcome" (seed: u64) {
   for field in [Field.whole, Field.real] {
+    declarations = none_or_random(seed, [field])
     tree = random_tree(seed, [field])
-    inputs = every_input([field]).filter(input => input.has(field.name))
+    inputs = allowed_inputs([field], declarations).filter(input => input.has(field.name))
     var stretches = inputs.map(input => walk(tree, input).outcome)
     stretches.dedup()
 
     // This leaves out a leaf that's only for missing values.
-    smaller = simplify(tree).tree
+    smaller = simplify_with(tree, declarations).tree
     expect Set.of(inputs.map(input => walk(smaller, input).route)).size == stretches.size
   }
 }
@@ -79,10 +91,11 @@ test "one copy of a block is left for each stretch of numbers, or for all catego
 ) {
   fields = each(field_mixes)
   field = each(fields)
+  declarations = none_or_random(run_seed, [field])
   run = random_tree(run_seed, [field])
-  smaller = simplify(pasted(random_tree(block_seed, fields), run)).tree
+  smaller = simplify_with(pasted(random_tree(block_seed, fields), run), declarations).tree
 
-  inputs = every_input([field]).filter(input => input.has(field.name))
+  inputs = allowed_inputs([field], declarations).filter(input => input.has(field.name))
   var blocks = inputs.map(input => walk(run, input).outcome)
   if field is :category | :code { blocks.sort() }
   blocks.dedup()
@@ -98,4 +111,41 @@ fn pasted(block: Tree<Int>, run: Tree<Int>) -> Tree<Int> {
       ask(test.field, test.condition, test.missing, pasted(block, node.yes), pasted(block, node.no))
     }
   }
+}
+
+test "the result refuses for the first broken declaration, or else decides as the original" (
+  seed: u64,
+) {
+  fields = each(field_mixes)
+  declarations = random_declarations(seed, fields)
+  tree = random_tree(seed, fields)
+  result = simplify_with(tree, declarations)
+  for input in every_input(fields) {
+    broken = declarations.filter_map(each => (each.field, try problem_of(each, input)))
+    if broken.first() is some((field, problem)) {
+      refusal = NotAllowed { field, problem }
+      expect (result.decide(input) catch NotAllowed(e) {
+        expect e == refusal
+        -1
+      }) == -1
+    } else {
+      expect result.decide(input) == walk(tree, input).outcome
+    }
+  }
+}
+
+test "each category that a closed list lacks is reported once for each test, in order" (seed: u64) {
+  fields = each(field_mixes)
+  declarations = random_declarations(seed, fields)
+  tree = random_tree(seed, fields)
+  var expected = List<UnknownCategory>()
+  for test in tests_of(tree) {
+    listed = closed_list(declarations, test.field) else continue
+    (:one_of(names) | :none_of(names)) = test.condition else continue
+    for name in names.filter(name => not listed.has(name)) {
+      expected.push_unique(UnknownCategory { label: test.label, field: test.field, name })
+    }
+  }
+
+  expect simplify_with(tree, declarations).unknown_categories == expected
 }
