@@ -1,6 +1,7 @@
 // What the user says that each field can hold.
 
 import ./range { Range }
+import ./rest { Rest }
 import ./value { Input, Kind, Real, Value }
 import ./value_set { Present, ValueSet }
 
@@ -64,7 +65,7 @@ fn Declaration.values(self) -> ValueSet {
     :real(lowest, highest) => :numbers(
       Range.declared(:real(lowest else -F64.infinity()), :real(highest else F64.infinity()))
     )
-    :category(some(names)) => :rest(Frozen.of(Set.of(names)), Set())
+    :category(some(names)) => :rest(Rest(names))
     :category(none) => :except(Set())
   }
 

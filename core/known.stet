@@ -223,8 +223,8 @@ pub fn Known.example(self) -> Input {
 
 // Tests reorder the categories that they pick out, so a closed list is searched in its own order.
 fn Known.example_of(self, field: Str, values: ValueSet) -> Value? {
-  if @declared.get(field) is some(declared) and declared.present is :rest(closed, _) {
-    return values.present.first_of(closed.value)
+  if @declared.get(field) is some(declared) and declared.present is :rest(all) {
+    return values.present.first_of(all.closed.value)
   }
 
   values.example()

@@ -27,7 +27,7 @@ pub fn redirect(test: Test, arriving: ValueSet, moved: ValueSet, side: Side) -> 
 
   condition = if (arriving.present, moved.present) is (:numbers(here), :numbers(range)) {
     try move_threshold(test.condition, here, range, side)
-  } else if moved.present is :rest(..) {
+  } else if moved.present is :rest(_) {
     move_rest(test.condition, arriving.present, moved.present, side)
   } else {
     move_categories(test.condition, moved.present, side)
@@ -109,7 +109,7 @@ fn move_categories(condition: Condition, moved: Present, side: Side) -> Conditio
     // All but a few categories go to `side` now, so the list is of those that don't.
     :except(others) if side == listed => (unlisted(others, names), side.other())
     :except(others) => (names.filter(name => others.has(name)), listed)
-    :numbers(_) | :rest(..) => panic("these are moved another way")
+    :numbers(_) | :rest(_) => panic("these are moved another way")
   }
 
   // `listing` would reword an empty list, and the join would report that as a change.

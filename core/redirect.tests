@@ -1,4 +1,5 @@
 import ./range { after, before }
+import ./rest { Rest }
 
 fn shown(condition: Condition, arriving: ValueSet, moved: ValueSet, side: Side) -> Text? {
   test = Test { label: "", field: "x", condition, missing: :no }
@@ -63,8 +64,9 @@ test "a threshold that takes every number up to a declared bound becomes a test 
 
 // What's left of the closed list of p, q, r and s.
 fn rest(excluded: [Text]) -> ValueSet {
-  closed = Frozen.of(Set<Text>.of(["p", "q", "r", "s"]))
-  ValueSet { present: :rest(closed, Set.of(excluded)), has_missing: false }
+  var left = Rest(["p", "q", "r", "s"])
+  for name in excluded { expect left.remove(name) }
+  ValueSet { present: :rest(left), has_missing: false }
 }
 
 test "the rest of a closed list is moved without being named" {

@@ -1,16 +1,11 @@
 // Sets of the values that one field may have, and how a test divides one.
 
 import ./range { Cut, Range, after, before }
+import ./rest { Rest }
 import ./tree { Condition, Side, Test }
 import ./value { Kind, Value }
 
-pub type Present =
-  | numbers(Range)
-  | only(Set<Text>)
-  | except(Set<Text>)
-  // What's left of a closed list. The list is shared, so a long one costs nothing to copy.
-  | rest(closed: Frozen<Set<Text>>, excluded: Set<Text>)
-
+pub type Present = numbers(Range) | only(Set<Text>) | except(Set<Text>) | rest(Rest)
 pub data ValueSet { present: Present, has_missing: Bool }
 
 // A condition on numbers, as the place where it cuts them and the branch for the lower ones.
@@ -44,8 +39,7 @@ pub fn Present.has(self, value: Value) -> Bool {
     :numbers(range) => value.number() is some(number) and range.has(number)
     :only(names) => value is :category(name) and names.has(name)
     :except(names) => value is :category(name) and not names.has(name)
-    :rest(closed, excluded) =>
-      value is :category(name) and closed.has(name) and not excluded.has(name)
+    :rest(left) => value is :category(name) and left.has(name)
   }
 }
 
@@ -58,8 +52,7 @@ pub fn Present.is_empty(self) -> Bool {
     :numbers(range) => range.is_empty()
     :only(names) => names.is_empty()
     :except(_) => false
-    // The sizes nearly always decide, without a look at each name.
-    :rest(closed, excluded) => excluded.size >= closed.size and excluded.has_all(closed.value)
+    :rest(left) => left.is_empty()
   }
 }
 
@@ -121,8 +114,8 @@ fn Present.take_out(edit self, names: [Text]) -> Present {
     :except(excluded) => for name in names {
       if excluded.add(name) { taken.add(name) }
     }
-    :rest(closed, excluded) => for name in names {
-      if closed.has(name) and excluded.add(name) { taken.add(name) }
+    :rest(left) => for name in names {
+      if left.remove(name) { taken.add(name) }
     }
     :numbers(_) => panic("a range has no categories")
   }
@@ -136,7 +129,7 @@ pub fn Present.names(self) -> Set<Text> {
 
   match self {
     :only(names) => names
-    :rest(closed, excluded) => closed.difference(excluded)
+    :rest(left) => left.names()
     :numbers(_) | :except(_) => panic("these can't be listed")
   }
 }
@@ -159,11 +152,10 @@ fn Present.joined_to(take self, take other: Present) -> Present {
       for name in listed { excluded.swap_remove(name) }
       :except(excluded)
     }
-    (:only(listed), :rest(closed, others)) | (:rest(closed, others), :only(listed)) => {
-      if not closed.has_all(listed) { panic("these aren't the two sides of a split") }
-      var excluded = take others
-      excluded.remove_all(listed)
-      :rest(closed, excluded)
+    (:only(listed), :rest(others)) | (:rest(others), :only(listed)) => {
+      var left = take others
+      left.put_back(listed)
+      :rest(left)
     }
     else => panic("these aren't the two sides of a split")
   }
@@ -177,7 +169,7 @@ fn Present.example(self) -> Value? {
     :numbers(range) => (try range.example()).value()
     :only(names) => if names.is_empty() { none } else { :category(names.key_at(0)) }
     :except(names) => :category(unused_name(names))
-    :rest(closed, _) => @first_of(closed.value)
+    :rest(left) => @first_of(left.closed.value)
   }
 }
 

@@ -55,8 +55,7 @@ test "the two sides of a split join to the same values again" (seed: u64) {
 }
 
 test "a closed list is used up by its own names, and by no others" {
-  closed = Frozen.of(Set<Text>.of(["red", "pink"]))
-  colors = ValueSet { present: :rest(closed, Set()), has_missing: false }
+  colors = ValueSet { present: :rest(Rest(["red", "pink"])), has_missing: false }
   (red, pink) = colors.split(test_of(:one_of(["blue", "red"]), :no))
   expect red.present == :only(Set.of(["red"])) and pink.example() == :category("pink")
   expect not pink.is_empty() and pink.split(test_of(:one_of(["pink"]), :no)).1.is_empty()
