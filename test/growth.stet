@@ -1,6 +1,8 @@
 // Checks that time grows with no more than the square of a chain's length, whatever its shape.
 
-import ../decisions { Condition, Side, Tree, ask, leaf, simplify }
+import ../decisions {
+  Condition, Declaration, Domain, Side, Tree, ask, declare, leaf, simplify_with,
+}
 
 type Fields = one_field | two_fields | new_fields
 type Tests = ranges | categories
@@ -56,17 +58,32 @@ fn takeover(length: Int, general_side: Side, onward: Side) -> Tree<Int> {
 
 fn follow_up(outcome: Int) -> Tree<Int> { ask("y", :below(:whole(0)), :no, leaf(0), leaf(outcome)) }
 
-fn time_of(tree: Tree<Int>) -> Duration {
+// Gives the fields that a chain repeats just the values that it asks about.
+fn declarations_for(length: Int, tests: Tests) -> List<Declaration> {
+  codes = List.filled_by(length, i => "code {i}")
+  holds: Domain = if tests == :ranges { :whole(0, length - 1) } else { :category(codes) }
+  ["x", "x0", "x1"].map(field => declare(field, holds, required: true))
+}
+
+fn time_of(tree: Tree<Int>, declarations: [Declaration]) -> Duration {
   start = Clock.monotonic()
-  _ = simplify(tree) catch e { panic("{e}") }
+  _ = simplify_with(tree, declarations) catch e { panic("{e}") }
   Clock.monotonic() - start
 }
 
 // Eight times the length takes 64 times as long by the square, and 512 times by the cube. A busy
 // machine may slow one run, so there are three tries.
-fn grows_gently(name: Str, tree_of: fn(Int) -> Tree<Int>) -> Bool {
+fn grows_gently(name: Str, tests: Tests, tree_of: fn(Int) -> Tree<Int>) -> Bool {
+  is_gentle(name, length => time_of(tree_of(length), []))
+    and is_gentle(
+      "{name}, declared",
+      length => time_of(tree_of(length), declarations_for(length, tests)),
+    )
+}
+
+fn is_gentle(name: Str, time_for: fn(Int) -> Duration) -> Bool {
   for _ in 0..3 {
-    (short, long) = (time_of(tree_of(100)), time_of(tree_of(800)))
+    (short, long) = (time_for(100), time_for(800))
     Console.print("{name}: {short}, then {long}")
     if long <= short * 200 { return true }
   }
@@ -82,7 +99,11 @@ fn main() -> u8 {
       for onward in Side.all {
         for branches in Branches.all {
           name = "{fields}, {tests}, on by {onward}, {branches}"
-          if not grows_gently(name, length => chain(length, fields, tests, onward, branches)) {
+          if not grows_gently(
+            name,
+            tests,
+            length => chain(length, fields, tests, onward, branches),
+          ) {
             too_slow += 1
           }
         }
@@ -93,7 +114,9 @@ fn main() -> u8 {
   for side in Side.all {
     for onward in Side.all {
       name = "a takeover by the {side} branch, on by {onward}"
-      if not grows_gently(name, length => takeover(length, side, onward)) { too_slow += 1 }
+      if not grows_gently(name, :categories, length => takeover(length, side, onward)) {
+        too_slow += 1
+      }
     }
   }
 

@@ -1,7 +1,9 @@
 // Simplifies trees far larger than the other tests do, in each of the shapes that costs the most.
 
 import random
-import ../decisions { Condition, Input, Tree, ask, leaf, simplify }
+import ../decisions {
+  Condition, Declaration, Input, Tree, ask, declare, leaf, simplify, simplify_with,
+}
 
 // A tree such as a learner might grow, with 20 real fields and two classes.
 // allow(may-not-terminate): the depth counts down to 0.
@@ -38,6 +40,27 @@ fn code(i: Int) -> Condition { :one_of(["code {i}"]) }
 
 fn follow_up(limit: Int) -> Tree<Int> { ask("y", rising(limit), :no, leaf(0), leaf(1)) }
 
+fn code_follow_up(i: Int) -> Tree<Int> { ask("y", code(i), :no, leaf(0), leaf(1)) }
+
+fn codes(field: Str, count: Int) -> Declaration {
+  declare(field, :category(List.filled_by(count, i => "code {i}")), required: true)
+}
+
+// A closed list settles the last test of a chain that has one for each of its names.
+fn check_closed_lists(n: Int) {
+  x = codes("x", n)
+  times = [
+    check("a closed list", chain(n, code, i => leaf(i % 10)), 9, [x]),
+    check("a closed list of distinct leaves", chain(n, code, i => leaf(i)), n - 1, [x]),
+    check("a closed list, backward", chain(n, i => code(n - 1 - i), i => leaf(i % 10)), 9, [x]),
+    check("a closed list with follow-ups", chain(n, code, follow_up), 2 * n - 1, [x]),
+    check("two closed lists", chain(n, code, code_follow_up), 2 * n - 1, [x, codes("y", n)]),
+    check("a closed list that's too short", chain(n, code, i => leaf(i)), 0, [codes("x", 1)]),
+  ]
+
+  if times.any(time => time > 20s) { panic("a closed list takes more than seconds") }
+}
+
 // Asks about a new field each time, and goes to one branch if any of them is set.
 fn checklist(length: Int, if_set: Tree<Int>) -> Tree<Int> {
   var tree = leaf(-1)
@@ -45,9 +68,14 @@ fn checklist(length: Int, if_set: Tree<Int>) -> Tree<Int> {
   tree
 }
 
-fn check(name: Str, tree: Tree<Int>, expected_tests: Int?) -> ignorable Duration {
+fn check(
+  name: Str,
+  tree: Tree<Int>,
+  expected_tests: Int?,
+  declarations: [Declaration] = [],
+) -> ignorable Duration {
   start = Clock.monotonic()
-  result = simplify(tree)
+  result = simplify_with(tree, declarations)
   time = Clock.monotonic() - start
 
   (before, after) = (tree.test_count(), result.tree.test_count())
@@ -55,7 +83,7 @@ fn check(name: Str, tree: Tree<Int>, expected_tests: Int?) -> ignorable Duration
   if expected_tests is some(count) and after != count { panic("expected {count} tests") }
   for example in result.examples {
     if tree.decide(example.input) != example.outcome { panic("an outcome has changed") }
-    if result.tree.decide(example.input) != example.outcome { panic("an example is wrong") }
+    if result.decide(example.input) != example.outcome { panic("an example is wrong") }
   }
 
   time
@@ -78,9 +106,19 @@ fn main() {
     panic("a follow-up makes a checklist far slower")
   }
 
+  check_closed_lists(n)
+  bounds = List.filled_by(20, i => declare("f{i}", :real(0.1, 0.9), required: i % 2 == 0))
+  check("a grown tree with bounds", grown(edit rng, 18), none, bounds)
+
   // The longest path that README.md promises. Trying each of its examples would take too long.
   deep = chain(70_000, rising, i => leaf(i))
   if simplify(ask("y", rising(0), :no, deep, deep)).tree.test_count() != 70_000 {
     panic("the deep twins weren't joined")
+  }
+
+  shorter = simplify_with(deep, [declare("x", :whole(0, 69_998), required: true)])
+  if shorter.tree.test_count() != 69_998 { panic("the deep chain's ends weren't settled") }
+  if not simplify_with(deep, [codes("y", 1)]).unknown_categories.is_empty() {
+    panic("the deep chain names no category")
   }
 }
