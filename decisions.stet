@@ -2,7 +2,7 @@
 
 pub module
 
-import ./core/declaration
+import ./core/declaration { is_allowed }
 import ./core/descend { descend }
 import ./core/explain
 import ./core/join
@@ -55,6 +55,10 @@ pub data Simplified<Outcome: Owned> {
 // Checks the input against every declaration, which `tree.decide` doesn't, and then decides it.
 pub fn Simplified.decide<Outcome: Owned + Copy>(self, input: Input) -> Outcome
     fails NotAllowed | WrongKind {
+  claim (fails NotAllowed) == not is_allowed(@declarations, input)
+  claim if is_allowed(@declarations, input) { fails == @tree.meets_wrong_kind(input) }
+  claim if succeeds { identical(result, @tree.outcome(input)) }
+
   declaration.check_input(@declarations, input)
   @tree.decide(input)
 }
@@ -149,6 +153,69 @@ pub fn simplify_with<Outcome: Owned + Copy + Equal>(
   tree: Tree<Outcome>,
   declarations: [Declaration],
 ) -> Simplified<Outcome> fails WrongKind | BadDeclaration {
+  // It's never refused if each field has one kind, and the declarations are sound and agree.
+  claim every kinds: Map<Text, Kind> {
+    if tree.has_kinds(kinds) and declaration.are_valid(declarations, kinds) { succeeds }
+  }
+
+  // Otherwise it always is.
+  claim every field: Text {
+    every first: Kind {
+      every second: Kind {
+        if tree.asks(field, first) and tree.asks(field, second) and first != second { fails }
+      }
+    }
+  }
+
+  claim if succeeds {
+    every i, each in declarations {
+      each.holds.is_sound()
+        and (every j in 0..i { declarations[j].field != each.field })
+        and every kind: Kind {
+          if tree.asks(each.field, kind) { kind == each.holds.kind() }
+        }
+    }
+  }
+
+  // Every allowed input keeps its outcome, and meets no more tests than it did.
+  claim if succeeds {
+    every input: Input {
+      if is_allowed(declarations, input) { result.tree.stands_in_for(tree, input, 0) }
+    }
+  }
+
+  // Every example is allowed.
+  claim if succeeds {
+    every example in result.examples { is_allowed(declarations, example.input) }
+  }
+
+  // The result checks inputs against these same declarations.
+  claim if succeeds { identical(result.declarations, declarations) }
+
+  // The rest is as for `simplify`.
+  claim if succeeds { result.tree.accepts_all_of(tree) }
+  claim if succeeds { result.tree.tests() <= tree.tests() }
+  claim if succeeds { result.removals.size == tree.tests() - result.tree.tests() }
+
+  claim if succeeds {
+    every label: Text {
+      result.tree.tests_labeled(label) + removal.times_reported(result.removals, label)
+        == labels.with_unique_labels(tree).tests_labeled(label)
+        <= if label.is_empty() { 0 } else { 1 }
+    }
+  }
+
+  claim if succeeds {
+    result.examples.size == result.tree.leaves()
+      and every leaf, example in result.examples { example.reaches(result.tree, leaf) }
+  }
+
+  claim if succeeds {
+    every example in result.examples {
+      tree.accepts(example.input) and result.tree.accepts(example.input)
+    }
+  }
+
   var kinds = Map<Text, Kind>()
   trees.check_kinds(tree, edit kinds)
   known = Known.only(declaration.declared_values(declarations, kinds))
@@ -165,7 +232,9 @@ pub fn simplify_with<Outcome: Owned + Copy + Equal>(
   // The claims about kinds follow from these, and take the prover much longer without them.
   prove smallest.asks_no_more_than(tree)
   prove every example in examples {
-    every field, value in example.input { tree.asks(field, value.kind()) }
+    every field, value in example.input {
+      known.kind_of(field) == value.kind() or tree.asks(field, value.kind())
+    }
   }
 
   unknown_categories = unknown.unknown_categories(labeled, declarations)

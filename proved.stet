@@ -1,7 +1,10 @@
 // This file is only here for its proofs. Generic code is proved for the types that it's used with,
 // so these calls have the package's claims proved for the usual outcomes.
 
-import ./decisions { Condition, Input, Simplified, Test, Tree, Value, ask, leaf, simplify }
+import ./core/declaration { is_allowed }
+import ./decisions {
+  Condition, Declaration, Input, Simplified, Test, Tree, Value, ask, leaf, simplify, simplify_with,
+}
 
 pub fn simplify_texts(tree: Tree<Text>) -> Simplified<Text> { simplify(tree) }
 
@@ -14,6 +17,12 @@ pub fn decide_text(tree: Tree<Text>, input: Input) -> Text { tree.decide(input) 
 pub fn decide_int(tree: Tree<Int>, input: Input) -> Int { tree.decide(input) }
 
 pub fn decide_float(tree: Tree<F64>, input: Input) -> F64 { tree.decide(input) }
+
+pub fn check_text(smaller: Simplified<Text>, input: Input) -> Text { smaller.decide(input) }
+
+pub fn check_int(smaller: Simplified<Int>, input: Input) -> Int { smaller.decide(input) }
+
+pub fn check_float(smaller: Simplified<F64>, input: Input) -> F64 { smaller.decide(input) }
 
 // The harm that matters most, in terms of the calls that a user makes: swapping in the smaller tree
 // doesn't refuse an input that's of the right kinds, or decide it differently.
@@ -31,6 +40,37 @@ pub fn example_works(tree: Tree<Text>, leaf: Size) -> Bool {
   smaller = simplify(tree) catch _ { return true }
   example = smaller.examples.get(leaf) else return true
   (smaller.tree.decide(example.input) == example.outcome
+      and tree.decide(example.input) == example.outcome) catch _ {
+    false
+  }
+}
+
+// Whatever is declared and whatever the input, the result and the original never give two different
+// outcomes.
+pub fn never_disagrees(tree: Tree<Text>, declarations: [Declaration], input: Input) -> Bool {
+  claim result
+
+  smaller = simplify_with(tree, declarations) catch _ { return true }
+  (smaller.decide(input) == tree.decide(input)) catch _ { true }
+}
+
+// The result refuses every input that breaks a declaration, and no other that's of the right kinds.
+pub fn is_refused(tree: Tree<Text>, declarations: [Declaration], input: Input) -> Bool? {
+  claim if not is_allowed(declarations, input) { result != false }
+  claim if is_allowed(declarations, input) and tree.accepts(input) { result != true }
+
+  smaller = simplify_with(tree, declarations) catch _ { return none }
+  _ = smaller.decide(input) catch _ { return true }
+  false
+}
+
+// A user who enters an example gets the outcome that it shows, from the result and the original.
+pub fn example_is_taken(tree: Tree<Text>, declarations: [Declaration], leaf: Size) -> Bool {
+  claim result
+
+  smaller = simplify_with(tree, declarations) catch _ { return true }
+  example = smaller.examples.get(leaf) else return true
+  (smaller.decide(example.input) == example.outcome
       and tree.decide(example.input) == example.outcome) catch _ {
     false
   }

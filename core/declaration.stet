@@ -49,7 +49,7 @@ pub NotAllowed is Shown {
   }
 }
 
-fn Domain.kind(self) -> Kind {
+pub fn Domain.kind(self) -> Kind {
   match self {
     :whole(..) => :whole
     :real(..) => :real
@@ -58,6 +58,9 @@ fn Domain.kind(self) -> Kind {
 }
 
 fn Declaration.values(self) -> ValueSet {
+  claim @is_for(result)
+  claim if @holds.is_sound() { not result.is_empty() }
+
   present: Present = match @holds {
     :whole(lowest, highest) => :numbers(
       Range.declared(:whole(lowest else Int.min_value()), :whole(highest else Int.max_value()))
@@ -76,6 +79,15 @@ fn Declaration.values(self) -> ValueSet {
 // `kinds` has the kind that the tree tests each field for.
 pub fn declared_values(declarations: [Declaration], kinds: Map<Text, Kind>) -> Map<Text, ValueSet>
     fails BadDeclaration {
+  claim succeeds == are_valid(declarations, kinds)
+  claim if succeeds {
+    result.size == declarations.size and every i, declaration in declarations {
+      result.key_at(i) == declaration.field
+        and declaration.is_for(result.value_at(i))
+        and not result.value_at(i).is_empty()
+    }
+  }
+
   var declared = Map<Text, ValueSet>()
   for declaration in declarations {
     field = declaration.field
@@ -101,6 +113,8 @@ fn Domain.problem(self, tested: Kind?) -> DeclarationProblem? {
 
 // Fails for the first declaration that the input breaks.
 pub fn check_input(declarations: [Declaration], input: Input) fails NotAllowed {
+  claim succeeds == is_allowed(declarations, input)
+
   for declaration in declarations {
     if declaration.problem_with(input.get(declaration.field)) is some(problem) {
       fail NotAllowed { field: declaration.field, problem }
@@ -117,5 +131,49 @@ fn Declaration.problem_with(self, value: Value?) -> InputProblem? {
     (:real(_, some(highest)), :real(x)) if x > highest => :out_of_bounds
     (:category(some(names)), :category(name)) if not names.has(name) => :not_listed
     else => if given.kind() == @holds.kind() { none } else { :wrong_kind }
+  }
+}
+
+// The package's claims are written in terms of these definitions.
+
+pub spec fn is_allowed(declarations: [Declaration], input: Input) -> Bool {
+  every declaration in declarations { declaration.allows(input.get(declaration.field)) }
+}
+
+pub spec fn Declaration.allows(self, value: Value?) -> Bool {
+  match (@holds, value) {
+    (_, none) => not @is_required
+    (:whole(lowest, highest), some(:whole(n))) => (lowest else n) <= n <= (highest else n)
+    (:real(lowest, highest), some(:real(x))) => (lowest else x) <= x <= (highest else x)
+    (:category(none), some(:category(_))) => true
+    (:category(some(names)), some(:category(name))) => names.has(name)
+    else => false
+  }
+}
+
+// Whether the set has just the allowed values. A set takes a value of another kind for missing.
+internal spec fn Declaration.is_for(self, values: ValueSet) -> Bool {
+  values.kind() == @holds.kind() and every value: Value? {
+    if not (value is some(given) and given.kind() != values.kind()) {
+      values.has(value) == @allows(value)
+    }
+  }
+}
+
+// `kinds` has the kind of each field that's tested.
+pub spec fn are_valid(declarations: [Declaration], kinds: Map<Text, Kind>) -> Bool {
+  every i, declaration in declarations {
+    declaration.holds.is_sound()
+      and (kinds.get(declaration.field) else declaration.holds.kind()) == declaration.holds.kind()
+      and every j in 0..i { declarations[j].field != declaration.field }
+  }
+}
+
+pub spec fn Domain.is_sound(self) -> Bool {
+  match self {
+    :whole(some(lowest), some(highest)) => lowest <= highest
+    :real(some(lowest), some(highest)) => lowest <= highest
+    :category(some(names)) => names.size > 0
+    else => true
   }
 }

@@ -18,6 +18,8 @@ pub fn descend<Outcome: Owned + Copy + Equal>(
   known: Known,
   edit removals: List<Removal>,
 ) -> Tree<Outcome> {
+  proved require shows([], known)
+
   var path = List<Step>()
   descend_below(tree, known, none, edit path, edit removals)
 }

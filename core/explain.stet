@@ -1,7 +1,7 @@
 // Says why a test is settled.
 
 import ./known { Known }
-import ./removal { Branch, Reason, Removal }
+import ./removal { Branch, Reason, Removal, times_reported }
 import ./tree { Side, Test, Tree }
 import ./value { Value }
 import ./value_set { ValueSet }
@@ -15,8 +15,55 @@ pub spec fn Step.allows(self, field: Text, value: Value?) -> Bool {
 
 spec fn Step.branch(self) -> Branch { Branch { label: @test.label, side: @side } }
 
+spec fn is_on(path: [Step], picked: [Branch]) -> Bool {
+  every branch in picked {
+    any step in path { step.branch() == branch }
+  }
+}
+
+// Whether the value gives the picked answers.
+spec fn fits(path: [Step], picked: [Branch], field: Text, value: Value?) -> Bool {
+  every step in path { not picked.has(step.branch()) or step.allows(field, value) }
+}
+
 // Only turns to the field's declaration if the path isn't enough. It's none if both aren't.
 pub fn explain(test: Test, answer: Side, path: [Step], known: Known) -> Reason? {
+  claim if every value: Value? {
+    if known.declares(test.field, value) and every step in path { step.allows(test.field, value) } {
+      test.answer(value) == answer
+    }
+  } {
+    result is not none
+  }
+
+  // A reason's answers are on the path, and settle the test, with the declaration if it says so.
+  claim every value: Value? {
+    match result {
+      none => true
+      some(:settled(given, because)) => {
+        given == answer
+          and is_on(path, because)
+          and if fits(path, because, test.field, value) { test.answer(value) == answer }
+      }
+      some(:settled_by_declaration(given, because, field)) => {
+        given == answer
+          and field == test.field
+          and is_on(path, because)
+          and if known.declares(field, value) and fits(path, because, field, value) {
+            test.answer(value) == answer
+          }
+      }
+      else => false
+    }
+  }
+
+  // It only rests on the declaration if some value fits the whole path and gets the other answer.
+  claim if result is some(:settled_by_declaration(..)) {
+    any value: Value? {
+      test.answer(value) != answer and every step in path { step.allows(test.field, value) }
+    }
+  }
+
   kind = test.condition.kind()
   if causes(test, answer, path, ValueSet.all(kind)) is some(because) {
     return :settled(answer, because)
@@ -31,22 +78,19 @@ pub fn explain(test: Test, answer: Side, path: [Step], known: Known) -> Reason? 
 fn causes(test: Test, answer: Side, path: [Step], take possible: ValueSet) -> List<Branch>? {
   // It finds some if the whole path is enough.
   claim if every value: Value? {
-    if every step in path { step.allows(test.field, value) } { test.answer(value) == answer }
+    if (old possible).has(value) and every step in path { step.allows(test.field, value) } {
+      test.answer(value) == answer
+    }
   } {
     result is not none
   }
 
   // The answers that it picks are on the path, and are enough by themselves.
-  claim if result is some(picked) {
-    every branch in picked {
-      any step in path { step.branch() == branch }
-    }
-  }
-
+  claim if result is some(picked) { is_on(path, picked) }
   claim every value: Value? {
-    if result is some(picked) and every step in path {
-      not picked.has(step.branch()) or step.allows(test.field, value)
-    } {
+    if result is some(picked)
+        and (old possible).has(value)
+        and fits(path, picked, test.field, value) {
       test.answer(value) == answer
     }
   }
@@ -60,10 +104,11 @@ fn causes(test: Test, answer: Side, path: [Step], take possible: ValueSet) -> Li
 
     invariant every value: Value? {
       if doubtful.has(value) {
-        test.answer(value) != answer
+        (old possible).has(value)
+          and test.answer(value) != answer
           and every i in at..path.size { path[i].allows(test.field, value) }
       } else {
-        test.answer(value) == answer or any later in path {
+        not (old possible).has(value) or test.answer(value) == answer or any later in path {
           found.has(later.branch()) and not later.allows(test.field, value)
         }
       }
@@ -79,7 +124,8 @@ fn causes(test: Test, answer: Side, path: [Step], take possible: ValueSet) -> Li
     doubtful = left
   }
 
-  if doubtful.is_empty() { found.reversed() } else { none }
+  // Any value that's left shows that the path isn't enough.
+  if doubtful.has(doubtful.example()) { none } else { found.reversed() }
 }
 
 // A test is explained by its path at the moment that it's removed, when a join may have reworded a
@@ -119,6 +165,11 @@ fn restate_below<Outcome: Owned>(
   edit path: List<Step>,
   edit removals: List<Removal>,
 ) {
+  claim removals.size == old removals.size
+  claim every label: Text {
+    times_reported(removals, label) == times_reported(old removals, label)
+  }
+
   :split(node) = tree else return
   if due.get(node.test.label) is some(Due { at, answer }) {
     removals[at].reason = explain(node.test, answer, path, known)

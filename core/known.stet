@@ -40,8 +40,24 @@ pub spec fn Known.allows_all_of(self, other: Known) -> Bool {
   }
 }
 
-// It's none for a field that the path hasn't asked about.
-pub spec fn Known.kind_of(self, field: Text) -> Kind? { (try @fields.get(field)).kind() }
+// It's none for a field that isn't declared, and that the path hasn't asked about.
+pub spec fn Known.kind_of(self, field: Text) -> Kind? {
+  if @fields.get(field) is some(values) { values.kind() } else { (try @declared.get(field)).kind() }
+}
+
+// Whether the fields that have been asked about are left with declared values alone.
+pub spec fn Known.keeps_declarations(self) -> Bool {
+  every field, values in @fields {
+    every value: Value? {
+      if values.has(value) { @declares(field, value) }
+    }
+  }
+}
+
+pub spec fn Known.follows(self, earlier: Known) -> Bool {
+  identical(@declared, earlier.declared)
+    and if earlier.keeps_declarations() { @keeps_declarations() }
+}
 
 pub fn Known.nothing() -> Known {
   claim every input: Input { result.has(input) }
@@ -88,6 +104,11 @@ pub fn Known.fork(take self, test: Test) -> Fork {
         }
       }
     }
+  }
+
+  claim match result {
+    :settled(_, same) => same.follows(old self)
+    :open(yes, no) => yes.follows(old self) and no.follows(old self)
   }
 
   claim every field: Text {
@@ -204,18 +225,40 @@ fn Known.with_values(take self, field: Str, take values: ValueSet) -> Known {
 // Returns an input that fits. It has only the required fields, and those that the path has asked
 // about.
 pub fn Known.example(self) -> Input {
+  proved require @keeps_declarations()
   claim @has(result)
   claim every field, value in result { @kind_of(field) == value.kind() }
 
-  var input = Input()
-  for field, declared in @declared.value {
-    if not declared.has_missing and not @fields.has(field) and declared.example() is some(value) {
-      input[field] = value
+  var input = @unasked_example()
+  for field, values in @fields {
+    invariant every other, declared in @declared.value {
+      @fields.has(other) or declared.has(input.get(other))
     }
+
+    invariant every other, left in @fields {
+      if _rest.has(other) { not input.has(other) } else { left.has(input.get(other)) }
+    }
+
+    invariant every other, value in input { @kind_of(other) == value.kind() }
+
+    if @example_of(field, values) is some(value) { input[field] = value }
   }
 
-  for field, values in @fields {
-    if @example_of(field, values) is some(value) { input[field] = value }
+  input
+}
+
+// Gives a value to each required field that the path hasn't asked about.
+fn Known.unasked_example(self) -> Input {
+  claim every field, values in @declared.value {
+    @fields.has(field) or values.has(result.get(field))
+  }
+
+  claim every field, value in result { not @fields.has(field) and @kind_of(field) == value.kind() }
+
+  var input = Input()
+  for field, values in @declared.value {
+    if values.has_missing or @fields.has(field) { continue }
+    if values.example() is some(value) { input[field] = value }
   }
 
   input
@@ -223,8 +266,13 @@ pub fn Known.example(self) -> Input {
 
 // Tests reorder the categories that they pick out, so a closed list is searched in its own order.
 fn Known.example_of(self, field: Str, values: ValueSet) -> Value? {
-  if @declared.get(field) is some(declared) and declared.present is :rest(all) {
-    return values.present.first_of(all.closed.value)
+  claim values.has(result) == not values.is_empty()
+  claim if result is some(value) { value.kind() == values.kind() }
+
+  if @declared.get(field) is some(declared)
+      and declared.present is :rest(all)
+      and values.present.first_of(all.closed.value) is some(value) {
+    return value
   }
 
   values.example()

@@ -15,16 +15,20 @@ pub fn prune<Outcome: Owned + Copy + Equal>(
   known: Known,
   edit removals: List<Removal>,
 ) -> (Tree<Outcome>, List<Example<Outcome>>) {
+  proved require shows([], known), known.keeps_declarations()
+
   var path = List<Step>(), examples = List<Example<Outcome>>()
   pruned = prune_below(tree, known, edit path, edit removals, edit examples)
   (pruned, examples)
 }
 
-// Whether the answers in `path` are enough to show all that's `known`.
+// Whether the declarations and the answers in `path` are enough to show all that's `known`.
 pub spec fn shows(path: [Step], known: Known) -> Bool {
   every field: Text {
     every value: Value? {
-      if every step in path { step.allows(field, value) } { known.allows(field, value) }
+      if known.declares(field, value) and every step in path { step.allows(field, value) } {
+        known.allows(field, value)
+      }
     }
   }
 }
@@ -36,7 +40,7 @@ fn prune_below<Outcome: Owned + Copy + Equal>(
   edit removals: List<Removal>,
   edit examples: List<Example<Outcome>>,
 ) -> Tree<Outcome> {
-  proved require shows(path, known)
+  proved require shows(path, known), known.keeps_declarations()
 
   spec first = old examples.size
 
@@ -92,12 +96,17 @@ pub fn report_settled<Outcome: Owned>(
   edit removals: List<Removal>,
 ) {
   proved require every value: Value? {
-    if every step in path { step.allows(node.test.field, value) } {
+    if known.declares(node.test.field, value)
+        and every step in path { step.allows(node.test.field, value) } {
       node.test.answer(value) == answer
     }
   }
 
-  reason = explain(node.test, answer, path, known) else panic("the test is settled")
+  claim removals.size == old removals.size + 1 + node.branch(answer.other()).tests()
+
+  explained = explain(node.test, answer, path, known)
+  prove explained is not none  // So the panic below can't happen.
+  reason = explained else panic("the test is settled")
   removals.push(Removal { test: node.test, reason })
   dead = Branch { label: node.test.label, side: answer.other() }
   report_all(node.branch(dead.side), :unreachable(dead), edit removals)

@@ -26,7 +26,12 @@ pub fn Rest.is_empty(self) -> Bool {
 pub fn Rest.names(self) -> Set<Text> { @closed.difference(@excluded) }
 
 // Returns whether it had the name.
-pub fn Rest.remove(edit self, name: Str) -> Bool { @closed.has(name) and @excluded.add(name) }
+pub fn Rest.remove(edit self, name: Str) -> Bool {
+  claim result == (old self).has(name)
+  claim every other: Text { @has(other) == ((old self).has(other) and other != name) }
+
+  @closed.has(name) and @excluded.add(name)
+}
 
 pub fn Rest.put_back(edit self, names: Set<Text>) {
   if not @closed.has_all(names) { panic("these didn't come from the list") }

@@ -175,6 +175,11 @@ fn Present.example(self) -> Value? {
 
 // The first of these names that the set has.
 pub fn Present.first_of(self, names: Set<Text>) -> Value? {
+  claim if result is some(value) { @has(value) and value.kind() == :category }
+  claim if result is none {
+    every name in names { not @has(:category(name)) }
+  }
+
   for name in names {
     value: Value = :category(name)
     if @has(value) { return value }
