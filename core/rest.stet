@@ -14,11 +14,7 @@ pub fn Rest.is_empty(self) -> Bool {
   claim result == every name in @closed.value { @excluded.has(name) }
 
   proof pigeonhole(@excluded.keys(), name => name, @closed.keys())
-  prove if every name in @closed.value { @excluded.has(name) } {
-    @closed.size <= @excluded.size
-  } by {
-    pigeonhole(@closed.keys(), name => name, @excluded.keys())
-  }
+  prove if every name in @closed.value { @excluded.has(name) } { @closed.size <= @excluded.size }
 
   @excluded.size == @closed.size
 }
