@@ -3,8 +3,9 @@
 ## Open questions about the spec
 - **Should a join say whether it rests on a declaration?** It's assumed not to, since that was only asked
   of settled tests. But a join can depend on one, as when `plan in [basic]` and `plan in [plus]` are
-  opposites only by plan's list. So the marked reasons aren't all that a changed form can undo, and
-  README.md says to simplify the original again.
+  opposites only by plan's list, or when the copy that's kept has a test that its own path settled, and
+  the declaration settles for the inputs that it takes over. So the marked reasons aren't all that a
+  changed form can undo, and README.md says to simplify the original again.
 
 ## Rules that must always hold
 An input is *allowed* if it keeps every declaration. With no declarations, every input is.

@@ -57,23 +57,81 @@ doesn't have is missing. A real number can't be NaN, so leave such a field out.
 - `tree.test_count()` counts the tests, and `"{tree}"` shows them. To convert a tree to your own form,
   match on `:leaf(outcome)` and `:split(node)`, where `node` has `test`, `yes` and `no`.
 
+## Declarations
+If you know what a field can hold, say so with `simplify_with`. It removes more tests and joins more
+branches, and its examples are inputs that your form would take.
+
+```stet
+import local/decisions { Input, ask, declare, leaf, simplify_with }
+
+fn main() {
+  clear = ask("smoker", :one_of(["no"]), missing: :no, yes: leaf("accept"), no: leaf("error"))
+  smokes = ask("smoker", :one_of(["yes", "Yes"]), missing: :no, yes: leaf("refer"), no: clear)
+  tree = ask("age", :below(:whole(0)), missing: :no, yes: leaf("error"), no: smokes)
+
+  age = declare("age", :whole(0, 120), required: true)
+  smoker = declare("smoker", :category(["yes", "no"]), required: true)
+  result = simplify_with(tree, [age, smoker])
+  for removal in result.removals { Console.print("{removal}") }
+  for unknown in result.unknown_categories { Console.print("{unknown}") }
+
+  var input = Input()
+  input["age"] = :whole(30)
+  Console.print(result.decide(input) catch e { "refused: {e}" })
+}
+```
+
+```text
+#1: age < 0; the answer is always no, by the declaration of age
+#3: smoker in ["no"]; the answer is always yes, by the declaration of smoker and since #2 was no
+#2 names "Yes", which isn't listed for smoker
+refused: smoker is missing
+```
+
+**Warning: decide with `result.decide`, and not `result.tree.decide`.** The bare tree checks no
+declaration, and may give a wrong outcome, with no failure, for an input that breaks one.
+
+| A field holds | Meaning |
+|-|-|
+| `:whole(lowest, highest)`, `:real(lowest, highest)` | A number within these bounds, inclusive. Either can be `none`. |
+| `:category(names)` | One of a closed list, where a repeated name counts once. `:category(none)` is any category. |
+
+A required field is never missing. An input is *allowed* if it keeps every declaration, kinds included.
+Undeclared fields are free, and you can declare a field that no test asks about.
+
+- `simplify_with(tree, declarations)` fails as `simplify` does, or with `BadDeclaration`. That has the
+  `field` and its `problem`: `:declared_twice`, `:lowest_above_highest`, `:empty_list` or
+  `:wrong_kind(declared, tested)`.
+- `result.decide(input)` checks every declaration, whatever the input's path. It fails with `NotAllowed`
+  for the first that's broken. That has the `field` and its `problem`: `:missing`, `:wrong_kind`,
+  `:out_of_bounds` or `:not_listed`. An undeclared field can still fail with `WrongKind`.
+- When a form changes, simplify your original tree again. A settled test's reason says if it rests on a
+  declaration, but a join can rest on one too, and doesn't say so.
+
 ## The result
 `tree` is the smaller tree. Each test keeps its label. If that was empty or already used, the test's
 position in the original is added, as in `#3` or `Q2#7`.
 
 `examples` has an `input` and its `outcome` for each leaf, in the order that the tree shows them.
 
+`unknown_categories` has the test's `label`, its `field` and the `name` of each category that one of your
+tests names and its field's closed list lacks, even if that test was removed. They're in the order of your
+tree and then of the test's names. Look here for misspellings, since one can make a branch vanish.
+
 `removals` has the `test` and a `reason` for each test that's gone:
 
 | Reason | Meaning |
 |-|-|
 | `:settled(answer, because)` | The earlier answers in `because` leave only this answer. |
+| `:settled_by_declaration(answer, because, field)` | The field's declaration does, with any answers in `because`. The answers on the test's path aren't enough by themselves. |
 | `:unreachable(under)` | It's under a branch of a settled test that no input takes. |
 | `:joined(side, into, rewritten)` | The inputs on this side now take the branch `into`, which gives them the same outcomes. The tests named in `rewritten` were changed to send them there. |
 | `:redundant(under)` | It's under a branch that was joined to another. |
 
-A reason is about the tree as it was after the removals before it. So `into` may be gone by the end, or
-be the other branch of the removed test itself.
+Where there are declarations, reasons speak of allowed inputs. A settled test's reason is true of the tests
+as you wrote them, so `because` may name one that was removed or rewritten. A join's reason is about the
+tree as it was after the removals before it. So `into` may be gone by the end, or be the other branch of
+the removed test itself.
 
 Branches are joined when they hang from consecutive tests of one field, and are for neighboring ranges,
 for categories, or for missing values. They're compared by what they decide, so they needn't be written
@@ -81,17 +139,21 @@ alike, and an input may be asked about other fields than before. Tests of differ
 reordered, and a join is never undone for a better one, so the result isn't always the smallest possible.
 
 ## What's proved
-These hold for every tree, with outcomes of type Text, Int or F64. They're claims on `simplify` in
-decisions.stet, and on `decide` in core/tree.stet.
-- Every input gets the same outcome as before, whichever fields are missing, if its values are of the
-  kinds that the original tests for. Any other input may be refused by one tree and decided by the other,
-  but never gets two different outcomes.
-- No input meets more tests than before, and the tree has no more tests than before.
-- Each leaf has one example, which reaches it and has its outcome. So no dead branch is left. `decide`
-  accepts the example, on the original tree and on the smaller one.
+These hold for every tree, with outcomes of type Text, Int or F64. They're claims on `simplify`,
+`simplify_with` and the result's `decide` in decisions.stet, and on a tree's `decide` in core/tree.stet.
+With no declarations, every input is allowed.
+- Every allowed input gets the same outcome as before, whichever fields are missing, if its values are of
+  the kinds that the original tests for. Any other allowed input may be refused by one tree and decided by
+  the other, but never gets two different outcomes.
+- No allowed input meets more tests than before, and the tree has no more tests than before.
+- Each leaf has one example, which is allowed, reaches it and has its outcome. So no dead branch is left.
+  `decide` accepts the example, on the original tree, on the smaller one and on the result.
+- The result's `decide` fails with `NotAllowed` if the input breaks a declaration, and only then. Whatever
+  the input, it never gives another outcome than the original tree does.
 - Once the tests are labeled, no label is empty or used twice, and each one that you wrote is on a test
   that had it. Each label is then either in the smaller tree or in one removal, and never in both.
-- `simplify` refuses a tree if it tests a field for two kinds, and only then. `decide` refuses an input
+- `simplify` refuses a tree if it tests a field for two kinds, and only then. `simplify_with` also refuses
+  a bad declaration of one of the four sorts above, and nothing else. A tree's `decide` refuses an input
   if a test on its path meets a value of the wrong kind, and only then.
 
 proved.stet also proves that each condition means what its name says, and that a missing field takes the
@@ -99,7 +161,8 @@ test's route, against a definition that shares no code with the package.
 
 These are proved of single steps inside `simplify`. That the steps add up to true reasons, and to the
 right joins, is only tested.
-- The earlier answers that are picked for a settled test are on its path, and are enough to settle it.
+- The earlier answers that are picked for a settled test are on its path, and are enough to settle it,
+  with the declaration if the reason says so. It says so only if the whole path isn't enough.
 - A merge of two branches names every test that it changes.
 - If two branches can be merged either way, the way that's taken leaves fewer tests, or else rewrites no
   more of them.
@@ -109,24 +172,30 @@ The proofs are about calls that return. That `simplify` ends without a panic is 
 
 ## What's only tested
 These are tried on examples and on random trees, against a plain model, with every input that a tree can
-tell apart.
-- Each reason is true, and names the right tests. The removals are made one at a time, each is checked on
-  the tree as it was then, and they have to end at the result.
+tell apart, both with random declarations and with none.
+- Each reason is true, and names the right tests. Every settled reason is checked on the original tree.
+  The removals are also made one at a time, each is checked on the tree as it was then, and they have to
+  end at the result.
 - No two branches are left that could be joined. A tree of one field ends with one leaf for each outcome,
   or for each stretch of numbers with one outcome, and one more if missing numbers can't be joined.
   Simplifying a result again changes nothing.
 - Of the copies of a block that hang from consecutive tests of one field, one is left for each stretch of
   numbers, or for all the categories, even if the block asks about that field again.
 - Each join keeps the branch that NOTES.md says, and writes no new limit or category.
-- An example has only the fields that its path asks about, with plain values.
+- An example has only the required fields and those that its path asks about, with plain values, or the
+  first name of a closed list that fits.
+- The unknown categories are all listed, in order, and `NotAllowed` names the first broken declaration and
+  its problem.
 
 How a new label is spelled, which of two tests keeps a label that they share, which field and kinds a
-`WrongKind` names, and how things are shown as text are tested on examples alone.
+`WrongKind` names, what a `BadDeclaration` names, and how things are shown as text are tested on examples
+alone.
 
 ## Size
 A random tree of a million tests, of which 150,000 stay, takes about 3 seconds and under 1 GB. Time grows
 with the square of the length of an if-else chain, and of the number of branches for one field's
 categories: 2,000 take up to 10 seconds, and 10,000 from a few seconds to a few minutes. test/growth.stet
-checks that growth for 52 shapes of chain. If each test of a chain asks about a new field, its examples
+checks that growth for 52 shapes of chain, with and without declarations. A closed list of 2,000 names,
+with a test for each, takes up to 3 seconds. If each test of a chain asks about a new field, its examples
 also take memory by the square: 2 GB for 5,000 tests. A path can be 70,000 tests long, but one of 100,000
 may overflow the stack, which is a panic.

@@ -77,7 +77,7 @@ test "equivalent branches stay apart if joining them would lengthen a path" {
   expect simplified(tree) == tree
 }
 
-// NOTES.md asks the owner about this.
+// NOTES.md has this as a rule.
 test "a join can ask an input about a new field, and so refuse a value of the wrong kind" {
   p_first = below("p", 0, a, below("q", 0, a, b))
   q_first = below("q", 0, a, below("p", 0, a, b))
