@@ -140,13 +140,11 @@ pub fn restate<Outcome: Owned>(
   for at, removal in removals {
     match removal.reason {
       :joined(_, _, rewritten) => reworded.extend(rewritten)
-      :settled(answer, because)
-        if because.any(branch => reworded.has(branch.label)) => due[removal.test.label] = Due {
-          at,
-          answer,
-        }
+      :settled(answer, because) => if because.any(branch => reworded.has(branch.label)) {
+        due[removal.test.label] = Due { at, answer }
+      }
       :settled_by_declaration(answer, _, _) => due[removal.test.label] = Due { at, answer }
-      :settled(..) | :unreachable(_) | :redundant(_) => {}
+      :unreachable(_) | :redundant(_) => {}
     }
   }
 
