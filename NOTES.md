@@ -1,11 +1,10 @@
 # Notes
 
 ## Open questions about the spec
-- **Should a join say whether it rests on a declaration?** It's assumed not to, since that was only asked
-  of settled tests. But a join can depend on one, as when `plan in [basic]` and `plan in [plus]` are
-  opposites only by plan's list, or when the copy that's kept has a test that its own path settled, and
-  the declaration settles for the inputs that it takes over. So the marked reasons aren't all that a
-  changed form can undo, and README.md says to simplify the original again.
+- **Should an example get a typical value for a field that has to be missing?** It's assumed not to. The
+  ticket fills "every field that it lacks", but some leaves are only reached with a field left out, such as
+  the no branch of `income is present`. Any value would send that example to another leaf, against rule 4.
+  So that field stays out of that example, and its other fields are filled.
 
 ## Rules that must always hold
 An input is *allowed* if it keeps every declaration. With no declarations, every input is.
@@ -21,6 +20,9 @@ An input is *allowed* if it keeps every declaration. With no declarations, every
    user wrote never goes to a test that didn't have it.
 7. Deciding with the result refuses every input that isn't allowed, and never gives another outcome than
    the original tree does.
+8. Typical values never change the smaller tree, the removals, the unknown categories or what the result
+   decides.
+9. Every value in an example is either the one that it has without typical values, or the typical one.
 
 ## Other rules
 - A join never costs an input another test. It's judged on the tree as it is by then, so it never gives
@@ -31,12 +33,16 @@ An input is *allowed* if it keeps every declaration. With no declarations, every
 - An if-else chain may take time by the square of its length, and no more. A closed list of 2,000
   categories, with a test for each, takes seconds at most.
 - A tree that tests a field for two kinds is refused before its declarations are looked at. Of several bad
-  declarations, the first in the list is named. A repeat counts where it's repeated.
+  declarations, the first in the list is named. A repeat counts where it's repeated. Typical values
+  are looked at last, and of several bad ones, the first that was given is named.
+- A join needn't say whether it rests on a declaration, and doesn't.
 - A settled test's reason rests on its field's declaration only if the answers on its path aren't enough.
   That's its path in the user's own tree, so the reason may name a test that was removed.
-- An example has the required fields and those that its path asks about, and leaves one of the latter out
-  only if it has to be missing. Each number is zero if that fits, or else the limit or bound nearer to
-  zero, or else a round number just beyond it: 0.3 for 0.2 < x < 0.7, and 2e17 for x > 1e17.
+- An example has the typical value of each field that its path doesn't ask about. That's its path in the
+  smaller tree, so a test that was removed doesn't count.
+- Besides those, an example has the required fields and those that its path asks about, and leaves one of
+  the latter out only if it has to be missing. Each such number is zero if that fits, or else the limit or
+  bound nearer to zero, or else a round number just beyond it: 0.3 for 0.2 < x < 0.7, and 2e17 for x > 1e17.
 - From a closed list, an example takes the first name that fits. Without one, if no test on the path names
   a category that fits, the example's is "other", or "other 2" and so on if that's ruled out.
 - A category that a test names and its field's closed list lacks is reported, and is no reason to rewrite
