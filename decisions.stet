@@ -11,6 +11,7 @@ import ./core/labels
 import ./core/prune as pruning
 import ./core/removal
 import ./core/tree as trees
+import ./core/typical as typicals
 import ./core/unknown
 import ./core/value
 
@@ -34,6 +35,7 @@ pub type DeclarationProblem = declaration.DeclarationProblem
 pub type NotAllowed = declaration.NotAllowed
 pub type InputProblem = declaration.InputProblem
 pub type UnknownCategory = unknown.UnknownCategory
+pub type BadTypicalValue = typicals.BadTypicalValue
 
 pub type Example<Outcome: Owned> = pruning.Example<Outcome>
 pub type Removal = removal.Removal
@@ -239,4 +241,17 @@ pub fn simplify_with<Outcome: Owned + Copy + Equal>(
 
   unknown_categories = unknown.unknown_categories(labeled, declarations)
   Simplified { tree: smallest, removals, examples, unknown_categories, declarations }
+}
+
+// Like `simplify_with`, but it also fails if a typical value could never be entered.
+pub fn simplify_with_typical<Outcome: Owned + Copy + Equal>(
+  tree: Tree<Outcome>,
+  typical: Input,
+  declarations: [Declaration] = [],
+) -> Simplified<Outcome> fails WrongKind | BadDeclaration | BadTypicalValue {
+  var kinds = Map<Text, Kind>()
+  trees.check_kinds(tree, edit kinds)
+  typicals.check_values(typical, kinds, declaration.declared_values(declarations, kinds))
+
+  simplify_with(tree, declarations)
 }
