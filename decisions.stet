@@ -243,7 +243,8 @@ pub fn simplify_with<Outcome: Owned + Copy + Equal>(
   Simplified { tree: smallest, removals, examples, unknown_categories, declarations }
 }
 
-// Like `simplify_with`, but it also fails if a typical value could never be entered.
+// Like `simplify_with`, but each example has the typical value of every field that its path doesn't
+// ask about. It also fails if one of those values could never be entered.
 pub fn simplify_with_typical<Outcome: Owned + Copy + Equal>(
   tree: Tree<Outcome>,
   typical: Input,
@@ -253,5 +254,7 @@ pub fn simplify_with_typical<Outcome: Owned + Copy + Equal>(
   trees.check_kinds(tree, edit kinds)
   typicals.check_values(typical, kinds, declaration.declared_values(declarations, kinds))
 
-  simplify_with(tree, declarations)
+  var simplified = simplify_with(tree, declarations)
+  _ = typicals.fill_out(simplified.tree, typical, edit simplified.examples)
+  simplified
 }

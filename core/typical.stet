@@ -1,6 +1,8 @@
 // The values that the user would usually enter, which fill out the examples.
 
 import ./declaration { InputProblem, NotAllowed }
+import ./prune { Example }
+import ./tree { Tree }
 import ./value { Input, Kind, Value }
 import ./value_set { ValueSet }
 
@@ -32,4 +34,23 @@ fn problem_with(value: Value, declared: ValueSet) -> InputProblem? {
   if value.kind() != declared.kind() { return :wrong_kind }
   if declared.has(value) { return none }
   if value is :category(_) { :not_listed } else { :out_of_bounds }
+}
+
+// Gives each leaf's example the typical value of every field that its path doesn't ask about. A
+// field that it does ask about is left as it is, even if that's missing, since the leaf depends on
+// it. The tree's examples start at `first`, and this returns where they end.
+pub fn fill_out<Outcome: Owned>(
+  tree: Tree<Outcome>,
+  typical: Input,
+  edit examples: [Example<Outcome>],
+  first: Size = 0,
+) -> Size {
+  :split(node) = tree else {
+    for field, value in typical { examples[first].input[field] = value }
+    return first + 1
+  }
+
+  unasked = typical.filter((field, _) => field != node.test.field)
+  middle = fill_out(node.yes, unasked, edit examples, first)
+  fill_out(node.no, unasked, edit examples, middle)
 }

@@ -1,10 +1,10 @@
 // Simplifying with typical values, on examples.
 
 import decisions {
-  BadDeclaration, BadTypicalValue, Declaration, Input, Value, WrongKind, ask, declare, leaf,
-  simplify_with_typical,
+  BadDeclaration, BadTypicalValue, Declaration, Input, NotAllowed, Simplified, Value, WrongKind,
+  ask, declare, leaf, simplify, simplify_with, simplify_with_typical,
 }
-import ./builders { TextTree, a, below }
+import ./builders { TextTree, a, b, below }
 
 fn input(pairs: List<(Text, Value)>) -> Input { Map.of_pairs(pairs) }
 
@@ -27,6 +27,78 @@ const form: List<Declaration> = [
   declare("smoker", :category(["yes", "no"]), required: true),
   declare("term", :whole(5, 30), required: true),
 ]
+
+// Each example, as in `age 0, smoker "no" -> decline`.
+fn examples(result: Simplified<Text>) -> List<Text> {
+  result.examples.map(example => {
+    values = example.input.map((field, value) => "{field} {value}")
+    "{values.sorted().join(", ")} -> {example.outcome}"
+  })
+}
+
+test "an example gets the typical value of each field that it lacks, and keeps its own" {
+  typical = input([("age", :whole(40)), ("smoker", :category("no")), ("bmi", :real(24.5))])
+  expect examples(simplify_with_typical(insurance(), typical)) == [
+    `age 0, bmi 24.5, smoker "no" -> decline`,
+    `age 18, bmi 24.5, smoker "yes" -> refer`,
+    `age 18, bmi 36, smoker "other" -> review`,
+    `age 18, bmi 0, smoker "other" -> accept`,
+  ]
+}
+
+test "every example gets a field that's neither tested nor declared" {
+  expect examples(simplify_with_typical(insurance(), input([("country", :category("UK"))]))) == [
+    `age 0, country "UK" -> decline`,
+    `age 18, country "UK", smoker "yes" -> refer`,
+    `age 18, bmi 36, country "UK", smoker "other" -> review`,
+    `age 18, bmi 0, country "UK", smoker "other" -> accept`,
+  ]
+}
+
+test "an empty set of typical values changes nothing" {
+  expect simplify_with_typical(insurance(), Input()) == simplify(insurance())
+  expect simplify_with_typical(insurance(), Input(), form) == simplify_with(insurance(), form)
+}
+
+test "a typical value replaces one that's only there because it's required, but is no default" {
+  typical = input([("smoker", :category("no")), ("term", :whole(20))])
+  result = simplify_with_typical(insurance(), typical, form)
+  expect examples(result) == [
+    `age 0, smoker "no", term 20 -> decline`,
+    `age 18, smoker "yes", term 20 -> refer`,
+    `age 18, bmi 36, smoker "no", term 20 -> review`,
+    `age 18, bmi 0, smoker "no", term 20 -> accept`,
+  ]
+
+  expect result.decide(input([("age", :whole(30)), ("smoker", :category("no"))])) fails NotAllowed {
+    field: "term",
+    problem: :missing,
+  }
+}
+
+test "a required field with no typical value keeps its plain one" {
+  result = simplify_with_typical(insurance(), input([("smoker", :category("no"))]), form)
+  expect examples(result)[0] == `age 0, smoker "no", term 5 -> decline`
+}
+
+test "a test that was removed doesn't keep a typical value out" {
+  declarations = each(List<Declaration>(), [declare("bmi", :real(10.0, 80.0), required: true)])
+  result = simplify_with_typical(ignoring_bmi(), input([("bmi", :real(24.5))]), declarations)
+  expect result.removals.map(removal => removal.test.label) == ["B"]
+  expect examples(result) == ["age 0, bmi 24.5 -> decline", "age 18, bmi 24.5 -> accept"]
+}
+
+test "a field stays out of an example whose leaf needs it to be missing" {
+  typical = input([("income", :whole(30_000)), ("term", :whole(20))])
+  expected: List<Text> = ["income 0, term 20 -> A", "term 20 -> B"]
+  expect examples(simplify_with_typical(ask("income", :present(:whole), :no, a, b), typical))
+    == expected
+
+  // Here it's only the declaration that leaves no number for the second leaf.
+  income = declare("income", :whole(0, none), required: false)
+  earns = ask("income", :at_least(:whole(0)), :no, a, b)
+  expect examples(simplify_with_typical(earns, typical, [income])) == expected
+}
 
 fn refusal(typical: List<(Text, Value)>, declarations: [Declaration]) -> Text {
   _ = simplify_with_typical(insurance(), input(typical), declarations) catch BadTypicalValue(e) {
