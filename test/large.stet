@@ -2,7 +2,8 @@
 
 import random
 import ../decisions {
-  Condition, Declaration, Input, Tree, ask, declare, leaf, simplify, simplify_with,
+  Condition, Declaration, Input, Tree, Value, ask, declare, leaf, simplify, simplify_with,
+  simplify_with_typical,
 }
 
 // A tree such as a learner might grow, with 20 real fields and two classes.
@@ -89,6 +90,24 @@ fn check(
   time
 }
 
+// Every example of these trees has room for all of the typical values.
+fn check_typical(name: Str, tree: Tree<Int>, typical: Input, declarations: [Declaration] = []) {
+  start = Clock.monotonic()
+  result = simplify_with_typical(tree, typical, declarations)
+  Console.print("{name}, with {typical.size} typical values: {Clock.monotonic() - start}")
+  for example in result.examples {
+    if not typical.all((field, _) => example.input.has(field)) { panic("an example has a gap") }
+  }
+
+  // Trying each example of a long path would take too long.
+  last = result.examples.last() else panic("a tree has a leaf")
+  if result.decide(last.input) != last.outcome { panic("an example is wrong") }
+}
+
+fn same_for_all(prefix: Str, count: Int, value: Value) -> Input {
+  Map.of_pairs(List.filled_by(count, i => ("{prefix}{i}", value)))
+}
+
 fn main() {
   n = 2000  // The length of each chain.
   var rng = random.new(1)
@@ -121,4 +140,17 @@ fn main() {
   if not simplify_with(deep, [codes("y", 1)]).unknown_categories.is_empty() {
     panic("the deep chain names no category")
   }
+
+  var deep_by_yes = leaf(-1)
+  for i in reverse 0..70_000 {
+    deep_by_yes = ask("x", :at_least(:whole(i)), :no, deep_by_yes, leaf(i))
+  }
+
+  halves = same_for_all("f", 20, :real(0.5))
+  check_typical("the deep chain", deep, halves)
+  check_typical("a deep chain of yes branches", deep_by_yes, halves)
+  check_typical("a search", search(0, 90_000), halves)
+  check_typical("a checklist", checklist(n, leaf(1)), same_for_all("flag ", n, :category("no")))
+  many = List.filled_by(100_000, i => declare("f{i}", :whole(0, 9), required: true))
+  check_typical("a long form", follow_up(0), same_for_all("f", many.size, :whole(5)), many)
 }
