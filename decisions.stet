@@ -250,11 +250,68 @@ pub fn simplify_with_typical<Outcome: Owned + Copy + Equal>(
   typical: Input,
   declarations: [Declaration] = [],
 ) -> Simplified<Outcome> fails WrongKind | BadDeclaration | BadTypicalValue {
+  // It's never refused if `simplify_with` wouldn't be, and each typical value could be entered.
+  claim every kinds: Map<Text, Kind> {
+    if tree.has_kinds(kinds)
+        and declaration.are_valid(declarations, kinds)
+        and can_be_entered(typical, tree, declarations) {
+      succeeds
+    }
+  }
+
+  // A value that couldn't be is always refused.
+  claim if succeeds { can_be_entered(typical, tree, declarations) }
+
+  // Typical values change nothing but the examples.
+  claim if succeeds {
+    identical(result, Simplified { ..simplify_with(tree, declarations), examples: result.examples })
+  }
+
+  // An example has the typical values that are off its path, and is otherwise as it was.
+  claim if succeeds {
+    plain = simplify_with(tree, declarations).examples
+    result.examples.size == plain.size and every leaf, example in result.examples {
+      typicals.is_filled(example, plain[leaf], result.tree, typical)
+    }
+  }
+
+  // Each leaf still has an example which reaches it, is allowed and is of the right kinds.
+  claim if succeeds {
+    result.examples.size == result.tree.leaves()
+      and every leaf, example in result.examples { example.reaches(result.tree, leaf) }
+  }
+
+  claim if succeeds {
+    every example in result.examples { is_allowed(declarations, example.input) }
+  }
+
+  claim if succeeds {
+    every example in result.examples {
+      tree.accepts(example.input) and result.tree.accepts(example.input)
+    }
+  }
+
   var kinds = Map<Text, Kind>()
   trees.check_kinds(tree, edit kinds)
   typicals.check_values(typical, kinds, declaration.declared_values(declarations, kinds))
 
   var simplified = simplify_with(tree, declarations)
+  spec plain = simplified.examples
   _ = typicals.fill_out(simplified.tree, typical, edit simplified.examples)
+  prove every leaf, example in simplified.examples { example.reaches(simplified.tree, leaf) } by {
+    typicals.same_path(simplified.tree, plain[leaf].input, example.input)
+  }
+
   simplified
+}
+
+// Whether each value is of the kind that the tree tests for, and keeps its field's declaration.
+spec fn can_be_entered<Outcome: Owned>(
+  typical: Input,
+  tree: Tree<Outcome>,
+  declarations: [Declaration],
+) -> Bool {
+  tree.accepts(typical) and every each in declarations {
+    if typical.get(each.field) is some(value) { each.allows(value) }
+  }
 }

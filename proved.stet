@@ -4,6 +4,7 @@
 import ./core/declaration { is_allowed }
 import ./decisions {
   Condition, Declaration, Input, Simplified, Test, Tree, Value, ask, leaf, simplify, simplify_with,
+  simplify_with_typical,
 }
 
 pub fn simplify_texts(tree: Tree<Text>) -> Simplified<Text> { simplify(tree) }
@@ -11,6 +12,18 @@ pub fn simplify_texts(tree: Tree<Text>) -> Simplified<Text> { simplify(tree) }
 pub fn simplify_ints(tree: Tree<Int>) -> Simplified<Int> { simplify(tree) }
 
 pub fn simplify_floats(tree: Tree<F64>) -> Simplified<F64> { simplify(tree) }
+
+pub fn fill_texts(tree: Tree<Text>, typical: Input) -> Simplified<Text> {
+  simplify_with_typical(tree, typical)
+}
+
+pub fn fill_ints(tree: Tree<Int>, typical: Input) -> Simplified<Int> {
+  simplify_with_typical(tree, typical)
+}
+
+pub fn fill_floats(tree: Tree<F64>, typical: Input) -> Simplified<F64> {
+  simplify_with_typical(tree, typical)
+}
 
 pub fn decide_text(tree: Tree<Text>, input: Input) -> Text { tree.decide(input) }
 
@@ -69,6 +82,23 @@ pub fn example_is_taken(tree: Tree<Text>, declarations: [Declaration], leaf: Siz
   claim result
 
   smaller = simplify_with(tree, declarations) catch _ { return true }
+  example = smaller.examples.get(leaf) else return true
+  (smaller.decide(example.input) == example.outcome
+      and tree.decide(example.input) == example.outcome) catch _ {
+    false
+  }
+}
+
+// So does one who enters an example that was filled out, whatever the typical values were.
+pub fn filled_example_is_taken(
+  tree: Tree<Text>,
+  typical: Input,
+  declarations: [Declaration],
+  leaf: Size,
+) -> Bool {
+  claim result
+
+  smaller = simplify_with_typical(tree, typical, declarations) catch _ { return true }
   example = smaller.examples.get(leaf) else return true
   (smaller.decide(example.input) == example.outcome
       and tree.decide(example.input) == example.outcome) catch _ {

@@ -187,6 +187,7 @@ pub fn check_kinds<Outcome: Owned>(tree: Tree<Outcome>, edit kinds: Map<Text, Ki
   }
 
   claim every field, kind in old kinds { kinds.get(field) == kind }
+  claim every field, kind in kinds { (old kinds).has(field) or tree.asks(field, kind) }
   claim if succeeds {
     every field: Text {
       every kind: Kind {
@@ -224,8 +225,21 @@ pub spec fn Tree.path_length(self, input: Input) -> Int {
   1 + if node.test.passes(input) { node.yes.path_length(input) } else { node.no.path_length(input) }
 }
 
+// Whether one of the tests that the input meets is of this field.
+pub spec fn Tree.path_asks(self, input: Input, field: Text) -> Bool {
+  :split(node) = self else return false
+  node.test.field == field
+    or if node.test.passes(input) {
+      node.yes.path_asks(input, field)
+    } else {
+      node.no.path_asks(input, field)
+    }
+}
+
 // Leaves are numbered from 0, with all of a test's yes branch before its no branch.
 pub spec fn Tree.leaf_reached(self, input: Input) -> Int {
+  claim 0 <= result < @leaves()
+
   :split(node) = self else return 0
   if node.test.passes(input) { return node.yes.leaf_reached(input) }
   node.yes.leaves() + node.no.leaf_reached(input)
