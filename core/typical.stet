@@ -114,7 +114,6 @@ pub proof fn same_path<Outcome: Owned>(tree: Tree<Outcome>, plain: Input, filled
   claim identical(tree.outcome(filled), tree.outcome(plain))
 
   :split(node) = tree else return
-  prove tree.path_asks(plain, node.test.field)
   if node.test.passes(plain) {
     same_path(node.yes, plain, filled)
   } else {
