@@ -43,8 +43,8 @@ An input is *allowed* if it keeps every declaration. With no declarations, every
 - Besides those, an example has the required fields and those that its path asks about, and leaves one of
   the latter out only if it has to be missing. Each such number is zero if that fits, or else the limit or
   bound nearer to zero, or else a round number just beyond it: 0.3 for 0.2 < x < 0.7, and 2e17 for x > 1e17.
-- From a closed list, an example takes the first name that fits. Without one, if no test on the path names
-  a category that fits, the example's is "other", or "other 2" and so on if that's ruled out.
+- Such a category is the first name of its closed list that fits. Without a list, if no test on the path
+  names a category that fits, it's "other", or "other 2" and so on if that's ruled out.
 - A category that a test names and its field's closed list lacks is reported, and is no reason to rewrite
   the test.
 - Categories and field names are matched by their exact spelling.

@@ -108,6 +108,43 @@ Undeclared fields are free, and you can declare a field that no test asks about.
 - When a form changes, simplify your original tree again. A settled test's reason says if it rests on a
   declaration, but a join can rest on one too, and doesn't say so.
 
+## Typical values
+An example only has the fields that it needs. To have the rest filled in, give `simplify_with_typical` an
+`Input` of typical values, for as many fields as you like. You can leave out the declarations.
+
+```stet
+import local/decisions { Input, ask, declare, leaf, simplify_with_typical }
+
+fn main() {
+  adult = ask("income", :present(:whole), missing: :no, yes: leaf("accept"), no: leaf("refer"))
+  tree = ask("age", :below(:whole(18)), missing: :no, yes: leaf("decline"), no: adult)
+
+  var typical = Input()
+  typical["age"] = :whole(40)
+  typical["income"] = :whole(30_000)
+  typical["term"] = :whole(20)
+
+  result = simplify_with_typical(tree, typical, [declare("term", :whole(5, 30), required: true)])
+  for example in result.examples { Console.print("{example.input} -> {example.outcome}") }
+}
+```
+
+```text
+Map { "term": 20, "age": 0, "income": 30000 } -> decline
+Map { "term": 20, "age": 18, "income": 0 } -> accept
+Map { "term": 20, "age": 18 } -> refer
+```
+
+- An example gets the typical value of every field that its path in the smaller tree doesn't ask about,
+  whether or not that field is tested elsewhere, declared or required.
+- A field that its path does ask about keeps the example's own value. If the leaf is only reached with
+  that field missing, as "refer" is here, it stays missing.
+- Typical values are only for the examples. They're no defaults for `decide`.
+- `simplify_with_typical(tree, typical, declarations = [])` fails as `simplify_with` does, or else with
+  `BadTypicalValue` for the first value in `typical` that could never be entered, even if no example would
+  use it. That has the `field` and its `problem`: `:wrong_kind` if the field is declared as another kind or
+  your original tree tests it for another, and otherwise `:out_of_bounds` or `:not_listed`.
+
 ## The result
 `tree` is the smaller tree. Each test keeps its label. If that was empty or already used, the test's
 position in the original is added, as in `#3` or `Q2#7`.
@@ -156,6 +193,13 @@ With no declarations, every input is allowed.
   a bad declaration of one of the four sorts above, and nothing else. A tree's `decide` refuses an input
   if a test on its path meets a value of the wrong kind, and only then.
 
+These are claims on `simplify_with_typical`, for the same types of outcome.
+- The result is that of `simplify_with` in all but its examples, so it decides the same.
+- An example has the typical value of each field that its path doesn't ask about. Every other field is as
+  it is without typical values. The example is still allowed, reaches its leaf and is accepted by `decide`.
+- It refuses what `simplify_with` does, and a typical value that breaks its field's declaration or is of
+  another kind than the original tree tests it for, and nothing else.
+
 proved.stet also proves that each condition means what its name says, and that a missing field takes the
 test's route, against a definition that shares no code with the package.
 
@@ -183,13 +227,15 @@ tell apart, both with random declarations and with none.
   numbers, or for all the categories, even if the block asks about that field again.
 - Each join keeps the branch that NOTES.md says, and writes no new limit or category.
 - An example has only the required fields and those that its path asks about, with plain values, or the
-  first name of a closed list that fits.
+  first name of a closed list that fits, before any typical values are filled in.
+- A typical value only replaces one that was there because its field is required, and is only left out if
+  it would send the example to another leaf. `BadTypicalValue` names the first bad value and its problem.
 - The unknown categories are all listed, in order, and `NotAllowed` names the first broken declaration and
   its problem.
 
 How a new label is spelled, which of two tests keeps a label that they share, which field and kinds a
-`WrongKind` names, what a `BadDeclaration` names, and how things are shown as text are tested on examples
-alone.
+`WrongKind` names, what a `BadDeclaration` names, which failure comes first, and how things are shown as
+text are tested on examples alone.
 
 ## Size
 A random tree of a million tests, of which 150,000 stay, takes about 3 seconds and under 1 GB. Time grows
@@ -198,4 +244,5 @@ categories: 2,000 take up to 10 seconds, and 10,000 from a few seconds to a few 
 checks that growth for 52 shapes of chain, with and without declarations. A closed list of 2,000 names,
 with a test for each, takes up to 3 seconds. If each test of a chain asks about a new field, its examples
 also take memory by the square: 2 GB for 5,000 tests. A path can be 70,000 tests long, but one of 100,000
-may overflow the stack, which is a panic.
+may overflow the stack, which is a panic. Typical values add time and memory by their number times the
+number of examples: 2,000 of them in each of 2,000 examples take about a second.
