@@ -259,7 +259,8 @@ pub fn simplify_with_typical<Outcome: Owned + Copy + Equal>(
     }
   }
 
-  // A value that couldn't be is always refused.
+  // Otherwise it always is.
+  claim if succeeds { simplify_with(tree, declarations) succeeds }
   claim if succeeds { can_be_entered(typical, tree, declarations) }
 
   // Typical values change nothing but the examples.
