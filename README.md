@@ -176,43 +176,47 @@ alike, and an input may be asked about other fields than before. Tests of differ
 reordered, and a join is never undone for a better one, so the result isn't always the smallest possible.
 
 ## What's proved
-These hold for every tree, with outcomes of type Text, Int or F64. They're claims on `simplify`,
-`simplify_with` and the result's `decide` in decisions.stet, and on a tree's `decide` in core/tree.stet.
-With no declarations, every input is allowed.
+These are proved for every tree whose outcomes are of type Text, Int or F64, and for no other type. The
+claims are in decisions.stet, proved.stet and core/. Two limits apply to all of them:
+- Outcomes count as the same if they're `==`, so 0.0 and -0.0 may replace each other.
+- The proofs are about calls that return. That simplifying ends without a panic, and how long it takes,
+  are only tested.
+
+**Simplifying.** With no declarations, every input is allowed.
 - Every allowed input gets the same outcome as before, whichever fields are missing, if its values are of
   the kinds that the original tests for. Any other allowed input may be refused by one tree and decided by
   the other, but never gets two different outcomes.
 - No allowed input meets more tests than before, and the tree has no more tests than before.
 - Each leaf has one example, which is allowed, reaches it and has its outcome. So no dead branch is left.
   `decide` accepts the example, on the original tree, on the smaller one and on the result.
-- The result's `decide` fails with `NotAllowed` if the input breaks a declaration, and only then. Whatever
-  the input, it never gives another outcome than the original tree does.
-- Once the tests are labeled, no label is empty or used twice, and each one that you wrote is on a test
-  that had it. Each label is then either in the smaller tree or in one removal, and never in both.
+- Before anything is removed, each test gets a label of its own, and each label that you wrote stays on a
+  test that had it. Each label then ends up in the smaller tree or in one removal, and never in both. That
+  it's still on the same test there is only tested.
 - `simplify` refuses a tree if it tests a field for two kinds, and only then. `simplify_with` also refuses
-  a bad declaration of one of the four sorts above, and nothing else. A tree's `decide` refuses an input
-  if a test on its path meets a value of the wrong kind, and only then.
+  a bad declaration of one of the four sorts above, and nothing else.
 
-These are claims on `simplify_with_typical`, for the same types of outcome.
-- The result is that of `simplify_with` in all but its examples, so it decides the same.
-- An example has the typical value of each field that its path doesn't ask about. Every other field is as
-  it is without typical values. The example is still allowed, reaches its leaf and is accepted by `decide`.
-- It refuses what `simplify_with` does, and a typical value that breaks its field's declaration or is of
-  another kind than the original tree tests it for, and nothing else.
+**Deciding.**
+- Each condition means what its name says, and a missing field takes the test's route.
+- A tree's `decide` refuses an input if a test on its path meets a value of the wrong kind, and only then.
+- The result's `decide` fails with `NotAllowed` if the input breaks a declaration, and only then. If the
+  result and the original tree both decide an input, they give the same outcome.
 
-proved.stet also proves that each condition means what its name says, and that a missing field takes the
-test's route, against a definition that shares no code with the package.
+**Typical values.**
+- They change nothing in the result but its examples, so it decides the same.
+- An example has the typical value of each field that its path in the smaller tree doesn't ask about. Every
+  other field is as it is without typical values, even if that's missing. The example is still allowed,
+  reaches its leaf and is accepted by `decide`.
+- `simplify_with_typical` refuses what `simplify_with` does. It also refuses a typical value that breaks its
+  field's declaration or is of another kind than the original tree tests it for, and nothing else.
 
-These are proved of single steps inside `simplify`. That the steps add up to true reasons, and to the
-right joins, is only tested.
+**Reasons and joins.** That the reasons in the result are true, and that branches are joined whenever they
+can be, is only tested. What's proved is these single steps on the way:
 - The earlier answers that are picked for a settled test are on its path, and are enough to settle it,
   with the declaration if the reason says so. It says so only if the whole path isn't enough.
-- A merge of two branches names every test that it changes.
-- If two branches can be merged either way, the way that's taken leaves fewer tests, or else rewrites no
-  more of them.
-- Joining only stops when another pass would find nothing.
-
-The proofs are about calls that return. That `simplify` ends without a panic is only tested.
+- The step that joins two branches lists every test that it rewrites.
+- If it finds that either branch could be kept, it keeps the one that leaves fewer tests. In a tie, it
+  rewrites as few as it can.
+- The search for joins is repeated until it finds no more.
 
 ## What's only tested
 These are tried on examples and on random trees, against a plain model, with every input that a tree can
