@@ -37,6 +37,20 @@ pub fn check_int(smaller: Simplified<Int>, input: Input) -> Int { smaller.decide
 
 pub fn check_float(smaller: Simplified<F64>, input: Input) -> F64 { smaller.decide(input) }
 
+// A caller's release proves the package's claims again, for the caller's own type of outcome. So no
+// claim may need anything of `==`. This one isn't reflexive, symmetric or transitive.
+pub type Lawless { rank: u8 }
+
+Lawless is Equal {
+  fn equals(self, other: Lawless) -> Bool { Int(@rank) + 1 == other.rank }
+}
+
+pub fn simplify_lawless(tree: Tree<Lawless>) -> Simplified<Lawless> { simplify(tree) }
+
+pub fn decide_lawless(tree: Tree<Lawless>, typical: Input, input: Input) -> Lawless {
+  simplify_with_typical(tree, typical).decide(input)
+}
+
 // The harm that matters most, in terms of the calls that a user makes: swapping in the smaller tree
 // doesn't refuse an input that's of the right kinds, or decide it differently.
 pub fn decides_the_same(tree: Tree<Text>, input: Input) -> Bool {
