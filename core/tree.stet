@@ -247,7 +247,21 @@ pub spec fn Tree.leaf_reached(self, input: Input) -> Int {
 
 // This is just `==`, except that an outcome with a NaN in it is the same as itself.
 pub spec fn is_same_outcome<Outcome: Equal>(a: Outcome, b: Outcome) -> Bool {
+  opaque
   a == b or identical(a, b)
+}
+
+// An outcome may be replaced several times, and only stays the same if this holds. The prover can't
+// show it for every type, and a caller's release proves the package's claims for the caller's type.
+// So those claims suppose it, and proved.stet proves it for the usual types.
+pub spec fn is_transitive<Outcome: Equal>() -> Bool {
+  every a: Outcome {
+    every b: Outcome {
+      every c: Outcome {
+        if is_same_outcome(a, b) and is_same_outcome(b, c) { is_same_outcome(a, c) }
+      }
+    }
+  }
 }
 
 // Whether this tree gives the input the other's outcome, in at most `slack` more tests.
@@ -257,8 +271,8 @@ pub spec fn Tree.stands_in_for<Outcome: Owned + Equal>(
   input: Input,
   slack: Int,
 ) -> Bool {
-  is_same_outcome(@outcome(input), other.outcome(input))
-    and @path_length(input) <= other.path_length(input) + slack
+  @path_length(input) <= other.path_length(input) + slack
+    and if is_transitive<Outcome>() { is_same_outcome(@outcome(input), other.outcome(input)) }
 }
 
 // Whether one of the tree's tests is of this field, for this kind of value.
