@@ -1,24 +1,10 @@
 // Simplifies trees far larger than the other tests do, in each of the shapes that costs the most.
 
-import random
 import ../decisions {
   Condition, Declaration, Input, Tree, Value, ask, declare, leaf, simplify, simplify_with,
   simplify_with_typical,
 }
-
-// A tree such as a learner might grow, with 20 real fields and two classes.
-// allow(may-not-terminate): the depth counts down to 0.
-fn grown(edit rng: random.Rng, depth: Int) -> Tree<Int> {
-  if depth <= 0 { return leaf(rng.below(2)) }
-  limit = F64(rng.below(1000)) / 1000.0
-  ask(
-    "f{rng.below(20)}",
-    :at_most(:real(limit)),
-    missing: if rng.below(2) == 0 { :yes } else { :no },
-    yes: grown(edit rng, depth - 1),
-    no: grown(edit rng, depth - 1),
-  )
-}
+import ./timed { check }
 
 // A binary search over the numbers `from..to`, where each three neighbors have one outcome.
 // allow(may-not-terminate): each call halves the range.
@@ -69,27 +55,6 @@ fn checklist(length: Int, if_set: Tree<Int>) -> Tree<Int> {
   tree
 }
 
-fn check(
-  name: Str,
-  tree: Tree<Int>,
-  expected_tests: Int?,
-  declarations: [Declaration] = [],
-) -> ignorable Duration {
-  start = Clock.monotonic()
-  result = simplify_with(tree, declarations)
-  time = Clock.monotonic() - start
-
-  (before, after) = (tree.test_count(), result.tree.test_count())
-  Console.print("{name}: {before} tests became {after}, in {time}")
-  if expected_tests is some(count) and after != count { panic("expected {count} tests") }
-  for example in result.examples {
-    if tree.decide(example.input) != example.outcome { panic("an outcome has changed") }
-    if result.decide(example.input) != example.outcome { panic("an example is wrong") }
-  }
-
-  time
-}
-
 // Every example of these trees has room for all of the typical values.
 fn check_typical(name: Str, tree: Tree<Int>, typical: Input, declarations: [Declaration] = []) {
   start = Clock.monotonic()
@@ -110,8 +75,6 @@ fn same_for_all(prefix: Str, count: Int, value: Value) -> Input {
 
 fn main() {
   n = 2000  // The length of each chain.
-  var rng = random.new(1)
-  check("a grown tree", grown(edit rng, 18), none)
   check("a search", search(0, 90_000), 29_999)
   check("a chain of ranges", chain(n, rising, i => leaf(i / 2)), n / 2)
   check("a chain of ranges with follow-ups", chain(n, rising, i => follow_up(i / 2)), n)
@@ -126,8 +89,6 @@ fn main() {
   }
 
   check_closed_lists(n)
-  bounds = List.filled_by(20, i => declare("f{i}", :real(0.1, 0.9), required: i % 2 == 0))
-  check("a grown tree with bounds", grown(edit rng, 18), none, bounds)
 
   // The longest path that README.md promises. Trying each of its examples would take too long.
   deep = chain(70_000, rising, i => leaf(i))

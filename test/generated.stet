@@ -1,0 +1,71 @@
+// Simplifies large trees such as a learner might grow.
+
+import random
+import ../decisions { Input, Tree, ask, declare, leaf, simplify }
+import ./timed { check, check_in_seconds }
+
+// A learner draws each limit from what its path has left of the field's range.
+type Limits = anywhere | learned
+
+// One leaf in `one_in` has the outcome 1, and the others have 0. If it's none, they all have 0.
+data Growth { one_in: Int? = 2, limits: Limits = :anywhere }
+
+// A full tree with 20 real fields and two classes.
+fn grown(edit rng: random.Rng, depth: Int, growth: Growth = Growth {}) -> Tree<Int> {
+  grown_within(edit rng, depth, growth, [(0, 1000); 20])
+}
+
+// `spans` has the thousandths that each field's limits are drawn from.
+// allow(may-not-terminate): the depth counts down to 0.
+fn grown_within(
+  edit rng: random.Rng,
+  depth: Int,
+  growth: Growth,
+  spans: [(Int, Int); 20],
+) -> Tree<Int> {
+  if depth <= 0 {
+    return leaf(Int(growth.one_in is some(n) and rng.below(n) == n - 1))
+  }
+
+  field = rng.below(20)
+  (low, high) = spans[field]
+  limit = low + rng.below(high - low)
+  var lower = spans, upper = spans
+  if growth.limits == :learned {
+    lower[field] = (low, limit + 1)
+    upper[field] = (limit, high)
+  }
+
+  ask(
+    "f{field}",
+    :at_most(:real(F64(limit) / 1000.0)),
+    missing: if rng.below(2) == 0 { :yes } else { :no },
+    yes: grown_within(edit rng, depth - 1, growth, lower),
+    no: grown_within(edit rng, depth - 1, growth, upper),
+  )
+}
+
+fn check_rare_outcomes() {
+  var rng = random.new(2)
+  for limits in Limits.all {
+    tree = grown(edit rng, 18, Growth { one_in: 10_000, limits })
+    check_in_seconds("a rare outcome, with limits {limits}", tree, none)
+  }
+
+  plain = grown(edit rng, 16, Growth { one_in: none })
+  check_in_seconds("one outcome", plain, 0)
+  result = simplify(plain)
+  if result.tree != leaf(0)
+      or result.removals.size != 65_535
+      or result.examples.map(example => example.input) != [Input()] {
+    panic("a tree with one outcome didn't become that leaf")
+  }
+}
+
+fn main() {
+  var rng = random.new(1)
+  check("a grown tree", grown(edit rng, 18), none)
+  bounds = List.filled_by(20, i => declare("f{i}", :real(0.1, 0.9), required: i % 2 == 0))
+  check("a grown tree with bounds", grown(edit rng, 18), none, bounds)
+  check_rare_outcomes()
+}
