@@ -41,7 +41,7 @@ demo/main.stet is a longer example.
 A tree is a `leaf(outcome)`, or a test made by `ask(field, condition, missing, yes, no, label = "")`.
 `missing` is `:yes` or `:no`, the branch for an input that doesn't have the field. An outcome can be of
 any type that has `==` and can be copied, and your release needs no proof of yours for it. If you give a
-type an `equals` of your own, make it transitive, since an outcome may be replaced more than once.
+type an `equals` of your own, make it symmetric and transitive, since equal outcomes replace each other.
 
 | Condition | For |
 |-|-|

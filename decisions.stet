@@ -104,7 +104,7 @@ pub fn simplify<Outcome: Owned + Copy + Equal>(tree: Tree<Outcome>) -> Simplifie
   }
 
   // Every input keeps its outcome.
-  claim if succeeds and trees.is_transitive<Outcome>() {
+  claim if succeeds and trees.is_equivalence<Outcome>() {
     every input: Input {
       trees.is_same_outcome(result.tree.outcome(input), tree.outcome(input))
     }

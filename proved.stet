@@ -2,14 +2,14 @@
 // so these calls have the package's claims proved for the usual outcomes.
 
 import ./core/declaration { is_allowed }
-import ./core/tree { is_transitive }
+import ./core/tree { is_equivalence }
 import ./decisions {
   Condition, Declaration, Input, Simplified, Test, Tree, Value, ask, leaf, simplify, simplify_with,
   simplify_with_typical,
 }
 
 // The claims that outcomes are kept suppose this, so for these types they suppose nothing.
-claim is_transitive<Text>() and is_transitive<Int>() and is_transitive<F64>()
+claim is_equivalence<Text>() and is_equivalence<Int>() and is_equivalence<F64>()
 
 pub fn simplify_texts(tree: Tree<Text>) -> Simplified<Text> { simplify(tree) }
 

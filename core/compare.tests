@@ -1,4 +1,6 @@
 import ../tests/builders { TextTree, a, b, below, c }
+import ../tests/model { every_input, field_mixes, random_tree, walk }
+import ./tree { split }
 
 fn stands_in(keeper: TextTree, other: TextTree, slack: Int = 0) -> Bool {
   can_stand_in(keeper, other, Known.nothing(), slack)
@@ -26,4 +28,24 @@ test "only the inputs that fit what's known are compared" {
   :split(node) = tree else panic("it has a test")
   :open(negative, rest) = Known.nothing().fork(node.test) else panic("nothing settles it")
   expect can_stand_in(a, tree, negative, 0) and not can_stand_in(a, tree, rest, 0)
+}
+
+// Gives most leaves the outcome 0, so that unrelated trees often decide alike.
+fn mostly_zero(tree: Tree<Int>) -> Tree<Int> {
+  match tree {
+    :leaf(outcome) => :leaf(outcome / 3)
+    :split(node) => split(node.test, mostly_zero(node.yes), mostly_zero(node.no))
+  }
+}
+
+test "a tree stands in just if each input keeps its outcome, within the slack" (seed: u64) {
+  fields = each(field_mixes)
+  (keeper, other) =
+    (mostly_zero(random_tree(seed, fields)), mostly_zero(random_tree(~seed, fields)))
+  walks = every_input(fields).map(input => (walk(keeper, input), walk(other, input)))
+  is_alike = walks.all(((new, was)) => new.outcome == was.outcome)
+  needed =
+    walks.map(((new, was)) => new.route.size - was.route.size).max() else panic("there are inputs")
+  expect can_stand_in(keeper, other, Known.nothing(), needed) == is_alike
+  expect not can_stand_in(keeper, other, Known.nothing(), needed - 1)
 }

@@ -254,11 +254,13 @@ pub spec fn is_same_outcome<Outcome: Equal>(a: Outcome, b: Outcome) -> Bool {
 // An outcome may be replaced several times, and only stays the same if this holds. The prover can't
 // show it for every type, and a caller's release proves the package's claims for the caller's type.
 // So those claims suppose it, and proved.stet proves it for the usual types.
-pub spec fn is_transitive<Outcome: Equal>() -> Bool {
+pub spec fn is_equivalence<Outcome: Equal>() -> Bool {
   every a: Outcome {
     every b: Outcome {
       every c: Outcome {
-        if is_same_outcome(a, b) and is_same_outcome(b, c) { is_same_outcome(a, c) }
+        if is_same_outcome(a, b) {
+          is_same_outcome(b, a) and is_same_outcome(a, c) == is_same_outcome(b, c)
+        }
       }
     }
   }
@@ -272,7 +274,7 @@ pub spec fn Tree.stands_in_for<Outcome: Owned + Equal>(
   slack: Int,
 ) -> Bool {
   @path_length(input) <= other.path_length(input) + slack
-    and if is_transitive<Outcome>() { is_same_outcome(@outcome(input), other.outcome(input)) }
+    and if is_equivalence<Outcome>() { is_same_outcome(@outcome(input), other.outcome(input)) }
 }
 
 // Whether one of the tree's tests is of this field, for this kind of value.
