@@ -58,6 +58,43 @@ fn takeover(length: Int, general_side: Side, onward: Side) -> Tree<Int> {
 
 fn follow_up(outcome: Int) -> Tree<Int> { ask("y", :below(:whole(0)), :no, leaf(0), leaf(outcome)) }
 
+// What's asked before a chain. Each leaves as much to be known as the chain is long.
+type Opening = long_list | test_for_each | long_list_kept | own_field | checklist
+
+// What's under each of a chain's categories.
+type Sequel = prices | prices_asking_again | half_general
+
+fn mixed(length: Int, opening: Opening, sequel: Sequel) -> Tree<Int> {
+  var tree = leaf(-1)
+  for i in reverse 0..length {
+    price = match sequel {
+      :prices => leaf(i)
+      :prices_asking_again => listing("x", ["code {i}", "spare"], leaf(i), leaf(-3))
+      // Each of the later half could do the job of each earlier one, if it weren't so far down.
+      :half_general if i < length / 2 => listing("x", ["code {i}"], leaf(-3), leaf(i))
+      :half_general if i < length / 2 + 5 => leaf(i)
+      :half_general => listing("x", ["code {i}"], leaf(i), leaf(-3))
+    }
+
+    tree = listing("x", ["code {i}"], listing("x0", ["code 0"], price, leaf(-4)), tree)
+  }
+
+  names = List.filled_by(length - 2, i => "code {i + 2}")
+  match opening {
+    :long_list => tree = listing("x0", names, leaf(-2), tree)
+    :test_for_each => for name in names { tree = listing("x0", [name], leaf(-2), tree) }
+    :long_list_kept => tree = listing("x0", names + ["code 0"], tree, leaf(-2))
+    :own_field => tree = listing("x", names.map(name => "old {name}"), leaf(-2), tree)
+    :checklist => for name in names { tree = listing(name, ["yes"], leaf(-2), tree) }
+  }
+
+  tree
+}
+
+fn listing(field: Str, names: [Text], yes: Tree<Int>, no: Tree<Int>) -> Tree<Int> {
+  ask(field, :one_of(names), :no, yes, no)
+}
+
 // Gives the fields that a chain repeats just the values that it asks about.
 fn declarations_for(length: Int, tests: Tests) -> List<Declaration> {
   codes = List.filled_by(length, i => "code {i}")
@@ -115,6 +152,15 @@ fn main() -> u8 {
     for onward in Side.all {
       name = "a takeover by the {side} branch, on by {onward}"
       if not grows_gently(name, :categories, length => takeover(length, side, onward)) {
+        too_slow += 1
+      }
+    }
+  }
+
+  for opening in Opening.all {
+    for sequel in Sequel.all {
+      name = "{sequel} after {opening}"
+      if not grows_gently(name, :categories, length => mixed(length, opening, sequel)) {
         too_slow += 1
       }
     }
