@@ -5,40 +5,27 @@ import ./survey { survey }
 import ./tree { Tree }
 import ./value { Input }
 
-// Whether `keeper` gives every input that fits `known` the outcome that `other` does, in at most
-// `slack` more tests. The two may ask different questions, or ask them in a different order.
-pub fn can_stand_in<Outcome: Owned + Equal>(
-  keeper: Tree<Outcome>,
-  other: Tree<Outcome>,
-  take known: Known,
-  slack: Int,
-) -> Bool {
-  claim every input: Input {
-    if result and (old known).has(input) { keeper.stands_in_for(other, input, slack) }
-  }
-
-  var edited = take known
-  compare(keeper, other, edit edited, slack, :keeper)
-}
-
 // The two trees take turns. So where they match, each one's test settles the other's, and the walk
 // visits each test once. If neither test of a turn is settled, they've *parted*.
 type Turn = keeper | other_after_settled | other_after_open | parted
 
-// This narrows `known` in place and then widens it again, unless it returns false. A copy for each
-// branch would cost as much as the path is long, at each test of each comparison.
-fn compare<Outcome: Owned + Equal>(
+// Whether `keeper` gives every input that fits `known` the outcome that `other` does, in at most
+// `slack` more tests. The two may ask different questions, or ask them in a different order.
+//
+// This narrows `known` in place and then widens it again, so the next comparison can use it too. A
+// copy would cost as much as all the answers on the path.
+pub fn can_stand_in<Outcome: Owned + Equal>(
   keeper: Tree<Outcome>,
   other: Tree<Outcome>,
   edit known: Known,
   slack: Int,
-  turn: Turn,
+  turn: Turn = :keeper,
 ) -> Bool {
   claim every input: Input {
     if result and (old known).has(input) { keeper.stands_in_for(other, input, slack) }
   }
 
-  claim if result { known.allows_all_of(old known) }
+  claim known.allows_all_of(old known)
 
   if turn == :parted and by_survey(keeper, other, edit known, slack) is some(verdict) {
     return verdict
@@ -48,32 +35,32 @@ fn compare<Outcome: Owned + Equal>(
   match (keeper, other) {
     (:split(node), _) if is_keepers_turn => match known.narrow(node.test) {
       :settled(answer) =>
-        compare(node.branch(answer), other, edit known, slack - 1, :other_after_settled)
+        can_stand_in(node.branch(answer), other, edit known, slack - 1, :other_after_settled)
       :open(no) => {
-        if not compare(node.yes, other, edit known, slack - 1, :other_after_open) { return false }
+        var is_able = can_stand_in(node.yes, other, edit known, slack - 1, :other_after_open)
         yes = known.exchange(node.test.field, no)
         prove every input: Input {
           if (old known).has(input) and not node.test.passes(input) { known.has(input) }
         }
 
-        if not compare(node.no, other, edit known, slack - 1, :other_after_open) { return false }
+        is_able = is_able and can_stand_in(node.no, other, edit known, slack - 1, :other_after_open)
         known.widen(node.test.field, yes)
-        true
+        is_able
       }
     }
     (_, :split(node)) => match known.narrow(node.test) {
-      :settled(answer) => compare(keeper, node.branch(answer), edit known, slack + 1, :keeper)
+      :settled(answer) => can_stand_in(keeper, node.branch(answer), edit known, slack + 1)
       :open(no) => {
         next: Turn = if turn == :other_after_open { :parted } else { :keeper }
-        if not compare(keeper, node.yes, edit known, slack + 1, next) { return false }
+        var is_able = can_stand_in(keeper, node.yes, edit known, slack + 1, next)
         yes = known.exchange(node.test.field, no)
         prove every input: Input {
           if (old known).has(input) and not node.test.passes(input) { known.has(input) }
         }
 
-        if not compare(keeper, node.no, edit known, slack + 1, next) { return false }
+        is_able = is_able and can_stand_in(keeper, node.no, edit known, slack + 1, next)
         known.widen(node.test.field, yes)
-        true
+        is_able
       }
     }
     (:leaf(kept), :leaf(outcome)) => slack >= 0 and kept == outcome

@@ -1,9 +1,14 @@
-import ../tests/builders { TextTree, a, b, below, c }
+import ../tests/builders { a, b, below, c }
 import ../tests/model { every_input, field_mixes, random_tree, walk }
 import ./tree { split }
 
-fn stands_in(keeper: TextTree, other: TextTree, slack: Int = 0) -> Bool {
-  can_stand_in(keeper, other, Known.nothing(), slack)
+fn stands_in<Outcome: Owned + Equal>(
+  keeper: Tree<Outcome>,
+  other: Tree<Outcome>,
+  slack: Int = 0,
+  take known: Known = Known.nothing(),
+) -> Bool {
+  can_stand_in(keeper, other, edit known, slack)
 }
 
 test "trees that ask the same questions in another order stand in for each other" {
@@ -27,7 +32,7 @@ test "only the inputs that fit what's known are compared" {
   tree = below("x", 0, a, b)
   :split(node) = tree else panic("it has a test")
   :open(negative, rest) = Known.nothing().fork(node.test) else panic("nothing settles it")
-  expect can_stand_in(a, tree, negative, 0) and not can_stand_in(a, tree, rest, 0)
+  expect stands_in(a, tree, known: negative) and not stands_in(a, tree, known: rest)
 }
 
 // Gives most leaves the outcome 0, so that unrelated trees often decide alike.
@@ -46,6 +51,6 @@ test "a tree stands in just if each input keeps its outcome, within the slack" (
   is_alike = walks.all(((new, was)) => new.outcome == was.outcome)
   needed =
     walks.map(((new, was)) => new.route.size - was.route.size).max() else panic("there are inputs")
-  expect can_stand_in(keeper, other, Known.nothing(), needed) == is_alike
-  expect not can_stand_in(keeper, other, Known.nothing(), needed - 1)
+  expect stands_in(keeper, other, needed) == is_alike
+  expect not stands_in(keeper, other, needed - 1)
 }

@@ -76,7 +76,7 @@ fn join_below<Outcome: Owned + Copy + Equal>(
 // An exit as it was before any of its run's merges. A pair is only tried if one of them is due.
 data Exit<Outcome: Owned> {
   tree: Tree<Outcome>,
-  values: ValueSet,
+  values: Frozen<ValueSet>,
   member: Value?,
   depth: Int,
   is_due: Bool,
@@ -105,10 +105,11 @@ pub fn join_run<Outcome: Owned + Copy + Equal>(
   list_exits(run, field, known.values_of(field, first.condition.kind()), 0, pairs, edit exits)
   exits.sort_with(comes_before)
 
+  var trial = copy known  // All the pairs share one copy.
   var joined = run, kept = List<Size>()
   for at, exit in exits {
     var is_kept = true
-    for partner in partners(exit, exits, kept, field, known) {
+    for partner in partners(exit, exits, kept, field, edit trial) {
       earlier = exits[partner]
       merged = best_merge(joined, known, earlier.member, exit.member) else continue
 
@@ -133,11 +134,13 @@ fn partners<Outcome: Owned + Equal>(
   exits: [Exit<Outcome>],
   kept: [Size],
   field: Str,
-  known: Known,
+  edit known: Known,
 ) -> List<Size> {
   // A range can only join the one before it. Categories and missing values can join any exit.
   near = if exit.member?.number() is none { kept } else { kept.last_items(1) }
-  near.filter(at => look_alike(exits[at], exit, field, known)).sorted_by(at => -exits[at].depth)
+  near
+    .filter(at => look_alike(exits[at], exit, field, edit known))
+    .sorted_by(at => -exits[at].depth)
 }
 
 fn list_exits<Outcome: Owned + Copy>(
@@ -155,7 +158,7 @@ fn list_exits<Outcome: Owned + Copy>(
   } else {
     member = values.example()
     is_due = pairs == :every_pair or run.has_test_of(field)
-    exits.push(Exit { tree: run, values, member, depth, is_due })
+    exits.push(Exit { tree: run, values: Frozen.of(values), member, depth, is_due })
   }
 }
 
@@ -171,28 +174,29 @@ fn look_alike<Outcome: Owned + Equal>(
   a: Exit<Outcome>,
   b: Exit<Outcome>,
   field: Str,
-  known: Known,
+  edit known: Known,
 ) -> Bool {
   if not a.is_due and not b.is_due { return false }
   if (a.tree, b.tree) is (:leaf(first), :leaf(second)) { return first == second }
 
   // This is the most that either could gain by moving to the other's place.
   slack = (a.depth - b.depth).abs() + 1
-  covers(a, b, field, known, slack) or covers(b, a, field, known, slack)
+  covers(a, b, field, edit known, slack) or covers(b, a, field, edit known, slack)
 }
 
 fn covers<Outcome: Owned + Equal>(
   keeper: Exit<Outcome>,
   other: Exit<Outcome>,
   field: Str,
-  known: Known,
+  edit known: Known,
   slack: Int,
 ) -> Bool {
   // If the other had just one outcome, it would be a leaf by now. Walking it to find that out would
   // be slow at each test of a long list such as "refuse if any of these is set".
   if keeper.tree is :leaf(_) and other.tree is :split(_) { return false }
 
-  can_stand_in(keeper.tree, other.tree, known.given(field, other.values), slack)
+  known.set(field, other.values)
+  can_stand_in(keeper.tree, other.tree, edit known, slack)
 }
 
 // Tries keeping each exit, and prefers the way that leaves fewer tests, and then the one that

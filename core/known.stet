@@ -145,25 +145,25 @@ pub fn Known.narrow(edit self, test: Test) -> Narrowed {
 
   (yes, no) = @forget(test.field, test.condition.kind()).split(test)
   if yes.is_empty() {
-    @set(test.field, no)
+    @set(test.field, Frozen.of(no))
     return :settled(:no)
   }
 
-  @set(test.field, yes)
+  @set(test.field, Frozen.of(yes))
   if no.is_empty() { :settled(:yes) } else { :open(Frozen.of(no)) }
 }
 
 // Replaces a field's values, and returns the ones that it had.
 pub fn Known.exchange(edit self, field: Str, take values: Frozen<ValueSet>) -> Frozen<ValueSet> {
   had = @forget(field, values.kind())
-  @set(field, values.into_owned())
+  @set(field, values)
   Frozen.of(had)
 }
 
 // Gives a field back the values for the other side of the test that last divided it.
 pub fn Known.widen(edit self, field: Str, take values: Frozen<ValueSet>) {
   had = @forget(field, values.kind())
-  @set(field, had.joined_to(values.into_owned()))
+  @set(field, Frozen.of(had.joined_to(values.into_owned())))
 }
 
 pub fn Known.values_of(self, field: Str, kind: Kind) -> ValueSet {
@@ -179,10 +179,10 @@ pub fn Known.declared_values(self, field: Str, kind: Kind) -> ValueSet {
 }
 
 // Replaces what's known of one field.
-fn Known.set(edit self, field: Str, take values: ValueSet) {
+pub fn Known.set(edit self, field: Str, take values: Frozen<ValueSet>) {
   require not values.is_empty()
 
-  @fields[field] = Frozen.of(values)
+  @fields[field] = values
 }
 
 // Like `set`, but on a copy.
@@ -192,7 +192,7 @@ pub fn Known.given(self, field: Str, values: ValueSet) -> Known {
   }
 
   var narrowed = copy self
-  narrowed.set(field, values)
+  narrowed.set(field, Frozen.of(values))
   narrowed
 }
 

@@ -166,6 +166,6 @@ fn take_over<Outcome: Owned + Copy + Equal>(
     return split_with(test, side, branch, node.branch(side.other()))
   }
 
-  known = request.known.given(request.field, dropped.values)
-  if can_stand_in(run, dropped.exit, known, slack) { run } else { none }
+  var known = request.known.given(request.field, dropped.values)
+  if can_stand_in(run, dropped.exit, edit known, slack) { run } else { none }
 }

@@ -31,5 +31,5 @@ pub fn Rest.remove(edit self, name: Str) -> Bool {
 
 pub fn Rest.put_back(edit self, names: Set<Text>) {
   if not @closed.has_all(names) { panic("these didn't come from the list") }
-  @excluded.remove_all(names)
+  for name in names { @excluded.swap_remove(name) }  // `remove_all` would visit the others too.
 }
