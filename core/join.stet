@@ -1,9 +1,9 @@
 // Looks through a tree for exits to merge. The search only proposes pairs, and `merge` decides, so
 // a slip here could leave a test in but couldn't change an outcome.
 
-import ./compare { can_stand_in }
 import ./known { Known }
 import ./merge { Merge, merge }
+import ./places { Place, could_merge, record_merge }
 import ./removal { Branch, Removal, report_all, reports_the_difference, times_reported }
 import ./tree { Test, Tree, split }
 import ./value { Input, Value }
@@ -74,13 +74,7 @@ fn join_below<Outcome: Owned + Copy + Equal>(
 }
 
 // An exit as it was before any of its run's merges. A pair is only tried if one of them is due.
-data Exit<Outcome: Owned> {
-  tree: Tree<Outcome>,
-  values: Frozen<ValueSet>,
-  member: Value?,
-  depth: Int,
-  is_due: Bool,
-}
+data Exit<Outcome: Owned> { place: Place<Outcome>, member: Value?, is_due: Bool }
 
 // Which pairs of exits to try. An exit is *asking again* if it tests the run's field further down.
 pub type Pairs = every_pair | asking_again
@@ -105,11 +99,19 @@ pub fn join_run<Outcome: Owned + Copy + Equal>(
   list_exits(run, field, known.values_of(field, first.condition.kind()), 0, pairs, edit exits)
   exits.sort_with(comes_before)
 
+  is_followed = first.condition.kind() == :category
+  var places: List<Place<Outcome>?> = exits.map(exit => some(exit.place))
   var trial = copy known  // All the pairs share one copy.
   var joined = run, kept = List<Size>()
   for at, exit in exits {
     var is_kept = true
     for partner in partners(exit, exits, kept, field, edit trial) {
+      if is_followed
+          and (places[partner], places[at]) is (some(a), some(b))
+          and not could_merge(a, b, field, edit trial) {
+        continue
+      }
+
       earlier = exits[partner]
       merged = best_merge(joined, known, earlier.member, exit.member) else continue
 
@@ -117,6 +119,13 @@ pub fn join_run<Outcome: Owned + Copy + Equal>(
       keeper = if is_kept { exit.member } else { earlier.member }
       report(merged, branch_to_exit(joined, keeper), edit removals)
       joined = merged.run
+      if is_followed {
+        (stays, gone) = if is_kept { (at, partner) } else { (partner, at) }
+        var depths = List<Int>()
+        list_depths(joined, field, 0, edit depths)
+        record_merge(edit places, stays, gone, depths)
+      }
+
       if not is_kept { break }
       _ = kept.remove(kept.find_last_where(other => other == partner) else panic("it was kept"))
     }
@@ -140,7 +149,7 @@ fn partners<Outcome: Owned + Equal>(
   near = if exit.member?.number() is none { kept } else { kept.last_items(1) }
   near
     .filter(at => look_alike(exits[at], exit, field, edit known))
-    .sorted_by(at => -exits[at].depth)
+    .sorted_by(at => -exits[at].place.depth)
 }
 
 fn list_exits<Outcome: Owned + Copy>(
@@ -158,7 +167,20 @@ fn list_exits<Outcome: Owned + Copy>(
   } else {
     member = values.example()
     is_due = pairs == :every_pair or run.has_test_of(field)
-    exits.push(Exit { tree: run, values: Frozen.of(values), member, depth, is_due })
+    exits.push(Exit {
+      place: Place { tree: run, values: Frozen.of(values), depth },
+      member,
+      is_due,
+    })
+  }
+}
+
+fn list_depths<Outcome: Owned>(run: Tree<Outcome>, field: Str, depth: Int, edit depths: List<Int>) {
+  if run is :split(node) and node.test.field == field {
+    list_depths(node.yes, field, depth + 1, edit depths)
+    list_depths(node.no, field, depth + 1, edit depths)
+  } else {
+    depths.push(depth)
   }
 }
 
@@ -177,16 +199,17 @@ fn look_alike<Outcome: Owned + Equal>(
   edit known: Known,
 ) -> Bool {
   if not a.is_due and not b.is_due { return false }
-  if (a.tree, b.tree) is (:leaf(first), :leaf(second)) { return first == second }
+  if (a.place.tree, b.place.tree) is (:leaf(first), :leaf(second)) { return first == second }
 
   // This is the most that either could gain by moving to the other's place.
-  slack = (a.depth - b.depth).abs() + 1
-  covers(a, b, field, edit known, slack) or covers(b, a, field, edit known, slack)
+  slack = (a.place.depth - b.place.depth).abs() + 1
+  covers(a.place, b.place, field, edit known, slack)
+    or covers(b.place, a.place, field, edit known, slack)
 }
 
 fn covers<Outcome: Owned + Equal>(
-  keeper: Exit<Outcome>,
-  other: Exit<Outcome>,
+  keeper: Place<Outcome>,
+  other: Place<Outcome>,
   field: Str,
   edit known: Known,
   slack: Int,
@@ -195,8 +218,7 @@ fn covers<Outcome: Owned + Equal>(
   // be slow at each test of a long list such as "refuse if any of these is set".
   if keeper.tree is :leaf(_) and other.tree is :split(_) { return false }
 
-  known.set(field, other.values)
-  can_stand_in(keeper.tree, other.tree, edit known, slack)
+  keeper.covers(other, field, edit known, slack)
 }
 
 // Tries keeping each exit, and prefers the way that leaves fewer tests, and then the one that
