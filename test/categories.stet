@@ -51,4 +51,19 @@ fn check_price_lists() {
   check_in_seconds("prices after a checklist", after_checklist(n, products(n, by_age)), 6000)
 }
 
-fn main() { check_price_lists() }
+fn check_large_branches() {
+  var zones = leaf(-1)
+  for i in reverse 0..n {
+    zones = ask("postcode", :one_of(codes(100, 100 * i)), :no, leaf(i % 10), zones)
+  }
+
+  check_in_seconds("100 postcodes in each branch", zones, 10)
+
+  questions = products(n, i => after_checklist(20, leaf(i)))
+  check_in_seconds("20 questions under each branch", questions, 42_000)
+}
+
+fn main() {
+  check_price_lists()
+  check_large_branches()
+}
