@@ -1,0 +1,61 @@
+// Checks README.md's time for 2,000 branches of categories, whatever those hold.
+
+import ../decisions { Side, Tree, ask, declare, leaf }
+import ./timed { check_in_seconds }
+
+const n = 2000
+
+// What tells one sort of branch from another. All but a bare leaf have 20 questions.
+type Difference = bare_leaf | last_outcome | last_limit | one_answer | last_outcome_and_order
+
+fn branch(difference: Difference, sort: Int) -> Tree<Int> {
+  if difference == :bare_leaf { return leaf(sort) }
+  var tree = leaf(if difference is :last_outcome | :last_outcome_and_order { sort } else { -3 })
+  for j in reverse 0..20 {
+    field = if difference == :last_outcome_and_order { (j + sort) % 20 } else { j }
+    limit = if difference == :last_limit and j == 19 { sort } else { 0 }
+    outcome = if difference == :one_answer and j == sort % 20 { sort } else { -2 }
+    tree = ask("score {field}", :below(:whole(limit)), :no, leaf(outcome), tree)
+  }
+
+  tree
+}
+
+// Each branch is for `names` categories, and one of each of the `sorts` is left in the end.
+fn check_chain(
+  difference: Difference,
+  names: Int,
+  sorts: Int,
+  onward: Side,
+  is_closed: Bool = false,
+) {
+  codes = List.filled_by(n * names, i => "code {i}")
+  var tree = leaf(-1)
+  for i in reverse 0..n {
+    (own, below) = (codes[i * names..(i + 1) * names], branch(difference, i % sorts))
+    tree = match onward {
+      :no => ask("x", :one_of(own), :no, below, tree)
+      :yes => ask("x", :none_of(own), :yes, tree, below)
+    }
+  }
+
+  check_in_seconds(
+    "{sorts} sorts by {difference}, {names} names, on by {onward}, closed {is_closed}",
+    tree,
+    sorts * (1 + branch(difference, 0).test_count()),
+    [declare("x", :category(if is_closed { codes } else { none }), required: false)],
+  )
+}
+
+fn main() {
+  for difference in Difference.all {
+    for sorts in [10, n / 2, n] { check_chain(difference, 1, sorts, :no) }
+  }
+
+  check_chain(:bare_leaf, 100, 10, :no, is_closed: true)
+  check_chain(:bare_leaf, 100, 2, :no)
+  check_chain(:bare_leaf, 100, 10, :yes)
+  check_chain(:bare_leaf, 100, n / 2, :no)
+  check_chain(:last_outcome, 100, 10, :no)
+  check_chain(:last_outcome, 100, n, :yes)
+}
