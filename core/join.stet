@@ -1,6 +1,7 @@
 // Looks through a tree for exits to merge. The search only proposes pairs, and `merge` decides, so
 // a slip here could leave a test in but couldn't change an outcome.
 
+import ./groups { groups_of }
 import ./known { Known }
 import ./merge { Merge, merge }
 import ./places { Place, could_merge, record_merge }
@@ -73,8 +74,14 @@ fn join_below<Outcome: Owned + Copy + Equal>(
   join_run(run, node.test, known_for_run else return run, :every_pair, edit removals)
 }
 
-// An exit as it was before any of its run's merges. A pair is only tried if one of them is due.
-data Exit<Outcome: Owned> { place: Place<Outcome>, member: Value?, is_due: Bool }
+// An exit as it was before any of its run's merges. A pair is only tried if one of them is due,
+// and they aren't known to be in different groups.
+data Exit<Outcome: Owned> {
+  place: Place<Outcome>,
+  member: Value?,
+  is_due: Bool,
+  group: Size? = none,
+}
 
 // Which pairs of exits to try. An exit is *asking again* if it tests the run's field further down.
 pub type Pairs = every_pair | asking_again
@@ -102,6 +109,10 @@ pub fn join_run<Outcome: Owned + Copy + Equal>(
   is_followed = first.condition.kind() == :category
   var places: List<Place<Outcome>?> = exits.map(exit => some(exit.place))
   var trial = copy known  // All the pairs share one copy.
+  if is_followed and pairs == :every_pair and exits.size > 2 {
+    set_groups(edit exits, field, edit trial)
+  }
+
   var joined = run, kept = List<Size>()
   for at, exit in exits {
     var is_kept = true
@@ -134,6 +145,18 @@ pub fn join_run<Outcome: Owned + Copy + Equal>(
   }
 
   joined
+}
+
+// An exit that's asking again gets no group, since what it decides depends on whose values it has.
+fn set_groups<Outcome: Owned + Copy + Equal>(
+  edit exits: [Exit<Outcome>],
+  field: Str,
+  edit known: Known,
+) {
+  plain =
+    List.filled_by(exits.size, at => at).filter(at => not exits[at].place.tree.has_test_of(field))
+  groups = groups_of(plain.map(at => exits[at].place.tree), edit known)
+  for i, at in plain { exits[at].group = groups[i] }
 }
 
 // Picks the kept exits that this one might join. The deepest come first, since dropping one
@@ -199,6 +222,7 @@ fn look_alike<Outcome: Owned + Equal>(
   edit known: Known,
 ) -> Bool {
   if not a.is_due and not b.is_due { return false }
+  if a.group is some(group) and (b.group else group) != group { return false }
   if (a.place.tree, b.place.tree) is (:leaf(first), :leaf(second)) { return first == second }
 
   // This is the most that either could gain by moving to the other's place.

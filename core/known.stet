@@ -225,8 +225,7 @@ fn Known.with_values(take self, field: Str, take values: ValueSet) -> Known {
 // Returns an input that fits. It has only the required fields, and those that the path has asked
 // about.
 pub fn Known.example(self) -> Input {
-  proved require @keeps_declarations()
-  claim @has(result)
+  claim if @keeps_declarations() { @has(result) }
   claim every field, value in result { @kind_of(field) == value.kind() }
 
   var input = @unasked_example()
