@@ -1,4 +1,4 @@
-// The first pass, which goes down the tree a run at a time. merge.stet says what a run is.
+// The first pass, which goes down the tree a run at a time. run.stet says what a run is.
 //
 // Two exits that are copies of each other stop being alike once each has lost the tests that its
 // own values settle. So a run's exits that ask about its field again get their chance to be joined

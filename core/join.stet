@@ -6,6 +6,7 @@ import ./known { Known }
 import ./merge { Merge, merge }
 import ./places { Place, could_merge, record_merge }
 import ./removal { Branch, Removal, report_all, reports_the_difference, times_reported }
+import ./run { Run, run_of }
 import ./tree { Test, Tree, split }
 import ./value { Input, Value }
 import ./value_set { ValueSet }
@@ -106,35 +107,39 @@ pub fn join_run<Outcome: Owned + Copy + Equal>(
   list_exits(run, field, known.values_of(field, first.condition.kind()), 0, pairs, edit exits)
   exits.sort_with(comes_before)
 
-  is_followed = first.condition.kind() == :category
-  var places: List<Place<Outcome>?> = exits.map(exit => some(exit.place))
+  is_categorical = first.condition.kind() == :category
+  var places: List<Place<Outcome>?> = if is_categorical {
+    exits.map(exit => some(exit.place))
+  } else {
+    []
+  }
+
   var trial = copy known  // All the pairs share one copy.
-  if is_followed and pairs == :every_pair and exits.size > 2 {
+  if is_categorical and pairs == :every_pair and exits.size > 2 {
     set_groups(edit exits, field, edit trial)
   }
 
-  var joined = run, kept = List<Size>()
+  var joined: Run<Outcome> = :exit(run), kept = List<Size>()
   for at, exit in exits {
     var is_kept = true
     for partner in partners(exit, exits, kept, field, edit trial) {
-      if is_followed
+      if is_categorical
           and (places[partner], places[at]) is (some(a), some(b))
           and not could_merge(a, b, field, edit trial) {
         continue
       }
 
+      if joined is :exit(whole) { joined = run_of(whole, field) }  // Most runs never get here.
       earlier = exits[partner]
       merged = best_merge(joined, known, earlier.member, exit.member) else continue
 
       is_kept = merged.dropped.values.has(earlier.member)
       keeper = if is_kept { exit.member } else { earlier.member }
-      report(merged, branch_to_exit(joined, keeper), edit removals)
+      report(merged, joined.branch_to_exit(keeper), edit removals)
       joined = merged.run
-      if is_followed {
+      if is_categorical {
         (stays, gone) = if is_kept { (at, partner) } else { (partner, at) }
-        var depths = List<Int>()
-        list_depths(joined, field, 0, edit depths)
-        record_merge(edit places, stays, gone, depths)
+        record_merge(edit places, stays, gone, joined.depths())
       }
 
       if not is_kept { break }
@@ -144,7 +149,7 @@ pub fn join_run<Outcome: Owned + Copy + Equal>(
     if is_kept { kept.push(at) }
   }
 
-  joined
+  joined.to_tree()
 }
 
 // An exit that's asking again gets no group, since what it decides depends on whose values it has.
@@ -198,15 +203,6 @@ fn list_exits<Outcome: Owned + Copy>(
   }
 }
 
-fn list_depths<Outcome: Owned>(run: Tree<Outcome>, field: Str, depth: Int, edit depths: List<Int>) {
-  if run is :split(node) and node.test.field == field {
-    list_depths(node.yes, field, depth + 1, edit depths)
-    list_depths(node.no, field, depth + 1, edit depths)
-  } else {
-    depths.push(depth)
-  }
-}
-
 // Puts ranges in rising order, and then an exit that's only for missing values.
 fn comes_before<Outcome: Owned>(a: Exit<Outcome>, b: Exit<Outcome>) -> Bool {
   first = a.member?.number() else return false
@@ -248,19 +244,21 @@ fn covers<Outcome: Owned + Equal>(
 // Tries keeping each exit, and prefers the way that leaves fewer tests, and then the one that
 // leaves more of them as they were written.
 fn best_merge<Outcome: Owned + Copy + Equal>(
-  run: Tree<Outcome>,
+  run: Run<Outcome>,
   known: Known,
   earlier: Value?,
   later: Value?,
 ) -> Merge<Outcome>? {
   claim every input: Input {
-    if result is some(merged) and known.has(input) { merged.run.stands_in_for(run, input, 0) }
+    if result is some(merged) and known.has(input) {
+      merged.run.tree().stands_in_for(run.tree(), input, 0)
+    }
   }
 
   claim if result is some(merged) {
-    merged.run.tests() == run.tests() - 1 - merged.dropped.exit.tests()
-      and merged.run.asks_no_more_than(run)
-      and merged.dropped.is_the_difference(run, merged.run)
+    merged.run.tree().tests() == run.tree().tests() - 1 - merged.dropped.exit.tests()
+      and merged.run.tree().asks_no_more_than(run.tree())
+      and merged.dropped.is_the_difference(run.tree(), merged.run.tree())
   }
 
   // If only one way works, it's taken. A tie keeps the earlier exit.
@@ -279,21 +277,13 @@ fn best_merge<Outcome: Owned + Copy + Equal>(
   if cost(second) < cost(first) { second } else { first }
 }
 
-spec fn is_better<Outcome: Owned>(a: Merge<Outcome>, b: Merge<Outcome>) -> Bool {
-  a.run.tests() < b.run.tests()
-    or (a.run.tests() == b.run.tests() and a.rewritten.size < b.rewritten.size)
+spec fn is_better<Outcome: Owned + Copy>(a: Merge<Outcome>, b: Merge<Outcome>) -> Bool {
+  a.run.tree().tests() < b.run.tree().tests()
+    or (a.run.tree().tests() == b.run.tree().tests() and a.rewritten.size < b.rewritten.size)
 }
 
 fn cost<Outcome: Owned>(merged: Merge<Outcome>) -> (Int, Int) {
   (-merged.dropped.exit.test_count(), merged.rewritten.size)
-}
-
-fn branch_to_exit<Outcome: Owned>(run: Tree<Outcome>, value: Value?) -> Branch {
-  :split(node) = run else panic("a run starts with a test")
-  side = node.test.answer(value)
-  next = node.branch(side)
-  if next.starts_with_test_of(node.test.field) { return branch_to_exit(next, value) }
-  Branch { label: node.test.label, side }
 }
 
 fn report<Outcome: Owned>(merged: Merge<Outcome>, into: Branch, edit removals: List<Removal>) {

@@ -1,13 +1,11 @@
 // Merges two exits of a run.
-//
-// A *run* is a test together with the tests of the same field that follow it directly, and its
-// *exits* are the branches where it ends. Each of the field's values leads to one exit, so a value
-// serves to name an exit, and goes on naming it while the run is changed around it.
 
 import ./compare { can_stand_in }
 import ./known { Known }
+import ./question { Question }
 import ./redirect { redirect }
-import ./tree { Side, Split, Test, Tree, split_with }
+import ./run { Run, junction }
+import ./tree { Side, Test, Tree }
 import ./value { Input, Value }
 import ./value_set { ValueSet }
 
@@ -32,7 +30,7 @@ pub spec fn Dropped.is_the_difference(self, before: Tree<Outcome>, after: Tree<O
 }
 
 pub data Merge<Outcome: Owned> {
-  run: Tree<Outcome>,
+  run: Run<Outcome>,
   dropped: Dropped<Outcome>,
   rewritten: List<Text>,  // The labels of the tests that had to change.
 }
@@ -40,32 +38,44 @@ pub data Merge<Outcome: Owned> {
 // Drops the exit for the value `from`, and sends its inputs to the exit for `into`. It's none if
 // that would change an outcome or lengthen a path, or the run's tests can't send them there.
 pub fn merge<Outcome: Owned + Copy + Equal>(
-  run: Tree<Outcome>,
+  run: Run<Outcome>,
   known: Known,
   from: Value?,
   into: Value?,
 ) -> Merge<Outcome>? {
   claim every input: Input {
-    if result is some(merged) and known.has(input) { merged.run.stands_in_for(run, input, 0) }
+    if result is some(merged) and known.has(input) {
+      merged.run.tree().stands_in_for(run.tree(), input, 0)
+    }
   }
 
   claim if result is some(merged) {
-    merged.run.tests() == run.tests() - 1 - merged.dropped.exit.tests()
-      and merged.run.asks_no_more_than(run)
-      and merged.dropped.is_the_difference(run, merged.run)
+    merged.run.tree().tests() == run.tree().tests() - 1 - merged.dropped.exit.tests()
+      and merged.run.tree().asks_no_more_than(run.tree())
+      and merged.dropped.is_the_difference(run.tree(), merged.run.tree())
   }
 
   // It names each test that it changes.
   claim every test: Test {
-    if result is some(merged) and merged.run.has_test(test) {
-      run.has_test(test) or merged.rewritten.has(test.label)
+    if result is some(merged) and merged.run.tree().has_test(test) {
+      run.tree().has_test(test) or merged.rewritten.has(test.label)
     }
   }
 
-  :split(top) = run else return none
-  field = top.test.field
-  arriving = known.values_of(field, top.test.condition.kind())
-  (rest, dropped) = drop_exit(run, field, copy arriving, from)
+  :junction(top) = run else return none
+  field = top.question.test.field
+  if from is some(:category(name)) and not could_take(run, known, field, name, into) { return none }
+
+  arriving = known.values_of(field, top.question.test.condition.kind())
+
+  // Starting from the few categories that a test lists saves ruling out those of each test above.
+  candidates = if run.last_to_list(from) is some(question) {
+    question.listed_among(arriving)
+  } else {
+    copy arriving
+  }
+
+  (rest, dropped) = drop_exit(run, field, candidates, from)
 
   var rewritten = List<Text>()
   request = Request { field, known, dropped, into }
@@ -73,19 +83,32 @@ pub fn merge<Outcome: Owned + Copy + Equal>(
   Merge { run: merged, dropped, rewritten }
 }
 
+// Tries just one category, since an exit that others have joined may have very many.
+fn could_take<Outcome: Owned + Equal>(
+  run: Run<Outcome>,
+  known: Known,
+  field: Str,
+  name: Text,
+  into: Value?,
+) -> Bool {
+  (exit, depth) = run.exit_for(:category(name))
+  (keeper, keepers_depth) = run.exit_for(into)
+  var one = known.given(field, ValueSet { present: :only(Set.of([name])), has_missing: false })
+  can_stand_in(keeper, exit, edit one, depth - keepers_depth + 1)
+}
+
 // Returns the run without the exit for this value, which is right for all other values.
 fn drop_exit<Outcome: Owned + Copy + Equal>(
-  run: Tree<Outcome>,
+  run: Run<Outcome>,
   field: Str,
   take arriving: ValueSet,
   value: Value?,
-) -> (Tree<Outcome>, Dropped<Outcome>) {
-  proved require run is :split(top) and top.test.field == field
-  claim result.0.asks_no_more_than(run)
-  claim result.0.tests() == run.tests() - 1 - result.1.exit.tests()
-  claim result.1.is_the_difference(run, result.0)
+) -> (Run<Outcome>, Dropped<Outcome>) {
+  claim result.0.tree().asks_no_more_than(run.tree())
+  claim result.0.tree().tests() == run.tree().tests() - 1 - result.1.exit.tests()
+  claim result.1.is_the_difference(run.tree(), result.0.tree())
   claim every test: Test {
-    if result.0.has_test(test) { run.has_test(test) }
+    if result.0.tree().has_test(test) { run.tree().has_test(test) }
   }
 
   claim every other: Value? {
@@ -94,24 +117,24 @@ fn drop_exit<Outcome: Owned + Copy + Equal>(
 
   claim every input: Input {
     if result.1.values.has(input.get(field)) {
-      result.1.exit.stands_in_for(run, input, -result.1.depth)
+      result.1.exit.stands_in_for(run.tree(), input, -result.1.depth)
     } else if (old arriving).has(input.get(field)) {
-      result.0.stands_in_for(run, input, 0)
+      result.0.tree().stands_in_for(run.tree(), input, 0)
     }
   }
 
-  :split(node) = run else panic("a run starts with a test")
-  side = node.test.answer(value)
-  values = arriving.split_toward(node.test, side).0
+  :junction(node) = run else panic("a run starts with a test")
+  side = node.question.answer(value)
+  values = node.question.narrow(arriving, side)
   next = node.branch(side)
   other = node.branch(side.other())
-  if not next.starts_with_test_of(field) {
-    return (other, Dropped { test: node.test, side, exit: next, values, depth: 1 })
+  if next is :exit(exit) {
+    return (other, Dropped { test: node.question.test, side, exit, values, depth: 1 })
   }
 
   (rest, dropped) = drop_exit(next, field, values, value)
   depth = dropped.depth + 1
-  (split_with(node.test, side, rest, other), Dropped { ..dropped, depth })
+  (junction(node.question, side, rest, other), Dropped { ..dropped, depth })
 }
 
 // The exit for the value `into` is asked to take over from one that was dropped.
@@ -125,47 +148,72 @@ data Request<Outcome: Owned> {
 // Redirects each test on the way to that exit. The dropped values may meet `slack` more tests than
 // the dropped exit itself had for them.
 fn take_over<Outcome: Owned + Copy + Equal>(
-  run: Tree<Outcome>,
+  run: Run<Outcome>,
   request: Request<Outcome>,
   take arriving: ValueSet,
   slack: Int,
   edit rewritten: List<Text>,
-) -> Tree<Outcome>? {
+) -> Run<Outcome>? {
   claim if result is some(merged) {
-    merged.tests() == run.tests() and merged.asks_no_more_than(run)
+    merged.tree().tests() == run.tree().tests() and merged.tree().asks_no_more_than(run.tree())
   }
 
   claim every label: Text {
-    if result is some(merged) { merged.tests_labeled(label) == run.tests_labeled(label) }
+    if result is some(merged) {
+      merged.tree().tests_labeled(label) == run.tree().tests_labeled(label)
+    }
   }
 
   claim every label in old rewritten { rewritten.has(label) }
   claim every test: Test {
-    if result is some(merged) and merged.has_test(test) {
-      run.has_test(test) or rewritten.has(test.label)
+    if result is some(merged) and merged.tree().has_test(test) {
+      run.tree().has_test(test) or rewritten.has(test.label)
     }
   }
 
   claim every input: Input {
     if result is some(merged) and request.known.has(input) {
       if request.dropped.values.has(input.get(request.field)) {
-        merged.stands_in_for(request.dropped.exit, input, slack)
+        merged.tree().stands_in_for(request.dropped.exit, input, slack)
       } else if (old arriving).has(input.get(request.field)) {
-        merged.stands_in_for(run, input, 0)
+        merged.tree().stands_in_for(run.tree(), input, 0)
       }
     }
   }
 
   dropped = request.dropped
-  if run is :split(node) and node.test.field == request.field {
-    side = node.test.answer(request.into)
-    test = try redirect(node.test, arriving, dropped.values, side)
-    if test != node.test { rewritten.push(test.label) }
-    values = arriving.split_toward(node.test, side).0
-    branch = try take_over(node.branch(side), request, values, slack - 1, edit rewritten)
-    return split_with(test, side, branch, node.branch(side.other()))
-  }
+  match run {
+    :exit(exit) => {
+      var known = request.known.given(request.field, dropped.values)
+      if can_stand_in(exit, dropped.exit, edit known, slack) { run } else { none }
+    }
+    :junction(node) => {
+      side = node.question.answer(request.into)
+      question = try redirected(node.question, arriving, dropped.values, side, edit rewritten)
 
-  var known = request.known.given(request.field, dropped.values)
-  if can_stand_in(run, dropped.exit, edit known, slack) { run } else { none }
+      // Moving a list of categories doesn't depend on which others arrive.
+      values = if dropped.values.present is :only(_) {
+        arriving
+      } else {
+        node.question.narrow(arriving, side)
+      }
+
+      branch = try take_over(node.branch(side), request, values, slack - 1, edit rewritten)
+      junction(question, side, branch, node.branch(side.other()))
+    }
+  }
+}
+
+fn redirected(
+  question: Frozen<Question>,
+  arriving: ValueSet,
+  moved: ValueSet,
+  side: Side,
+  edit rewritten: List<Text>,
+) -> Frozen<Question>? {
+  if question.passes_on(moved, side) { return question }
+  test = try redirect(question.test, arriving, moved, side)
+  if test == question.test { return question }
+  rewritten.push(test.label)
+  Frozen.of(Question(test))
 }

@@ -142,7 +142,7 @@ fn move_rest(condition: Condition, arriving: Present, moved: Present, side: Side
 }
 
 // The categories that a condition names, and the branch that they take.
-fn listing_of(condition: Condition) -> (List<Text>, Side) {
+fn listing_of(condition: Condition) -> ([Text], Side) {
   match condition {
     :one_of(names) => (names, :yes)
     :none_of(names) => (names, :no)
@@ -166,5 +166,5 @@ fn unlisted(candidates: Set<Text>, names: [Text]) -> List<Text> {
     result.has(name) == (candidates.has(name) and not names.has(name))
   }
 
-  candidates.difference(Set.of(names)).keys()
+  candidates.difference(Set.of(names.filter(name => candidates.has(name)))).keys()
 }

@@ -130,20 +130,6 @@ pub fn split<Outcome: Owned>(
   :split(Frozen.of(Split { test, yes, no }))
 }
 
-// Like `split`, with `branch` on the given side and `other` opposite it.
-internal fn split_with<Outcome: Owned>(
-  take test: Test,
-  side: Side,
-  take branch: Tree<Outcome>,
-  take other: Tree<Outcome>,
-) -> Tree<Outcome> {
-  if side == :yes { split(test, branch, other) } else { split(test, other, branch) }
-}
-
-internal fn Tree.starts_with_test_of(self, field: Str) -> Bool {
-  self is :split(node) and node.test.field == field
-}
-
 internal fn Tree.has_test_of(self, field: Str) -> Bool {
   :split(node) = self else return false
   node.test.field == field or node.yes.has_test_of(field) or node.no.has_test_of(field)

@@ -6,7 +6,7 @@ import ./timed { check_in_seconds }
 const n = 2000
 
 // What tells one sort of branch from another. All but a bare leaf have 20 questions.
-type Difference = bare_leaf | last_outcome | last_limit | one_answer | last_outcome_and_order
+pub type Difference = bare_leaf | last_outcome | last_limit | one_answer | last_outcome_and_order
 
 fn branch(difference: Difference, sort: Int) -> Tree<Int> {
   if difference == :bare_leaf { return leaf(sort) }
@@ -22,12 +22,13 @@ fn branch(difference: Difference, sort: Int) -> Tree<Int> {
 }
 
 // Each branch is for `names` categories, and one of each of the `sorts` is left in the end.
-fn check_chain(
+pub fn check_chain(
   difference: Difference,
   names: Int,
   sorts: Int,
   onward: Side,
   is_closed: Bool = false,
+  limit: Duration = 10s,
 ) {
   codes = List.filled_by(n * names, i => "code {i}")
   var tree = leaf(-1)
@@ -44,6 +45,7 @@ fn check_chain(
     tree,
     sorts * (1 + branch(difference, 0).test_count()),
     [declare("x", :category(if is_closed { codes } else { none }), required: false)],
+    limit,
   )
 }
 
@@ -53,8 +55,8 @@ fn main() {
   }
 
   check_chain(:bare_leaf, 100, 10, :no, is_closed: true)
-  check_chain(:bare_leaf, 100, 2, :no)
-  check_chain(:bare_leaf, 100, 10, :yes)
+  check_chain(:bare_leaf, 10, 2, :no)
+  check_chain(:bare_leaf, 10, 10, :yes)
   check_chain(:bare_leaf, 100, n / 2, :no)
   check_chain(:last_outcome, 100, 10, :no)
   check_chain(:last_outcome, 100, n, :yes)

@@ -23,12 +23,13 @@ pub fn check(
   time
 }
 
-// README.md promises this time.
+// The limit comes from README.md.
 pub fn check_in_seconds(
   name: Str,
   tree: Tree<Int>,
   expected_tests: Int?,
   declarations: [Declaration] = [],
+  limit: Duration = 10s,
 ) {
-  if check(name, tree, expected_tests, declarations) > 10s { panic("too slow: {name}") }
+  if check(name, tree, expected_tests, declarations) > limit { panic("too slow: {name}") }
 }

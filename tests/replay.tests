@@ -4,6 +4,7 @@ import decisions { Branch, Declaration, Input, Removal, Side, Tree, simplify_wit
 import ../core/declaration { declared_values }
 import ../core/known { Known }
 import ../core/merge { merge }
+import ../core/run { run_of }
 import ./model { route_to, subtree, takes, test_at, tests_of, with_subtree }
 
 // A settled or joined test goes, along with one of its branches.
@@ -78,9 +79,10 @@ fn joined(
   }
 
   (moved, staying) = (input_for(tree, from, inputs), input_for(tree, into, inputs))
-  merged = merge(subtree(tree, route[..start]), known, moved.get(field), staying.get(field))
+  run = run_of(subtree(tree, route[..start]), field)
+  merged = merge(run, known, moved.get(field), staying.get(field))
     else panic("{from} can't be joined to {into}")
-  with_subtree(tree, route[..start], merged.run)
+  with_subtree(tree, route[..start], merged.run.to_tree())
 }
 
 fn input_for(tree: Tree<Int>, branch: Branch, inputs: [Input]) -> Input {

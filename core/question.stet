@@ -1,0 +1,72 @@
+// A test with an index of its categories, so that a long list isn't searched at each use.
+
+import ./tree { Side, Test }
+import ./value { Value }
+import ./value_set { ValueSet }
+
+pub type Question { pub readonly test: Test, names: Set<Text> }
+  claim every name: Text {
+    if @test.condition is :one_of(listed) | :none_of(listed) {
+      @names.has(name) == listed.has(name)
+    }
+  }
+
+pub fn Question.new(take test: Test) -> Question {
+  names = if test.condition is :one_of(listed) | :none_of(listed) {
+    Set.of(listed)
+  } else {
+    Set<Text>()
+  }
+
+  Question { test, names }
+}
+
+// The branch for the categories that it lists, if it has a list.
+pub fn Question.listed_side(self) -> Side? {
+  match @test.condition {
+    :one_of(_) => :yes
+    :none_of(_) => :no
+    else => none
+  }
+}
+
+pub fn Question.answer(self, value: Value?) -> Side {
+  claim result == @test.answer(value)
+
+  if @listed_side() is some(side) and value is some(:category(name)) {
+    if @names.has(name) { side } else { side.other() }
+  } else {
+    @test.answer(value)
+  }
+}
+
+// Whether the values are some categories that it doesn't list, and all go to this side.
+pub fn Question.passes_on(self, values: ValueSet, side: Side) -> Bool {
+  claim every value: Value? {
+    if result and values.has(value) { @test.answer(value) == side }
+  }
+
+  @listed_side() == side.other()
+    and (@test.missing == side or not values.has_missing)
+    and values.present is :only(names)
+    and not @names.has_any(names)
+}
+
+// Returns the values that go to its listed side.
+pub fn Question.listed_among(self, values: ValueSet) -> ValueSet {
+  var names = copy @names
+  names.retain(name => values.has(:category(name)))
+  ValueSet {
+    present: :only(names),
+    has_missing: values.has_missing and @listed_side() == @test.missing,
+  }
+}
+
+// Returns the values that go to this side.
+pub fn Question.narrow(self, take values: ValueSet, side: Side) -> ValueSet {
+  claim every value: Value? {
+    result.has(value) == ((old values).has(value) and @test.answer(value) == side)
+  }
+
+  if @passes_on(values, side) { values } else { values.split_toward(@test, side).0 }
+}
