@@ -1,5 +1,6 @@
 import decisions {
-  Branch, Input, Reason, Removal, Side, Test, Tree, ask, leaf, simplify, simplify_with,
+  Branch, Declaration, Input, Reason, Removal, Side, Test, Tree, ask, declare, leaf, simplify,
+  simplify_with,
 }
 import ./allowed { allowed_inputs, none_or_random }
 import ./builders { a, b, below, c, one_of, reasons, simplified }
@@ -22,6 +23,38 @@ test "a reason leaves out the answers that play no part" {
   tree = one_of("x", ["p"], a, one_of("x", ["q"], b, below("y", 0, a, one_of("x", ["r"], b, last))))
   expect reasons(tree)
     == [`#5: x in ["p", "r"]; the answer is always no, since #1 was no and #4 was no`]
+}
+
+// A chain of tests of x, labeled A, B and so on, that each go on by their no branch.
+fn lettered(lists: [List<Text>]) -> Tree<Int> {
+  var tree = leaf(-1)
+  for i, names in reverse lists {
+    tree = ask("x", :one_of(names), :no, leaf(i), tree, "ABCD"[i..i + 1])
+  }
+
+  tree
+}
+
+fn why(tree: Tree<Int>, declarations: [Declaration] = []) -> List<Text> {
+  simplify_with(tree, declarations).removals.map(removal => "{removal.reason}")
+}
+
+test "a reason leaves out an answer that an earlier one makes needless" {
+  expect why(lettered([["p", "q"], ["p", "r"], ["p", "q"]]))
+    == ["the answer is always no, since A was no"]
+  expect why(lettered([["p", "q"], ["p", "r"], ["q", "r"]]))
+    == ["the answer is always no, since A was no and B was no"]
+}
+
+test "if either of two answers could go, the earlier one does" {
+  expect why(lettered([["p", "r"], ["p", "q"], ["q", "s"], ["p", "q", "r"]]))
+    == ["the answer is always no, since A was no and C was no"]
+}
+
+test "a reason leaves out an answer that the declaration makes needless" {
+  x = declare("x", :category(["p", "q", "r", "s"]), required: true)
+  expect why(lettered([["p", "q"], ["p", "r"], ["r", "s"]]), [x])
+    == ["the answer is always yes, by the declaration of x and since A was no"]
 }
 
 test "a reason names every answer that it needs, however far up" {
