@@ -121,7 +121,7 @@ test "each test is either kept or reported, and only once" (seed: u64) {
   expect accounted.all(test => rewritten.has(test.label) or tests_of(tree).has(test))
 }
 
-test "each reason is true of the original tree" (seed: u64) {
+test "each reason is true of the original tree, and needs all of its answers" (seed: u64) {
   fields = each(field_mixes)
   declarations = none_or_random(seed, fields)
   tree = random_tree(seed, fields)
@@ -141,12 +141,14 @@ test "each reason is true of the original tree" (seed: u64) {
         expect because.all(branch => above.has(branch))
         expect removal.test == tests[label]
         check_settled(tree, removal.test, answer, because, free)
+        check_needed(tree, removal.test, answer, because, free)
       }
       :settled_by_declaration(answer, because, field) => {
         expect because.all(branch => above.has(branch))
         expect removal.test == tests[label] and field == removal.test.field
         own = declarations.filter(declaration => declaration.field == field)
         check_settled(tree, removal.test, answer, because, allowed_inputs(fields, own))
+        check_needed(tree, removal.test, answer, because, allowed_inputs(fields, own))
 
         // The whole path isn't enough without the declaration.
         asked = above.filter(branch => tests[branch.label].field == field)
@@ -172,6 +174,19 @@ fn check_settled(tree: Tree<Int>, test: Test, answer: Side, because: [Branch], i
     if because.all(branch => side_of(tests[branch.label], input) == branch.side) {
       expect side_of(test, input) == answer
     }
+  }
+}
+
+// Without any one of the answers, some input gives the others and doesn't get `answer`.
+fn check_needed(tree: Tree<Int>, test: Test, answer: Side, because: [Branch], inputs: [Input]) {
+  tests = Map.of(tests_of(tree), each => (each.label, each))
+  for left_out in because {
+    expect inputs.any(input => {
+      side_of(test, input) != answer
+        and because.all(
+          branch => branch == left_out or side_of(tests[branch.label], input) == branch.side
+        )
+    })
   }
 }
 
