@@ -188,6 +188,31 @@ pub fn Present.first_of(self, names: Set<Text>) -> Value? {
   none
 }
 
+// A value that both sets have.
+fn Present.shared_with(self, other: Present) -> Value? {
+  require @kind() == other.kind()
+  claim if result is some(value) { @has(value) and other.has(value) and value.kind() == @kind() }
+  claim if result is none {
+    every value: Value { not (@has(value) and other.has(value)) }
+  }
+
+  match (self, other) {
+    (:numbers(first), :numbers(second)) => (try first.intersection(second).least()).value()
+    (:only(names), _) => other.first_of(names)
+    (_, :only(names)) => @first_of(names)
+    (:except(first), :except(second)) => :category(unused_name(first.union(second)))
+    (:rest(left), _) | (_, :rest(left)) => {
+      for name in left.closed.value {
+        value: Value = :category(name)
+        if @has(value) and other.has(value) { return value }
+      }
+
+      none
+    }
+    else => panic("these are of one kind")
+  }
+}
+
 fn unused_name(used: Set<Text>) -> Text {
   claim not used.has(result)
 
@@ -226,6 +251,14 @@ pub fn ValueSet.is_empty(self) -> Bool {
   }
 
   not @has_missing and @present.is_empty()
+}
+
+pub fn ValueSet.overlaps(self, other: ValueSet) -> Bool {
+  require @kind() == other.kind()
+  claim result == any value: Value? { @has(value) and other.has(value) }
+
+  value = @present.shared_with(other.present)  // If there's none, a missing value is tried.
+  @has(value) and other.has(value)
 }
 
 // Returns the values that the test sends to its yes branch, and those that it sends to no.

@@ -95,6 +95,18 @@ fn listing(field: Str, names: [Text], yes: Tree<Int>, no: Tree<Int>) -> Tree<Int
   ask(field, :one_of(names), :no, yes, no)
 }
 
+// Rules out one code at a time, and then asks for the last of them again and again. With a closed
+// list, each of those tests is settled, and its reason needs every answer.
+fn long_reasons(length: Int) -> Tree<Int> {
+  var tree = leaf(-1)
+  for i in 0..length {
+    tree = ask("y", :above(:whole(i)), :no, listing("x", ["code 0"], leaf(i), leaf(-2)), tree)
+  }
+
+  for i in 1..length { tree = listing("x", ["code {i}"], leaf(length + i), tree) }
+  tree
+}
+
 // Gives the fields that a chain repeats just the values that it asks about.
 fn declarations_for(length: Int, tests: Tests) -> List<Declaration> {
   codes = List.filled_by(length, i => "code {i}")
@@ -166,5 +178,6 @@ fn main() -> u8 {
     }
   }
 
+  if not grows_gently("long reasons", :categories, long_reasons) { too_slow += 1 }
   if too_slow == 0 { 0 } else { 1 }
 }
