@@ -121,8 +121,24 @@ pub fn join_run<Outcome: Owned + Copy + Equal>(
 
   var joined: Run<Outcome> = :exit(run), kept = List<Size>()
   for at, exit in exits {
+    invariant every input: Input {
+      if known.has(input) { joined.tree().stands_in_for(run, input, 0) }
+    }
+
+    invariant joined.tree().asks_no_more_than(run)
+    invariant removals.size - old removals.size == run.tests() - joined.tree().tests() >= 0
+    invariant reports_the_difference(old removals, removals, run, joined.tree())
+
     var is_kept = true
     for partner in partners(exit, exits, kept, field, edit trial) {
+      invariant every input: Input {
+        if known.has(input) { joined.tree().stands_in_for(run, input, 0) }
+      }
+
+      invariant joined.tree().asks_no_more_than(run)
+      invariant removals.size - old removals.size == run.tests() - joined.tree().tests() >= 0
+      invariant reports_the_difference(old removals, removals, run, joined.tree())
+
       if is_categorical
           and (places[partner], places[at]) is (some(a), some(b))
           and not could_merge(a, b, field, edit trial) {

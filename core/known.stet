@@ -40,6 +40,11 @@ pub spec fn Known.allows_all_of(self, other: Known) -> Bool {
   }
 }
 
+// Leads from what's known of each field to whole inputs.
+pub proof fn has_by_field(known: Known, input: Input) {
+  claim known.has(input) == every field: Text { known.allows(field, input.get(field)) }
+}
+
 // It's none for a field that isn't declared, and that the path hasn't asked about.
 pub spec fn Known.kind_of(self, field: Text) -> Kind? {
   if @fields.get(field) is some(values) { values.kind() } else { (try @declared.get(field)).kind() }
@@ -143,6 +148,12 @@ pub fn Known.narrow(edit self, test: Test) -> Narrowed {
     }
   }
 
+  claim every field: Text {
+    every value: Value? {
+      if field != test.field { @allows(field, value) == (old self).allows(field, value) }
+    }
+  }
+
   (yes, no) = @forget(test.field, test.condition.kind()).split(test)
   if yes.is_empty() {
     @set(test.field, Frozen.of(no))
@@ -155,9 +166,10 @@ pub fn Known.narrow(edit self, test: Test) -> Narrowed {
 
 // Replaces a field's values, and returns the ones that it had.
 pub fn Known.exchange(edit self, field: Str, take values: Frozen<ValueSet>) -> Frozen<ValueSet> {
-  had = @forget(field, values.kind())
-  @set(field, values)
-  Frozen.of(had)
+  require not values.is_empty()
+
+  edit held = @fields.get(field) else panic("the field has been narrowed")
+  replace(edit held, values)
 }
 
 // Gives a field back the values for the other side of the test that last divided it.

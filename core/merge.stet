@@ -97,13 +97,15 @@ fn could_take<Outcome: Owned + Equal>(
   can_stand_in(keeper, exit, edit one, depth - keepers_depth + 1)
 }
 
-// Returns the run without the exit for this value, which is right for all other values.
+// Returns the run without the exit for this value, which is right for all other values. Of the
+// values that arrive, only those for that exit have to be given.
 fn drop_exit<Outcome: Owned + Copy + Equal>(
   run: Run<Outcome>,
   field: Str,
   take arriving: ValueSet,
   value: Value?,
 ) -> (Run<Outcome>, Dropped<Outcome>) {
+  require run is :junction(top) and top.question.test.field == field
   claim result.0.tree().asks_no_more_than(run.tree())
   claim result.0.tree().tests() == run.tree().tests() - 1 - result.1.exit.tests()
   claim result.1.is_the_difference(run.tree(), result.0.tree())
@@ -118,7 +120,8 @@ fn drop_exit<Outcome: Owned + Copy + Equal>(
   claim every input: Input {
     if result.1.values.has(input.get(field)) {
       result.1.exit.stands_in_for(run.tree(), input, -result.1.depth)
-    } else if (old arriving).has(input.get(field)) {
+    } else if (old arriving).has(input.get(field))
+        or not run.has_one_exit_for(value, input.get(field)) {
       result.0.tree().stands_in_for(run.tree(), input, 0)
     }
   }
@@ -154,6 +157,7 @@ fn take_over<Outcome: Owned + Copy + Equal>(
   slack: Int,
   edit rewritten: List<Text>,
 ) -> Run<Outcome>? {
+  require not (run is :junction(top) and top.question.test.field != request.field)
   claim if result is some(merged) {
     merged.tree().tests() == run.tree().tests() and merged.tree().asks_no_more_than(run.tree())
   }

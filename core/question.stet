@@ -54,6 +54,11 @@ pub fn Question.passes_on(self, values: ValueSet, side: Side) -> Bool {
 
 // Returns the values that go to its listed side.
 pub fn Question.listed_among(self, values: ValueSet) -> ValueSet {
+  require values.kind() == :category
+  claim every value: Value? {
+    if values.has(value) and @listed_side() == @test.answer(value) { result.has(value) }
+  }
+
   var names = copy @names
   names.retain(name => values.has(:category(name)))
   ValueSet {

@@ -30,6 +30,8 @@ pub fn Rest.remove(edit self, name: Str) -> Bool {
 }
 
 pub fn Rest.put_back(edit self, names: Set<Text>) {
+  claim every name: Text { @has(name) == ((old self).has(name) or names.has(name)) }
+
   if not @closed.has_all(names) { panic("these didn't come from the list") }
   for name in names { @excluded.swap_remove(name) }  // `remove_all` would visit the others too.
 }

@@ -23,6 +23,14 @@ pub spec fn Run.tree<Outcome: Owned + Copy>(self) -> Tree<Outcome> {
   }
 }
 
+// Whether the two values lead to one exit.
+pub spec fn Run.has_one_exit_for(self, a: Value?, b: Value?) -> Bool {
+  :junction(node) = self else return true
+  side = node.question.test.answer(a)
+  node.question.test.answer(b) == side
+    and if side == :yes { node.yes.has_one_exit_for(a, b) } else { node.no.has_one_exit_for(a, b) }
+}
+
 pub fn run_of<Outcome: Owned + Copy>(tree: Tree<Outcome>, field: Str) -> Run<Outcome> {
   claim identical(result.tree(), tree)
 
@@ -78,6 +86,12 @@ pub fn Run.exit_for(self, value: Value?) -> (read Tree<Outcome>, Int) {
 
 // The last test that sends this value the same way as the categories that it lists.
 pub fn Run.last_to_list(self, value: Value?) -> Frozen<Question>? {
+  claim every other: Value? {
+    if result is some(question) and @has_one_exit_for(value, other) {
+      question.listed_side() == question.test.answer(other)
+    }
+  }
+
   :junction(node) = self else return none
   side = node.question.answer(value)
   node.branch(side).last_to_list(value)

@@ -95,6 +95,23 @@ fn needed(answers: [Answer], take doubtful: ValueSet) -> List<Size> {
   var allowed = ValueSet.all(doubtful.kind()), kept = List<Size>()
   shares = last_ruled_out(answers, doubtful)
   for at, answer in answers {
+    invariant every i in kept { i < at }
+    invariant every value: Value? {
+      allowed.has(value) == every i in kept { answers[i].allows(value) }
+    }
+
+    invariant every value: Value? {
+      if allowed.has(value) {
+        every i in 0..at { not shares[i].has(value) }
+      }
+    }
+
+    invariant every i in kept {
+      any value: Value? {
+        shares[i].has(value) and every j in kept { j >= i or answers[j].allows(value) }
+      }
+    }
+
     if shares[at].overlaps(allowed) {
       kept.push(at)
       allowed = allowed.split_toward(answer.test, answer.side).0
@@ -104,10 +121,43 @@ fn needed(answers: [Answer], take doubtful: ValueSet) -> List<Size> {
   kept
 }
 
+spec fn allow_from(answers: [Answer], first: Int, value: Value?) -> Bool {
+  every at, answer in answers { at < first or answer.allows(value) }
+}
+
+spec fn is_share(share: ValueSet, at: Int, answers: [Answer], values: ValueSet) -> Bool {
+  0 <= at < answers.size and every value: Value? {
+    share.has(value)
+      == (values.has(value)
+        and not answers[at].allows(value)
+        and allow_from(answers, at + 1, value))
+  }
+}
+
 // For each answer, the values that it rules out and no later one does.
 fn last_ruled_out(answers: [Answer], take values: ValueSet) -> List<ValueSet> {
+  claim result.size == answers.size
+  claim every at, share in result { is_share(share, at, answers, old values) }
+  claim every value: Value? {
+    if (old values).has(value) and every share in result { not share.has(value) } {
+      allow_from(answers, 0, value)
+    }
+  }
+
   var left = take values, shares = List<ValueSet>()
-  for answer in reverse answers {
+  for at, answer in reverse answers {
+    invariant shares.size == answers.size - at
+    invariant every i, each in shares { is_share(each, answers.size - 1 - i, answers, old values) }
+    invariant every value: Value? {
+      left.has(value) == ((old values).has(value) and allow_from(answers, at, value))
+    }
+
+    invariant every value: Value? {
+      if (old values).has(value) and every each in shares { not each.has(value) } {
+        left.has(value)
+      }
+    }
+
     (allowed, share) = left.split_toward(answer.test, answer.side)
     shares.push(share)
     left = allowed
