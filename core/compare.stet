@@ -1,6 +1,6 @@
 // Decides whether one branch can do another's job.
 
-import ./known { Known, has_by_field }
+import ./known { Known }
 import ./survey { survey }
 import ./tree { Tree }
 import ./value { Input }
@@ -41,9 +41,6 @@ pub fn can_stand_in<Outcome: Owned + Equal>(
         yes = known.exchange(node.test.field, no)
         prove every input: Input {
           if (old known).has(input) and not node.test.passes(input) { known.has(input) }
-        } by {
-          has_by_field(old known, input)
-          has_by_field(known, input)
         }
 
         is_able = is_able and can_stand_in(node.no, other, edit known, slack - 1, :other_after_open)
@@ -59,9 +56,6 @@ pub fn can_stand_in<Outcome: Owned + Equal>(
         yes = known.exchange(node.test.field, no)
         prove every input: Input {
           if (old known).has(input) and not node.test.passes(input) { known.has(input) }
-        } by {
-          has_by_field(old known, input)
-          has_by_field(known, input)
         }
 
         is_able = is_able and can_stand_in(keeper, node.no, edit known, slack + 1, next)

@@ -121,23 +121,13 @@ pub fn join_run<Outcome: Owned + Copy + Equal>(
 
   var joined: Run<Outcome> = :exit(run), kept = List<Size>()
   for at, exit in exits {
-    invariant every input: Input {
-      if known.has(input) { joined.tree().stands_in_for(run, input, 0) }
-    }
-
-    invariant joined.tree().asks_no_more_than(run)
-    invariant removals.size - old removals.size == run.tests() - joined.tree().tests() >= 0
-    invariant reports_the_difference(old removals, removals, run, joined.tree())
+    // A caller's release may not find this by itself.
+    invariant is_reduction(joined.tree(), run, known, old removals, removals)
 
     var is_kept = true
     for partner in partners(exit, exits, kept, field, edit trial) {
-      invariant every input: Input {
-        if known.has(input) { joined.tree().stands_in_for(run, input, 0) }
-      }
-
-      invariant joined.tree().asks_no_more_than(run)
-      invariant removals.size - old removals.size == run.tests() - joined.tree().tests() >= 0
-      invariant reports_the_difference(old removals, removals, run, joined.tree())
+      // A caller's release may not find this by itself.
+      invariant is_reduction(joined.tree(), run, known, old removals, removals)
 
       if is_categorical
           and (places[partner], places[at]) is (some(a), some(b))
@@ -166,6 +156,22 @@ pub fn join_run<Outcome: Owned + Copy + Equal>(
   }
 
   joined.to_tree()
+}
+
+// All that `join_run` claims of its result.
+spec fn is_reduction<Outcome: Owned + Equal>(
+  after: Tree<Outcome>,
+  before: Tree<Outcome>,
+  known: Known,
+  earlier: [Removal],
+  removals: [Removal],
+) -> Bool {
+  after.asks_no_more_than(before)
+    and removals.size - earlier.size == before.tests() - after.tests() >= 0
+    and reports_the_difference(earlier, removals, before, after)
+    and every input: Input {
+      if known.has(input) { after.stands_in_for(before, input, 0) }
+    }
 }
 
 // An exit that's asking again gets no group, since what it decides depends on whose values it has.

@@ -40,9 +40,10 @@ pub spec fn Known.allows_all_of(self, other: Known) -> Bool {
   }
 }
 
-// Leads from what's known of each field to whole inputs.
-pub proof fn has_by_field(known: Known, input: Input) {
-  claim known.has(input) == every field: Text { known.allows(field, input.get(field)) }
+// Whether the input would fit if this field hadn't been asked about.
+pub spec fn Known.has_apart_from(self, field: Text, input: Input) -> Bool {
+  @declares(field, input.get(field))
+    and every other: Text { other == field or @allows(other, input.get(other)) }
 }
 
 // It's none for a field that isn't declared, and that the path hasn't asked about.
@@ -148,10 +149,8 @@ pub fn Known.narrow(edit self, test: Test) -> Narrowed {
     }
   }
 
-  claim every field: Text {
-    every value: Value? {
-      if field != test.field { @allows(field, value) == (old self).allows(field, value) }
-    }
+  claim every input: Input {
+    if (old self).has(input) { @has_apart_from(test.field, input) }
   }
 
   (yes, no) = @forget(test.field, test.condition.kind()).split(test)
@@ -167,6 +166,11 @@ pub fn Known.narrow(edit self, test: Test) -> Narrowed {
 // Replaces a field's values, and returns the ones that it had.
 pub fn Known.exchange(edit self, field: Str, take values: Frozen<ValueSet>) -> Frozen<ValueSet> {
   require not values.is_empty()
+  claim every input: Input {
+    if (old self).has_apart_from(field, input) and (old values).has(input.get(field)) {
+      @has(input)
+    }
+  }
 
   edit held = @fields.get(field) else panic("the field has been narrowed")
   replace(edit held, values)

@@ -1,6 +1,6 @@
 // Finds out whether a branch has just one outcome.
 
-import ./known { Known, has_by_field }
+import ./known { Known }
 import ./tree { Tree, is_equivalence, is_same_outcome }
 import ./value { Input }
 
@@ -36,9 +36,6 @@ pub fn survey<Outcome: Owned + Equal>(tree: Tree<Outcome>, edit known: Known) ->
         yes = known.exchange(node.test.field, no)
         prove every input: Input {
           if (old known).has(input) and not node.test.passes(input) { known.has(input) }
-        } by {
-          has_by_field(old known, input)
-          has_by_field(known, input)
         }
 
         second = if first is none { none } else { survey(node.no, edit known) }
