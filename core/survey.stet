@@ -34,6 +34,8 @@ pub fn survey<Outcome: Owned + Equal>(tree: Tree<Outcome>, edit known: Known) ->
       :open(no) => {
         first = survey(node.yes, edit known)
         yes = known.exchange(node.test.field, no)
+
+        // What's known now fits each input that takes the no branch.
         prove every input: Input {
           if (old known).has(input) and not node.test.passes(input) { known.has(input) }
         }
