@@ -20,6 +20,7 @@ pub fn can_stand_in<Outcome: Owned + Equal>(
   edit known: Known,
   slack: Int,
   turn: Turn = :keeper,
+  partings: Int = 0,
 ) -> Bool {
   claim every input: Input {
     if result and (old known).has(input) { keeper.stands_in_for(other, input, slack) }
@@ -27,38 +28,51 @@ pub fn can_stand_in<Outcome: Owned + Equal>(
 
   claim known.allows_all_of(old known)
 
-  if turn == :parted and by_survey(keeper, other, edit known, slack) is some(verdict) {
+  // Surveys get rarer on the way down, or long chains would be walked again at each test.
+  if turn == :parted
+      and partings.is_power_of_two()
+      and by_survey(keeper, other, edit known, slack) is some(verdict) {
     return verdict
   }
 
   is_keepers_turn = if other is :leaf(_) { slack > 0 } else { turn is :keeper | :parted }
   match (keeper, other) {
     (:split(node), _) if is_keepers_turn => match known.narrow(node.test) {
-      :settled(answer) =>
-        can_stand_in(node.branch(answer), other, edit known, slack - 1, :other_after_settled)
+      :settled(answer) => can_stand_in(
+        node.branch(answer),
+        other,
+        edit known,
+        slack - 1,
+        :other_after_settled,
+        partings,
+      )
       :open(no) => {
-        var is_able = can_stand_in(node.yes, other, edit known, slack - 1, :other_after_open)
+        var is_able =
+          can_stand_in(node.yes, other, edit known, slack - 1, :other_after_open, partings)
         yes = known.exchange(node.test.field, no)
         prove every input: Input {
           if (old known).has(input) and not node.test.passes(input) { known.has(input) }
         }
 
-        is_able = is_able and can_stand_in(node.no, other, edit known, slack - 1, :other_after_open)
+        is_able = is_able
+          and can_stand_in(node.no, other, edit known, slack - 1, :other_after_open, partings)
         known.widen(node.test.field, yes)
         is_able
       }
     }
     (_, :split(node)) => match known.narrow(node.test) {
-      :settled(answer) => can_stand_in(keeper, node.branch(answer), edit known, slack + 1)
+      :settled(answer) =>
+        can_stand_in(keeper, node.branch(answer), edit known, slack + 1, :keeper, partings)
       :open(no) => {
         next: Turn = if turn == :other_after_open { :parted } else { :keeper }
-        var is_able = can_stand_in(keeper, node.yes, edit known, slack + 1, next)
+        count = partings + Int(next == :parted)
+        var is_able = can_stand_in(keeper, node.yes, edit known, slack + 1, next, count)
         yes = known.exchange(node.test.field, no)
         prove every input: Input {
           if (old known).has(input) and not node.test.passes(input) { known.has(input) }
         }
 
-        is_able = is_able and can_stand_in(keeper, node.no, edit known, slack + 1, next)
+        is_able = is_able and can_stand_in(keeper, node.no, edit known, slack + 1, next, count)
         known.widen(node.test.field, yes)
         is_able
       }

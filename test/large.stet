@@ -55,6 +55,16 @@ fn checklist(length: Int, if_set: Tree<Int>) -> Tree<Int> {
   tree
 }
 
+// The longest path, where only an input that passes every test gets the outcome 1.
+fn hurdles(prefix: Str) -> Tree<Int> {
+  var tree = leaf(1)
+  for i in reverse 0..70_000 {
+    tree = ask("{prefix}{i % 2}", :at_least(:whole(i)), :yes, tree, leaf(0))
+  }
+
+  tree
+}
+
 // Every example of these trees has room for all of the typical values.
 fn check_typical(name: Str, tree: Tree<Int>, typical: Input, declarations: [Declaration] = []) {
   start = Clock.monotonic()
@@ -101,6 +111,11 @@ fn main() {
   if not simplify_with(deep, [codes("y", 1)]).unknown_categories.is_empty() {
     panic("the deep chain names no category")
   }
+
+  start = Clock.monotonic()
+  apart = simplify(ask("z", rising(0), :no, hurdles("x"), hurdles("y")))
+  if apart.tree.test_count() != 140_001 { panic("the deep hurdles weren't all kept") }
+  if Clock.monotonic() - start > 10s { panic("deep chains with a rare outcome are slow") }
 
   var deep_by_yes = leaf(-1)
   for i in reverse 0..70_000 {
