@@ -1,10 +1,7 @@
 # Notes
 
 ## Open questions about the spec
-- **Should an example get a typical value for a field that has to be missing?** It's assumed not to. The
-  ticket fills "every field that it lacks", but some leaves are only reached with a field left out, such as
-  the no branch of `income is present`. Any value would send that example to another leaf, against rule 4.
-  So that field stays out of that example, and its other fields are filled.
+None.
 
 ## Rules that must always hold
 An input is *allowed* if it keeps every declaration. With no declarations, every input is.
@@ -15,7 +12,8 @@ An input is *allowed* if it keeps every declaration. With no declarations, every
 3. The tree never has more tests than it had.
 4. Every leaf that's left comes with an example, which is allowed and reaches it.
 5. Every test that's removed is reported once, with a reason that's true. A settled test's reason is true
-   of the tests as the user wrote them.
+   of the tests as the user wrote them, and names no answer that it can do without. Without any one of
+   them, the others don't settle the test, even with the declaration if the reason rests on that.
 6. No two tests of a result, kept or removed, have the same label, and none is empty. A label that the
    user wrote never goes to a test that didn't have it.
 7. Deciding with the result refuses every input that isn't allowed, and never gives another outcome than
@@ -23,6 +21,8 @@ An input is *allowed* if it keeps every declaration. With no declarations, every
 8. Typical values never change the smaller tree, the removals, the unknown categories or what the result
    decides.
 9. Every value in an example is either the one that it has without typical values, or the typical one.
+10. An if-else chain takes time by the square of its length at most, whatever was asked before it, and
+    also where it mixes shapes.
 
 ## Other rules
 - A join never costs an input another test. It's judged on the tree as it is by then, so it never gives
@@ -30,16 +30,19 @@ An input is *allowed* if it keeps every declaration. With no declarations, every
 - A join can ask an input about a field that it wasn't asked about before. If that holds the wrong kind,
   such as "n/a" for a number, the smaller tree refuses an input that the original decided.
 - A path of 70,000 tests has to work. A longer one may overflow the stack, which is a panic.
-- An if-else chain may take time by the square of its length, and no more. A closed list of 2,000
-  categories, with a test for each, takes seconds at most.
+- A closed list of 2,000 categories, with a test for each, takes seconds at most. So does a generated tree
+  of 262,143 tests, however rare one of its outcomes is.
 - A tree that tests a field for two kinds is refused before its declarations are looked at. Of several bad
   declarations, the first in the list is named. A repeat counts where it's repeated. Typical values
   are looked at last, and of several bad ones, the first that was given is named.
 - A join needn't say whether it rests on a declaration, and doesn't.
 - A settled test's reason rests on its field's declaration only if the answers on its path aren't enough.
   That's its path in the user's own tree, so the reason may name a test that was removed.
+- A reason's answers are picked from the nearest upward, each if it rules out something more. Those that
+  aren't needed are then left out, and where there's a choice, the earliest goes first.
 - An example has the typical value of each field that its path doesn't ask about. That's its path in the
   smaller tree, so a test that was removed doesn't count.
+- A field that has to be missing for an example to reach its leaf gets no typical value there.
 - Besides those, an example has the required fields and those that its path asks about, and leaves one of
   the latter out only if it has to be missing. Each such number is zero if that fits, or else the limit or
   bound nearer to zero, or else a round number just beyond it: 0.3 for 0.2 < x < 0.7, and 2e17 for x > 1e17.

@@ -167,9 +167,9 @@ tree and then of the test's names. Look here for misspellings, since one can mak
 | `:redundant(under)` | It's under a branch that was joined to another. |
 
 Where there are declarations, reasons speak of allowed inputs. A settled test's reason is true of the tests
-as you wrote them, so `because` may name one that was removed or rewritten. A join's reason is about the
-tree as it was after the removals before it. So `into` may be gone by the end, or be the other branch of
-the removed test itself.
+as you wrote them, so `because` may name one that was removed or rewritten. It needs each answer that it
+names. A join's reason is about the tree as it was after the removals before it. So `into` may be gone by
+the end, or be the other branch of the removed test itself.
 
 Branches are joined when they hang from consecutive tests of one field, and are for neighboring ranges,
 for categories, or for missing values. They're compared by what they decide, so they needn't be written
@@ -177,8 +177,9 @@ alike, and an input may be asked about other fields than before. Tests of differ
 reordered, and a join is never undone for a better one, so the result isn't always the smallest possible.
 
 ## What's proved
-These are proved for every tree whose outcomes are of type Text, Int or F64, and for no other type. The
-claims are in decisions.stet, proved.stet and core/. Two limits apply to all of them:
+These are proved for every tree whose outcomes are of type Text, Int or F64. For another type, the claims
+that outcomes are kept suppose that its `==` is symmetric and transitive, which isn't proved. The claims are
+in decisions.stet, proved.stet and core/. Two limits apply to all of them:
 - Outcomes count as the same if they're `==`, so 0.0 and -0.0 may replace each other.
 - The proofs are about calls that return. That simplifying ends without a panic, and how long it takes,
   are only tested.
@@ -214,6 +215,8 @@ claims are in decisions.stet, proved.stet and core/. Two limits apply to all of 
 can be, is only tested. What's proved is these single steps on the way:
 - The earlier answers that are picked for a settled test are on its path, and are enough to settle it,
   with the declaration if the reason says so. It says so only if the whole path isn't enough.
+- The step that then leaves answers out keeps enough to rule out the same values, and each one that it keeps
+  is needed. Finding those answers' tests by their labels is only tested.
 - The step that joins two branches lists every test that it rewrites.
 - If it finds that either branch could be kept, it keeps the one that leaves fewer tests. In a tie, it
   rewrites as few as it can.
@@ -222,9 +225,9 @@ can be, is only tested. What's proved is these single steps on the way:
 ## What's only tested
 These are tried on examples and on random trees, against a plain model, with every input that a tree can
 tell apart, both with random declarations and with none.
-- Each reason is true, and names the right tests. Every settled reason is checked on the original tree.
-  The removals are also made one at a time, each is checked on the tree as it was then, and they have to
-  end at the result.
+- Each reason is true, and names the right tests. Every settled reason is checked on the original tree, and
+  has to need each of its answers. The removals are also made one at a time, each is checked on the tree as
+  it was then, and they have to end at the result.
 - No two branches are left that could be joined. A tree of one field ends with one leaf for each outcome,
   or for each stretch of numbers with one outcome, and one more if missing numbers can't be joined.
   Simplifying a result again changes nothing.
@@ -240,14 +243,38 @@ tell apart, both with random declarations and with none.
 
 How a new label is spelled, which of two tests keeps a label that they share, which field and kinds a
 `WrongKind` names, what a `BadDeclaration` names, which failure comes first, and how things are shown as
-text are tested on examples alone.
+text are tested on examples alone. slow/release.sh releases a program with each of five types of outcome:
+texts, scores by class, inputs, formulas and trees.
 
 ## Size
-A random tree of a million tests, of which 150,000 stay, takes about 3 seconds and under 1 GB. Time grows
-with the square of the length of an if-else chain, and of the number of branches for one field's
-categories: 2,000 take up to 10 seconds, and 10,000 from a few seconds to a few minutes. test/growth.stet
-checks that growth for 52 shapes of chain, with and without declarations. A closed list of 2,000 names,
-with a test for each, takes up to 3 seconds. If each test of a chain asks about a new field, its examples
-also take memory by the square: 2 GB for 5,000 tests. A path can be 70,000 tests long, but one of 100,000
-may overflow the stack, which is a panic. Typical values add time and memory by their number times the
-number of examples: 2,000 of them in each of 2,000 examples take about a second.
+These times were measured with `stet build`. The scripts in test/ and slow/ check most of them.
+
+**Generated trees.** A random tree of a million tests, of which 150,000 stay, takes about 3 seconds and
+under 1 GB. It takes no longer if one outcome is rare, or if there's only one. It's slow if large branches
+ask unrelated questions and still give several outcomes alike: 65,535 tests take about 20 seconds if every
+path ends in the same test, and only that one matters.
+
+**Chains.** Time grows with the square of the length of an if-else chain, counting what's asked before it.
+test/growth.stet checks that for 68 shapes of chain, with and without declarations. If each test asks about
+a new field, the examples also take memory by the square: 2 GB for 5,000 tests. A path can be 70,000 tests
+long, but one of 100,000 may overflow the stack, which is a panic.
+
+**Categories.** The time for one field's branches depends on three things:
+- the number of branches times the tests on a path through one, and at worst times their number again;
+- the number of joins times the names that each one moves, passes or copies, so long lists cost the most
+  when they're gathered into very few;
+- whether the branches ask about that same field again further down, since every pair of those is compared.
+
+| 2,000 branches | Seconds |
+|-|-|
+| One name each, with or without a closed list | 0.1 |
+| A price list, after 2,000 postcodes are refused, or after a checklist of 2,000 | 0.2 to 2 |
+| 20 questions under each | 0.2 to 1.5 |
+| 100 names each, with 10 or 1,000 outcomes | 1.5 to 3 |
+| 100 names each, with 2 outcomes | 20 |
+| 100 names each, with 10 outcomes, in a chain of `:none_of` that goes on by its yes branches | 14 |
+| The same, if all other names have one of those outcomes too | 80 |
+| 20 questions under each, and then the same field again | 21 |
+
+**Typical values** add time and memory by their number times the number of examples: 2,000 of them in each
+of 2,000 examples take about a second.
