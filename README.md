@@ -260,7 +260,7 @@ a new field, the examples also take memory by the square: 2 GB for 5,000 tests. 
 long, but one of 100,000 may overflow the stack, which is a panic.
 
 **Categories.** The time for one field's branches depends on three things:
-- the number of branches times the tests on a path through one, and at worst times their number again;
+- the square of their number, times the tests on a path through one;
 - the number of joins times the names that each one moves, passes or copies, so long lists cost the most
   when they're gathered into very few;
 - whether the branches ask about that same field again further down, since every pair of those is compared.
