@@ -1,6 +1,6 @@
-// Short ways to write trees in tests.
+// Short ways to write trees and inputs in tests, and to read results.
 
-import decisions { Side, Tree, ask, leaf, simplify }
+import decisions { Condition, Input, Side, Simplified, Tree, Value, ask, leaf, simplify }
 
 pub type TextTree = Tree<Text>
 
@@ -22,10 +22,33 @@ pub fn one_of(
   ask(field, :one_of(names), missing, yes, no)
 }
 
+pub fn labeled(
+  label: Str,
+  field: Str,
+  condition: Condition,
+  yes: TextTree,
+  no: TextTree,
+) -> TextTree {
+  ask(field, condition, :no, yes, no, label)
+}
+
+pub fn input(pairs: List<(Text, Value)>) -> Input { Map.of_pairs(pairs) }
+
 // The result has no labels, so that it can be compared with a tree that's built here.
 pub fn simplified(tree: TextTree) -> TextTree { without_labels(simplify(tree).tree) }
 
-pub fn reasons(tree: TextTree) -> List<Text> { simplify(tree).removals.map(removal => "{removal}") }
+// Each removed test, and then its reason.
+pub fn reasons(result: Simplified<Text>) -> List<Text> {
+  result.removals.map(removal => "{removal}")
+}
+
+// Each example, as in `age 0, smoker "no" -> decline`.
+pub fn examples(result: Simplified<Text>) -> List<Text> {
+  result.examples.map(example => {
+    values = example.input.map((field, value) => "{field} {value}")
+    "{values.sorted().join(", ")} -> {example.outcome}"
+  })
+}
 
 fn without_labels(tree: TextTree) -> TextTree {
   :split(node) = tree else return tree

@@ -4,22 +4,18 @@ import decisions {
   BadDeclaration, Branch, Condition, Declaration, Input, NotAllowed, Simplified, Test, Value,
   WrongKind, ask, declare, leaf, simplify_with,
 }
-import ./builders { TextTree, a, b, below }
-
-fn question(label: Str, field: Str, condition: Condition, yes: TextTree, no: TextTree) -> TextTree {
-  ask(field, condition, :no, yes, no, label)
-}
-
-fn input(pairs: List<(Text, Value)>) -> Input { Map.of_pairs(pairs) }
+import ./builders { TextTree, a, b, below, input, labeled, reasons }
+import ./model { tests_of }
 
 const age = declare("age", :whole(0, 120), required: true)
 const smoker = declare("smoker", :category(["yes", "no"]), required: true)
 
-fn insurance() -> TextTree {
-  clear = question("D", "smoker", :one_of(["no"]), leaf("accept"), leaf("error"))
-  adult = question("C", "smoker", :one_of(["yes"]), leaf("refer"), clear)
-  born = question("B", "age", :below(:whole(18)), leaf("decline"), adult)
-  question("A", "age", :below(:whole(0)), leaf("error"), born)
+// It has a branch for each answer that shouldn't be possible.
+fn screening() -> TextTree {
+  clear = labeled("D", "smoker", :one_of(["no"]), leaf("accept"), leaf("error"))
+  adult = labeled("C", "smoker", :one_of(["yes"]), leaf("refer"), clear)
+  born = labeled("B", "age", :below(:whole(18)), leaf("decline"), adult)
+  labeled("A", "age", :below(:whole(0)), leaf("error"), born)
 }
 
 fn applicant(years: Int, smokes: Str) -> Input {
@@ -28,24 +24,17 @@ fn applicant(years: Int, smokes: Str) -> Input {
 
 // The labels of the tests that stay, each of which has to be as it was written.
 fn kept(result: Simplified<Text>, original: TextTree) -> List<Text> {
-  expect tests_in(result.tree).all(test => tests_in(original).has(test))
-  tests_in(result.tree).map(test => test.label)
+  expect tests_of(result.tree).all(test => tests_of(original).has(test))
+  tests_of(result.tree).map(test => test.label)
 }
 
-fn tests_in(tree: TextTree) -> List<Test> {
-  :split(node) = tree else return []
-  [node.test] + tests_in(node.yes) + tests_in(node.no)
-}
-
-fn reasons(result: Simplified<Text>) -> List<Text> { result.removals.map(removal => "{removal}") }
-
-fn examples(result: Simplified<Text>) -> List<(Input, Text)> {
+fn example_pairs(result: Simplified<Text>) -> List<(Input, Text)> {
   result.examples.map(example => (example.input, example.outcome))
 }
 
 test "tests that the declarations settle go, and examples have every required field" {
-  result = simplify_with(insurance(), [age, smoker])
-  expect kept(result, insurance()) == ["B", "C"]
+  result = simplify_with(screening(), [age, smoker])
+  expect kept(result, screening()) == ["B", "C"]
   expect result.removals.map(removal => removal.reason) == [
     :settled_by_declaration(:no, [], "age"),
     :settled_by_declaration(:yes, [Branch { label: "C", side: :no }], "smoker"),
@@ -56,7 +45,7 @@ test "tests that the declarations settle go, and examples have every required fi
     `D: smoker in ["no"]; the answer is always yes, by the declaration of smoker and since C was no`,
   ]
 
-  expect examples(result) == [
+  expect example_pairs(result) == [
     (applicant(0, "yes"), "decline"),
     (applicant(18, "yes"), "refer"),
     (applicant(18, "no"), "accept"),
@@ -64,9 +53,9 @@ test "tests that the declarations settle go, and examples have every required fi
 }
 
 test "a field that isn't required keeps its branch for missing values" {
-  result = simplify_with(insurance(), [age, Declaration { ..smoker, is_required: false }])
-  expect kept(result, insurance()) == ["B", "C", "D"]
-  expect examples(result) == [
+  result = simplify_with(screening(), [age, Declaration { ..smoker, is_required: false }])
+  expect kept(result, screening()) == ["B", "C", "D"]
+  expect example_pairs(result) == [
     (input([("age", :whole(0))]), "decline"),
     (applicant(18, "yes"), "refer"),
     (applicant(18, "no"), "accept"),
@@ -75,9 +64,9 @@ test "a field that isn't required keeps its branch for missing values" {
 }
 
 test "branches are joined if they agree on allowed inputs" {
-  young = question("B", "plan", :one_of(["basic"]), leaf("low"), leaf("high"))
-  older = question("C", "plan", :one_of(["plus"]), leaf("high"), leaf("low"))
-  tree = question("A", "age", :below(:whole(40)), young, older)
+  young = labeled("B", "plan", :one_of(["basic"]), leaf("low"), leaf("high"))
+  older = labeled("C", "plan", :one_of(["plus"]), leaf("high"), leaf("low"))
+  tree = labeled("A", "age", :below(:whole(40)), young, older)
   result = simplify_with(tree, [declare("plan", :category(["basic", "plus"]), true)])
   expect kept(result, tree) == ["B"]
   expect reasons(result) == [
@@ -89,10 +78,10 @@ test "branches are joined if they agree on allowed inputs" {
 }
 
 test "bounds settle tests and limit examples, also for a field that no test asks about" {
-  thin = question("D", "bmi", :below(:real(90.0)), leaf("low"), leaf("error"))
-  usual = question("C", "bmi", :below(:real(18.5)), thin, leaf("fine"))
-  possible = question("B", "bmi", :at_least(:real(80.0)), leaf("refer"), usual)
-  tree = question("A", "bmi", :above(:real(80.0)), leaf("error"), possible)
+  thin = labeled("D", "bmi", :below(:real(90.0)), leaf("low"), leaf("error"))
+  usual = labeled("C", "bmi", :below(:real(18.5)), thin, leaf("fine"))
+  possible = labeled("B", "bmi", :at_least(:real(80.0)), leaf("refer"), usual)
+  tree = labeled("A", "bmi", :above(:real(80.0)), leaf("error"), possible)
   result = simplify_with(tree, [
     declare("bmi", :real(10.0, 80.0), false),
     declare("term", :whole(5, 5), true),
@@ -103,7 +92,7 @@ test "bounds settle tests and limit examples, also for a field that no test asks
     "D: bmi < 90; the answer is always yes, since C was yes",
   ]
 
-  expect examples(result) == [
+  expect example_pairs(result) == [
     (input([("term", :whole(5)), ("bmi", :real(80.0))]), "refer"),
     (input([("term", :whole(5)), ("bmi", :real(10.0))]), "low"),
     (input([("term", :whole(5)), ("bmi", :real(18.5))]), "fine"),
@@ -118,9 +107,9 @@ test "a reason doesn't rest on the declaration if a removed test's answer is eno
 }
 
 test "an example takes a closed list's first name that fits, whatever the test's order" {
-  tree = question("A", "x", :one_of(["s", "q"]), a, b)
+  tree = labeled("A", "x", :one_of(["s", "q"]), a, b)
   result = simplify_with(tree, [declare("x", :category(["r", "q", "p", "s", "r"]), true)])
-  expect examples(result)
+  expect example_pairs(result)
     == [(input([("x", :category("q"))]), "A"), (input([("x", :category("r"))]), "B")]
 }
 
@@ -131,29 +120,29 @@ fn unknown(result: Simplified<Text>) -> List<(Text, Text)> {
 }
 
 test "a category that the closed list lacks is reported, and its test isn't rewritten" {
-  rest = question("B", "region", :one_of(["west"]), leaf("2"), leaf("3"))
-  tree = question("A", "region", :one_of(["North", "east"]), leaf("1"), rest)
+  rest = labeled("B", "region", :one_of(["west"]), leaf("2"), leaf("3"))
+  tree = labeled("A", "region", :one_of(["North", "east"]), leaf("1"), rest)
   result = simplify_with(tree, [region])
   expect kept(result, tree) == ["A"]
   expect reasons(result)
     == [`B: region in ["west"]; the answer is always no, by the declaration of region`]
   expect unknown(result) == [("A", "North"), ("B", "west")]
   expect "{result.unknown_categories[0]}" == `A names "North", which isn't listed for region`
-  expect examples(result) == [
+  expect example_pairs(result) == [
     (input([("region", :category("east"))]), "1"),
     (input([("region", :category("north"))]), "3"),
   ]
 }
 
 test "an unknown category is reported once for each test, even one that no input reaches" {
-  dead = question("", "region", :none_of(["z", "south", "y", "z"]), a, b)
-  undeclared = question("", "pet", :one_of(["z"]), a, b)
-  tree = question("", "region", :one_of(["z"]), dead, undeclared)
+  dead = labeled("", "region", :none_of(["z", "south", "y", "z"]), a, b)
+  undeclared = labeled("", "pet", :one_of(["z"]), a, b)
+  tree = labeled("", "region", :one_of(["z"]), dead, undeclared)
   expect unknown(simplify_with(tree, [region])) == [("#1", "z"), ("#2", "z"), ("#2", "y")]
 }
 
 fn refusal(declarations: [Declaration]) -> Text {
-  _ = simplify_with(insurance(), declarations) catch BadDeclaration(e) { return "{e}" }
+  _ = simplify_with(screening(), declarations) catch BadDeclaration(e) { return "{e}" }
   "accepted"
 }
 
@@ -169,7 +158,7 @@ test "a bad declaration is refused, with its field and its problem" {
 
 test "a declaration is checked even if no test asks about it, and the first bad one is named" {
   bmi = declare("bmi", :real(0.5, 0.25), false)
-  expect simplify_with(insurance(), [age, bmi, age]) fails BadDeclaration {
+  expect simplify_with(screening(), [age, bmi, age]) fails BadDeclaration {
     field: "bmi",
     problem: :lowest_above_highest,
   }
@@ -179,12 +168,12 @@ test "a declaration is checked even if no test asks about it, and the first bad 
 }
 
 test "a tree that tests a field for two kinds is refused before its declarations" {
-  tree = below("smoker", 0, a, insurance())
+  tree = below("smoker", 0, a, screening())
   expect simplify_with(tree, [age, age]) fails WrongKind { field: "smoker", .. }
 }
 
 test "the result checks every declaration before it decides" {
-  result = simplify_with(insurance(), [age, smoker])
+  result = simplify_with(screening(), [age, smoker])
   var owner = applicant(120, "no")
   owner["pet"] = :category("cat")
   expect result.decide(owner) == "accept"
@@ -207,12 +196,12 @@ test "the result checks every declaration before it decides" {
 
 test "the first declared of several broken fields is named" {
   broken = input([("smoker", :category("maybe")), ("age", :real(30.5))])
-  expect simplify_with(insurance(), [age, smoker]).decide(broken) fails NotAllowed {
+  expect simplify_with(screening(), [age, smoker]).decide(broken) fails NotAllowed {
     field: "age",
     problem: :wrong_kind,
   }
 
-  expect simplify_with(insurance(), [smoker, age]).decide(broken) fails NotAllowed {
+  expect simplify_with(screening(), [smoker, age]).decide(broken) fails NotAllowed {
     field: "smoker",
     problem: :not_listed,
   }

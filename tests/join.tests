@@ -5,7 +5,7 @@ test "a test whose branches are the same is removed, with one of the copies" {
   twin = below("y", 0, a, b)
   tree = below("x", 10, twin, twin)
   expect simplified(tree) == twin
-  expect reasons(tree) == [
+  expect reasons(simplify(tree)) == [
     "#1: x < 10; its no branch was joined to the yes branch of #1, which gives the same outcomes",
     "#3: y < 0; it's under the no branch of #1, which was joined to another",
   ]
@@ -29,7 +29,7 @@ test "a branch takes over before it loses the test that lets it" {
 
 test "a join leaves the other tests as they were written, if it can" {
   tree = below("x", 10, a, below("x", 20, a, b))
-  expect reasons(tree) == [
+  expect reasons(simplify(tree)) == [
     "#1: x < 10; its yes branch was joined to the yes branch of #2, which gives the same outcomes",
   ]
 }
@@ -37,7 +37,7 @@ test "a join leaves the other tests as they were written, if it can" {
 test "neighboring ranges on the two sides of a test are joined" {
   tree = below("x", 10, below("x", 5, b, a), below("x", 20, a, c))
   expect simplified(tree) == below("x", 20, below("x", 5, b, a), c)
-  expect reasons(tree) == [
+  expect reasons(simplify(tree)) == [
     "#3: x < 20; its yes branch was joined to the no branch of #2, which gives the same outcomes, "
       + "by changing #1",
   ]
@@ -110,7 +110,7 @@ test "outcomes can be of any type that has ==" {
 test "a test with an empty list isn't reworded by a join below it" {
   tree = one_of("x", [], a, one_of("x", ["p"], b, b), missing: :yes)
   expect simplified(tree) == one_of("x", [], a, b, missing: :yes)
-  expect reasons(tree) == [
+  expect reasons(simplify(tree)) == [
     `#2: x in ["p"]; its no branch was joined to the yes branch of #2, which gives the same outcomes`,
   ]
 }

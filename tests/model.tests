@@ -42,7 +42,7 @@ fn order(value: Value, limit: Number) -> Int {
 }
 
 // In the order that the tree shows them.
-pub fn tests_of(tree: Tree<Int>) -> List<Test> {
+pub fn tests_of<Outcome: Owned>(tree: Tree<Outcome>) -> List<Test> {
   :split(node) = tree else return []
   [node.test] + tests_of(node.yes) + tests_of(node.no)
 }

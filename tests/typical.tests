@@ -4,9 +4,7 @@ import decisions {
   BadDeclaration, BadTypicalValue, Declaration, Input, NotAllowed, Simplified, Value, WrongKind,
   ask, declare, leaf, simplify, simplify_with, simplify_with_typical,
 }
-import ./builders { TextTree, a, b, below }
-
-fn input(pairs: List<(Text, Value)>) -> Input { Map.of_pairs(pairs) }
+import ./builders { TextTree, a, b, below, examples, input }
 
 fn insurance() -> TextTree {
   clear = ask("bmi", :above(:real(35.0)), :no, leaf("review"), leaf("accept"), "C")
@@ -27,14 +25,6 @@ const form: List<Declaration> = [
   declare("smoker", :category(["yes", "no"]), required: true),
   declare("term", :whole(5, 30), required: true),
 ]
-
-// Each example, as in `age 0, smoker "no" -> decline`.
-fn examples(result: Simplified<Text>) -> List<Text> {
-  result.examples.map(example => {
-    values = example.input.map((field, value) => "{field} {value}")
-    "{values.sorted().join(", ")} -> {example.outcome}"
-  })
-}
 
 test "an example gets the typical value of each field that it lacks, and keeps its own" {
   typical = input([("age", :whole(40)), ("smoker", :category("no")), ("bmi", :real(24.5))])
