@@ -73,6 +73,14 @@ test "a test can be settled with no earlier answer" {
     == ["#1: x in []; the answer is no for every input"]
 }
 
+test "a reason names a test that's still there, if that's enough" {
+  tree = below("x", 10, below("x", 20, below("x", 30, a, b), b), c)
+  expect reasons(simplify(tree)) == [
+    "#2: x < 20; the answer is always yes, since #1 was yes",
+    "#3: x < 30; the answer is always yes, since #1 was yes",
+  ]
+}
+
 test "a reason doesn't rest on the wording that a join gave to an earlier test" {
   block = one_of("member", ["yes"], c, below("age", 65, c, a))
   tree = below("age", 30, c, below("age", 65, block, block))
