@@ -11,9 +11,7 @@ type Turn = keeper | other_after_settled | other_after_open | parted
 
 // Whether `keeper` gives every input that fits `known` the outcome that `other` does, in at most
 // `slack` more tests. The two may ask different questions, or ask them in a different order.
-//
-// This narrows `known` in place and then widens it again, so the next comparison can use it too. A
-// copy would cost as much as all the answers on the path.
+// `known` ends as it began, so the next comparison can use it too.
 pub fn can_stand_in<Outcome: Owned + Equal>(
   keeper: Tree<Outcome>,
   other: Tree<Outcome>,
@@ -37,46 +35,18 @@ pub fn can_stand_in<Outcome: Owned + Equal>(
 
   is_keepers_turn = if other is :leaf(_) { slack > 0 } else { turn is :keeper | :parted }
   match (keeper, other) {
-    (:split(node), _) if is_keepers_turn => match known.narrow(node.test) {
-      :settled(answer) => can_stand_in(
-        node.branch(answer),
-        other,
-        edit known,
-        slack - 1,
-        :other_after_settled,
-        partings,
-      )
-      :open(no) => {
-        var is_able =
-          can_stand_in(node.yes, other, edit known, slack - 1, :other_after_open, partings)
-        yes = known.exchange(node.test.field, no)
-        prove every input: Input {
-          if (old known).has(input) and not node.test.passes(input) { known.has(input) }
-        }
-
-        is_able = is_able
-          and can_stand_in(node.no, other, edit known, slack - 1, :other_after_open, partings)
-        known.widen(node.test.field, yes)
-        is_able
-      }
-    }
-    (_, :split(node)) => match known.narrow(node.test) {
-      :settled(answer) =>
-        can_stand_in(keeper, node.branch(answer), edit known, slack + 1, :keeper, partings)
-      :open(no) => {
-        next: Turn = if turn == :other_after_open { :parted } else { :keeper }
-        count = partings + Int(next == :parted)
-        var is_able = can_stand_in(keeper, node.yes, edit known, slack + 1, next, count)
-        yes = known.exchange(node.test.field, no)
-        prove every input: Input {
-          if (old known).has(input) and not node.test.passes(input) { known.has(input) }
-        }
-
-        is_able = is_able and can_stand_in(keeper, node.no, edit known, slack + 1, next, count)
-        known.widen(node.test.field, yes)
-        is_able
-      }
-    }
+    (:split(node), _) if is_keepers_turn => known.on_all_sides(
+      node.test,
+      (there, side, is_open) => {
+        next: Turn = if is_open { :other_after_open } else { :other_after_settled }
+        can_stand_in(node.branch(side), other, edit there, slack - 1, next, partings)
+      },
+    )
+    (_, :split(node)) => known.on_all_sides(node.test, (there, side, is_open) => {
+      next: Turn = if is_open and turn == :other_after_open { :parted } else { :keeper }
+      count = partings + Int(next == :parted)
+      can_stand_in(keeper, node.branch(side), edit there, slack + 1, next, count)
+    })
     (:leaf(kept), :leaf(outcome)) => slack >= 0 and kept == outcome
     (:split(_), :leaf(_)) => false
   }

@@ -55,15 +55,14 @@ fn difference<Outcome: Owned + Equal>(
   match (a, b) {
     (:leaf(first), :leaf(second)) => if first == second { none } else { known.example() }
     (:leaf(_), :split(_)) => difference(b, a, edit known, edit steps)
-    (:split(node), _) => match known.narrow(node.test) {
-      :settled(answer) => difference(b, node.branch(answer), edit known, edit steps)
-      :open(no) => {
-        if_yes = difference(b, node.yes, edit known, edit steps)
-        yes = known.exchange(node.test.field, no)
-        found = if_yes else difference(b, node.no, edit known, edit steps)
-        known.widen(node.test.field, yes)
-        found
-      }
+    (:split(node), _) => {
+      var found: Input? = none
+      _ = known.on_all_sides(node.test, (there, side, _) => {
+        found = difference(b, node.branch(side), edit there, edit steps)
+        found is none
+      })
+
+      found
     }
   }
 }

@@ -16,7 +16,7 @@ pub type Fork = settled(Side, Known) | open(Known, Known)
 
 // Like a Fork, but an open test's yes branch has been taken, and these values were set aside for
 // no. They're behind a pointer since a deep walk holds one for each test, on the stack.
-pub type Narrowed = settled(Side) | open(Frozen<ValueSet>)
+type Narrowed = settled(Side) | open(Frozen<ValueSet>)
 
 pub spec fn Known.has(self, input: Input) -> Bool {
   (every field, values in @declared.value { values.has(input.get(field)) })
@@ -137,9 +137,30 @@ pub fn Known.fork(take self, test: Test) -> Fork {
   :open(rest.with_values(test.field, yes), rest.with_values(test.field, no))
 }
 
-// Does the job of `fork` without a copy. After an open test, `exchange` moves on to its no branch,
-// and `widen` goes back to what was known before.
-pub fn Known.narrow(edit self, test: Test) -> Narrowed {
+// Asks whether something holds on each side of the test that an input takes, with what's known
+// there. It starts with yes, and stops at the first side where it doesn't.
+//
+// Unlike `fork`, this makes no copy, which would cost as much as all the answers on the path. It
+// narrows what's known in place and widens it again, so `holds` has to leave that as it finds it.
+pub inline fn Known.on_all_sides(
+  edit self,
+  test: Test,
+  holds: fn(edit there: Known, side: Side, is_open: Bool) -> Bool,
+) -> Bool {
+  match @narrow(test) {
+    :settled(answer) => holds(edit self, answer, false)
+    :open(no) => {
+      var has_held = holds(edit self, :yes, true)
+      yes = @exchange(test.field, no)
+      has_held = has_held and holds(edit self, :no, true)
+      @widen(test.field, yes)
+      has_held
+    }
+  }
+}
+
+// Takes the first side of the test that some input does.
+fn Known.narrow(edit self, test: Test) -> Narrowed {
   claim every input: Input {
     if (old self).has(input) {
       match result {
@@ -164,7 +185,7 @@ pub fn Known.narrow(edit self, test: Test) -> Narrowed {
 }
 
 // Replaces a field's values, and returns the ones that it had.
-pub fn Known.exchange(edit self, field: Str, take values: Frozen<ValueSet>) -> Frozen<ValueSet> {
+fn Known.exchange(edit self, field: Str, take values: Frozen<ValueSet>) -> Frozen<ValueSet> {
   require not values.is_empty()
   claim every input: Input {
     if (old self).has_apart_from(field, input) and (old values).has(input.get(field)) {
@@ -177,7 +198,7 @@ pub fn Known.exchange(edit self, field: Str, take values: Frozen<ValueSet>) -> F
 }
 
 // Gives a field back the values for the other side of the test that last divided it.
-pub fn Known.widen(edit self, field: Str, take values: Frozen<ValueSet>) {
+fn Known.widen(edit self, field: Str, take values: Frozen<ValueSet>) {
   had = @forget(field, values.kind())
   @set(field, Frozen.of(had.joined_to(values.into_owned())))
 }

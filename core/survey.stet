@@ -26,34 +26,30 @@ pub fn survey<Outcome: Owned + Equal>(tree: Tree<Outcome>, edit known: Known) ->
 
   match tree {
     :leaf(outcome) => Uniform { outcome, shortest: 0, longest: 0 }
-    :split(node) => match known.narrow(node.test) {
-      :settled(answer) => {
-        below = try survey(node.branch(answer), edit known)
-        Uniform { ..below, shortest: below.shortest + 1, longest: below.longest + 1 }
-      }
-      :open(no) => {
-        first = survey(node.yes, edit known)
-        yes = known.exchange(node.test.field, no)
+    :split(node) => {
+      var found: Uniform<Outcome>? = none
+      _ = known.on_all_sides(node.test, (there, side, _) => {
+        found = with_branch(found, survey(node.branch(side), edit there))
+        found is not none
+      })
 
-        // What's known now fits each input that takes the no branch.
-        prove every input: Input {
-          if (old known).has(input) and not node.test.passes(input) { known.has(input) }
-        }
-
-        second = if first is none { none } else { survey(node.no, edit known) }
-        known.widen(node.test.field, yes)
-        above(try first, try second)
-      }
+      found
     }
   }
 }
 
-// Describes a test that has these two branches.
-fn above<Outcome: Owned + Equal>(yes: Uniform<Outcome>, no: Uniform<Outcome>) -> Uniform<Outcome>? {
-  if yes.outcome != no.outcome { return none }
+// Adds a branch to what's been found of a test, which is nothing before its first branch.
+fn with_branch<Outcome: Owned + Equal>(
+  test: Uniform<Outcome>?,
+  branch: Uniform<Outcome>?,
+) -> Uniform<Outcome>? {
+  below = try branch
+  (shortest, longest) = (below.shortest + 1, below.longest + 1)
+  first = test else return Uniform { outcome: below.outcome, shortest, longest }
+  if first.outcome != below.outcome { return none }
   Uniform {
-    outcome: yes.outcome,
-    shortest: min(yes.shortest, no.shortest) + 1,
-    longest: max(yes.longest, no.longest) + 1,
+    outcome: first.outcome,
+    shortest: min(first.shortest, shortest),
+    longest: max(first.longest, longest),
   }
 }
