@@ -6,7 +6,7 @@ fn stands_in<Outcome: Owned + Equal>(
   keeper: Tree<Outcome>,
   other: Tree<Outcome>,
   slack: Int = 0,
-  take known: Known = Known.nothing(),
+  take known: Known = Known.only(Map()),
 ) -> Bool {
   can_stand_in(keeper, other, edit known, slack)
 }
@@ -31,7 +31,7 @@ test "a tree that's slower for some input needs slack" {
 test "only the inputs that fit what's known are compared" {
   tree = below("x", 0, a, b)
   :split(node) = tree else panic("it has a test")
-  :open(negative, rest) = Known.nothing().fork(node.test) else panic("nothing settles it")
+  :open(negative, rest) = Known.only(Map()).fork(node.test) else panic("nothing settles it")
   expect stands_in(a, tree, known: negative) and not stands_in(a, tree, known: rest)
 }
 

@@ -7,7 +7,7 @@ test "branches are grouped by what they decide" {
   x_first = below("x", 0, a, below("y", 0, a, b))
   y_first = below("y", 0, a, below("x", 0, a, b))
   trees = [x_first, c, below("x", 0, a, below("y", 1, a, b)), y_first, below("x", 0, c, c)]
-  var known = Known.nothing()
+  var known = Known.only(Map())
   expect groups_of(trees, edit known) == [0, 1, 2, 0, 1]
 }
 

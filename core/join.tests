@@ -22,5 +22,5 @@ test "a branch takes over from many earlier ones in one pass" {
   tree = one_of("x", codes + ["unused"], by_code, general)
   smallest = one_of("x", ["unused"], c, general)
   expect simplified(tree) == smallest
-  expect join_pass(tree, Known.nothing()).0 == smallest
+  expect join_pass(tree, Known.only(Map())).0 == smallest
 }

@@ -65,19 +65,16 @@ pub spec fn Known.follows(self, earlier: Known) -> Bool {
     and if earlier.keeps_declarations() { @keeps_declarations() }
 }
 
-pub fn Known.nothing() -> Known {
-  claim every input: Input { result.has(input) }
-  claim every field: Text { result.kind_of(field) is none }
-  claim every field: Text {
-    every value: Value? { result.allows(field, value) }
-  }
-
-  Known.only(Map())
-}
-
 // What's known before any test is asked.
 pub fn Known.only(take declared: Map<Text, ValueSet>) -> Known {
   proved require every _, values in declared { not values.is_empty() }
+
+  // With no declarations, nothing is known.
+  claim if (old declared).is_empty() {
+    (every input: Input { result.has(input) }) and every field: Text {
+      result.kind_of(field) is none and every value: Value? { result.allows(field, value) }
+    }
+  }
 
   Known { declared: Frozen.of(declared), fields: Map() }
 }
@@ -130,11 +127,15 @@ pub fn Known.fork(take self, test: Test) -> Fork {
     }
   }
 
-  var rest = take self
-  (yes, no) = rest.forget(test.field, test.condition.kind()).split(test)
-  if no.is_empty() { return :settled(:yes, rest.with_values(test.field, yes)) }
-  if yes.is_empty() { return :settled(:no, rest.with_values(test.field, no)) }
-  :open(rest.with_values(test.field, yes), rest.with_values(test.field, no))
+  var narrowed = take self
+  match narrowed.narrow(test) {
+    :settled(answer) => :settled(answer, narrowed)
+    :open(no) => {
+      var other = copy narrowed
+      other.set(test.field, no)
+      :open(narrowed, other)
+    }
+  }
 }
 
 // Asks whether something holds on each side of the test that an input takes, with what's known
@@ -218,19 +219,11 @@ pub fn Known.declared_values(self, field: Str, kind: Kind) -> ValueSet {
 // Replaces what's known of one field.
 pub fn Known.set(edit self, field: Str, take values: Frozen<ValueSet>) {
   require not values.is_empty()
-
-  @fields[field] = values
-}
-
-// Like `set`, but on a copy.
-pub fn Known.given(self, field: Str, values: ValueSet) -> Known {
   claim every input: Input {
-    if @has(input) and values.has(input.get(field)) { result.has(input) }
+    if (old self).has(input) and (old values).has(input.get(field)) { @has(input) }
   }
 
-  var narrowed = copy self
-  narrowed.set(field, Frozen.of(values))
-  narrowed
+  @fields[field] = values
 }
 
 // Takes out what's known of one field.
@@ -245,18 +238,6 @@ fn Known.forget(edit self, field: Str, kind: Kind) -> ValueSet {
   } else {
     @declared_values(field, kind)
   }
-}
-
-fn Known.with_values(take self, field: Str, take values: ValueSet) -> Known {
-  proved require not @fields.has(field) and not values.is_empty()
-  claim every input: Input {
-    result.has(input) == ((old self).has(input) and (old values).has(input.get(field)))
-  }
-
-  Known { declared, fields } = take self
-  var more = take fields
-  more[field] = Frozen.of(values)
-  Known { declared, fields: more }
 }
 
 // Returns an input that fits. It has only the required fields, and those that the path has asked

@@ -93,7 +93,8 @@ fn could_take<Outcome: Owned + Equal>(
 ) -> Bool {
   (exit, depth) = run.exit_for(:category(name))
   (keeper, keepers_depth) = run.exit_for(into)
-  var one = known.given(field, ValueSet { present: :only(Set.of([name])), has_missing: false })
+  var one = copy known
+  one.set(field, Frozen.of(ValueSet { present: :only(Set.of([name])), has_missing: false }))
   can_stand_in(keeper, exit, edit one, depth - keepers_depth + 1)
 }
 
@@ -188,7 +189,8 @@ fn take_over<Outcome: Owned + Copy + Equal>(
   dropped = request.dropped
   match run {
     :exit(exit) => {
-      var known = request.known.given(request.field, dropped.values)
+      var known = copy request.known
+      known.set(request.field, Frozen.of(copy dropped.values))
       if can_stand_in(exit, dropped.exit, edit known, slack) { run } else { none }
     }
     :junction(node) => {

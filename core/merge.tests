@@ -2,7 +2,7 @@ import ../tests/builders { TextTree, a, b, below, c, one_of }
 import ./run { run_of }
 
 fn merged(run: TextTree, from: Value?, into: Value?) -> TextTree? {
-  (try merge(run_of(run, "x"), Known.nothing(), from, into)).run.to_tree()
+  (try merge(run_of(run, "x"), Known.only(Map()), from, into)).run.to_tree()
 }
 
 test "either of two neighboring ranges can take over from the other" {
