@@ -6,29 +6,16 @@ import ./value_set { ValueSet }
 
 pub type Question { pub readonly test: Test, names: Set<Text> }
   claim every name: Text {
-    if @test.condition is :one_of(listed) | :none_of(listed) {
-      @names.has(name) == listed.has(name)
-    }
+    if @test.condition.listing() is some((listed, _)) { @names.has(name) == listed.has(name) }
   }
 
 pub fn Question.new(take test: Test) -> Question {
-  names = if test.condition is :one_of(listed) | :none_of(listed) {
-    Set.of(listed)
-  } else {
-    Set<Text>()
-  }
-
+  names = if test.condition.listing() is some((listed, _)) { Set.of(listed) } else { Set<Text>() }
   Question { test, names }
 }
 
-// The branch for the categories that it lists, if it has a list.
-pub fn Question.listed_side(self) -> Side? {
-  match @test.condition {
-    :one_of(_) => :yes
-    :none_of(_) => :no
-    else => none
-  }
-}
+// The branch for the categories that it lists. It's none for numbers.
+pub fn Question.listed_side(self) -> Side? { (try @test.condition.listing()).1 }
 
 pub fn Question.answer(self, value: Value?) -> Side {
   claim result == @test.answer(value)

@@ -102,7 +102,7 @@ fn move_categories(condition: Condition, moved: Present, side: Side) -> Conditio
       }
   }
 
-  (names, listed) = listing_of(condition)
+  (names, listed) = condition.listing() else panic("a threshold is for numbers")
   (new_names, new_listed) = match moved {
     :only(some_names) if side == listed => (names + unlisted(some_names, names), listed)
     :only(some_names) => (names.filter(name => not some_names.has(name)), listed)
@@ -112,9 +112,9 @@ fn move_categories(condition: Condition, moved: Present, side: Side) -> Conditio
     :numbers(_) | :rest(_) => panic("these are moved another way")
   }
 
-  // `listing` would reword an empty list, and the join would report that as a change.
+  // `list_condition` would reword an empty list, and the join would report that as a change.
   if new_names == names and new_listed == listed { return condition }
-  listing(new_names, new_listed)
+  list_condition(new_names, new_listed)
 }
 
 // Moves what's left of a closed list. The tree may never have named those categories, so they
@@ -130,29 +130,18 @@ fn move_rest(condition: Condition, arriving: Present, moved: Present, side: Side
     }
   }
 
-  (names, listed) = listing_of(condition)
+  (names, listed) = condition.listing() else panic("a threshold is for numbers")
   if side != listed {
     staying = names.filter(name => not moved.has(:category(name)))
-    return if staying == names { condition } else { listing(staying, listed) }
+    return if staying == names { condition } else { list_condition(staying, listed) }
   }
 
   left = moved.names()
   if unlisted(left, names).is_empty() { return condition }
-  listing(unlisted(arriving.names().difference(left), names), side.other())
+  list_condition(unlisted(arriving.names().difference(left), names), side.other())
 }
 
-// The categories that a condition names, and the branch that they take.
-fn listing_of(condition: Condition) -> ([Text], Side) {
-  match condition {
-    :one_of(names) => (names, :yes)
-    :none_of(names) => (names, :no)
-    :present(_) => ([], :no)
-    :absent(_) => ([], :yes)
-    else => panic("a threshold is for numbers")
-  }
-}
-
-fn listing(take names: List<Text>, listed: Side) -> Condition {
+fn list_condition(take names: List<Text>, listed: Side) -> Condition {
   match (listed, names.is_empty()) {
     (:yes, false) => :one_of(names)
     (:yes, true) => :absent(:category)

@@ -99,6 +99,17 @@ pub fn Condition.kind(self) -> Kind {
   }
 }
 
+// The categories that it names, and the branch that they take. It's none for numbers.
+internal fn Condition.listing(self) -> ([Text], Side)? {
+  match self {
+    :one_of(names) => (names, :yes)
+    :none_of(names) => (names, :no)
+    :present(:category) => ([], :no)
+    :absent(:category) => ([], :yes)
+    else => none
+  }
+}
+
 internal fn Condition.is_met_by(self, value: Value) -> Bool {
   match self {
     :below(limit) => value.number() is some(number) and number.is_below(limit)

@@ -180,9 +180,13 @@ pub fn Present.first_of(self, names: Set<Text>) -> Value? {
     every name in names { not @has(:category(name)) }
   }
 
+  first_category(names, value => @has(value))
+}
+
+fn first_category(names: Set<Text>, fits: fn(Value) -> Bool) -> Value? {
   for name in names {
     value: Value = :category(name)
-    if @has(value) { return value }
+    if fits(value) { return value }
   }
 
   none
@@ -201,14 +205,8 @@ fn Present.shared_with(self, other: Present) -> Value? {
     (:only(names), _) => other.first_of(names)
     (_, :only(names)) => @first_of(names)
     (:except(first), :except(second)) => :category(unused_name(first.union(second)))
-    (:rest(left), _) | (_, :rest(left)) => {
-      for name in left.closed.value {
-        value: Value = :category(name)
-        if @has(value) and other.has(value) { return value }
-      }
-
-      none
-    }
+    (:rest(left), _) | (_, :rest(left)) =>
+      first_category(left.closed.value, value => @has(value) and other.has(value))
     else => panic("these are of one kind")
   }
 }
