@@ -64,8 +64,6 @@ pub fn merge<Outcome: Owned + Copy + Equal>(
 
   :junction(top) = run else return none
   field = top.question.test.field
-  if from is some(:category(name)) and not could_take(run, known, field, name, into) { return none }
-
   arriving = known.values_of(field, top.question.test.condition.kind())
 
   // Starting from the few categories that a test lists saves ruling out those of each test above.
@@ -81,21 +79,6 @@ pub fn merge<Outcome: Owned + Copy + Equal>(
   request = Request { field, known, dropped, into }
   merged = try take_over(rest, request, arriving, dropped.depth, edit rewritten)
   Merge { run: merged, dropped, rewritten }
-}
-
-// Tries just one category, since an exit that others have joined may have very many.
-fn could_take<Outcome: Owned + Equal>(
-  run: Run<Outcome>,
-  known: Known,
-  field: Str,
-  name: Text,
-  into: Value?,
-) -> Bool {
-  (exit, depth) = run.exit_for(:category(name))
-  (keeper, keepers_depth) = run.exit_for(into)
-  var one = copy known
-  one.set(field, Frozen.of(ValueSet { present: :only(Set.of([name])), has_missing: false }))
-  can_stand_in(keeper, exit, edit one, depth - keepers_depth + 1)
 }
 
 // Returns the run without the exit for this value, which is right for all other values. Of the

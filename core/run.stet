@@ -73,17 +73,6 @@ pub fn Junction.branch(self, side: Side) -> read Run<Outcome> {
   if side == :yes { @yes } else { @no }
 }
 
-// The exit that a value leads to, and how many of the run's tests it meets.
-pub fn Run.exit_for(self, value: Value?) -> (read Tree<Outcome>, Int) {
-  match self {
-    :exit(tree) => (tree, 0)
-    :junction(node) => {
-      (tree, depth) = node.branch(node.question.answer(value)).exit_for(value)
-      (tree, depth + 1)
-    }
-  }
-}
-
 // The last test that sends this value the same way as the categories that it lists.
 pub fn Run.last_to_list(self, value: Value?) -> Frozen<Question>? {
   claim every other: Value? {
