@@ -11,7 +11,6 @@ import ./core/labels
 import ./core/prune as pruning
 import ./core/removal
 import ./core/tree as trees
-import ./core/trim { trim_reasons }
 import ./core/typical as typicals
 import ./core/unknown
 import ./core/value
@@ -230,8 +229,7 @@ pub fn simplify_with<Outcome: Owned + Copy + Equal>(
 
   // Joining settles no test, so this is only for the examples of the leaves that are left.
   (smallest, examples) = pruning.prune(joined, known, edit removals)
-  explain.restate(labeled, known, edit removals)
-  trim_reasons(labeled, known, edit removals)
+  explain.explain_settled(labeled, known, edit removals)
 
   // The claims about kinds follow from these, and take the prover much longer without them.
   prove smallest.asks_no_more_than(tree)

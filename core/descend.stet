@@ -4,7 +4,7 @@
 // own values settle. So a run's exits that ask about its field again get their chance to be joined
 // before they're pruned.
 
-import ./explain { Step }
+import ./causes { Step }
 import ./join { join_run }
 import ./known { Known }
 import ./prune { report_settled, shows }
@@ -53,7 +53,7 @@ fn descend_below<Outcome: Owned + Copy + Equal>(
   }
 
   :open(if_yes, if_no) = known.fork(node.test) else panic("the run has been pruned")
-  path.push(Step { test: node.test, side: :yes })
+  path.push(Step { test: Frozen.of(node.test), side: :yes })
   yes = descend_below(node.yes, if_yes, run_field, edit path, edit removals)
   path[path.size - 1].side = :no
   no = descend_below(node.no, if_no, run_field, edit path, edit removals)
@@ -89,7 +89,7 @@ fn prune_run<Outcome: Owned + Copy + Equal>(
     :open(if_yes, if_no) => {
       field = node.test.field
       if run_field is not none and run_field != field { return tree }
-      path.push(Step { test: node.test, side: :yes })
+      path.push(Step { test: Frozen.of(node.test), side: :yes })
       yes = prune_run(node.yes, if_yes, field, edit path, edit removals)
       path[path.size - 1].side = :no
       no = prune_run(node.no, if_no, field, edit path, edit removals)

@@ -1,33 +1,103 @@
-// Says why a test is settled.
+// Says why each settled test is settled.
+//
+// A reason has to be true of the tests as the user wrote them, so they're all made last, in one
+// walk of the user's tree. That walk can't tell which answers were still being asked when a test
+// was removed. So until then, its removal holds those that settled it, as a *shortlist*.
 
+import ./causes { Step, causes, pick }
 import ./known { Known }
 import ./removal { Branch, Reason, Removal, times_reported }
 import ./tree { Side, Test, Tree }
 import ./value { Value }
 import ./value_set { ValueSet }
 
-// An answer on the way to the test that's being looked at.
-pub data Step { test: Test, side: Side }
-
-pub spec fn Step.allows(self, field: Text, value: Value?) -> Bool {
-  @test.field != field or @test.answer(value) == @side
+// `path` is the test's path as it's being removed. The list is empty if that isn't enough.
+pub fn shortlist(test: Test, answer: Side, path: [Step]) -> List<Branch> {
+  picks = pick(test, answer, path, ValueSet.all(test.condition.kind())) else return []
+  picks.map(each => path[each.at].branch())
 }
 
-spec fn Step.branch(self) -> Branch { Branch { label: @test.label, side: @side } }
+// Replaces each settled test's shortlist by its reason.
+pub fn explain_settled<Outcome: Owned>(
+  original: Tree<Outcome>,
+  known: Known,
+  edit removals: List<Removal>,
+) {
+  claim removals.size == old removals.size
+  claim every label: Text {
+    times_reported(removals, label) == times_reported(old removals, label)
+  }
 
-spec fn is_on(path: [Step], picked: [Branch]) -> Bool {
-  every branch in picked {
-    any step in path { step.branch() == branch }
+  var reworded = Set<Text>(), settled = Map<Text, Settled>()
+  for at, removal in removals {
+    if removal.reason is :joined(_, _, rewritten) { reworded.extend(rewritten) }
+    :settled(answer, listed) = removal.reason else continue
+
+    // An answer to a test that a join had reworded says nothing of the user's own test.
+    has_shortlist = not listed.is_empty() and not listed.any(branch => reworded.has(branch.label))
+    settled[removal.test.label] = Settled { at, answer, has_shortlist }
+  }
+
+  if settled.is_empty() { return }
+  var paths = Map<Text, List<Step>>()
+  explain_below(original, known, settled, edit paths, edit removals)
+}
+
+// `at` is its position among the removals. With no shortlist, its whole path is searched.
+data Settled { at: Size, answer: Side, has_shortlist: Bool }
+
+// `paths` has the answers on the way here, by field.
+fn explain_below<Outcome: Owned>(
+  tree: Tree<Outcome>,
+  known: Known,
+  settled: Map<Text, Settled>,
+  edit paths: Map<Text, List<Step>>,
+  edit removals: List<Removal>,
+) {
+  claim removals.size == old removals.size
+  claim every label: Text {
+    times_reported(removals, label) == times_reported(old removals, label)
+  }
+
+  :split(node) = tree else return
+  removed = settled.get(node.test.label)
+  if removed is some(Settled { at, answer, has_shortlist }) {
+    path = paths.get_or_insert(node.test.field, [])
+    reason = if has_shortlist and removals[at].reason is :settled(_, listed) {
+      explain(node.test, answer, steps_of(listed, path), known)
+    } else {
+      explain(node.test, answer, path, known)
+    }
+
+    removals[at].reason =
+      reason else panic("a join only adds to the values that reach a test below it")
+  }
+
+  test = Frozen.of(node.test)
+  for side in Side.all {
+    // The tests that no input reaches aren't reported as settled.
+    if node.branch(side) is :leaf(_) or removed?.answer == side.other() { continue }
+    paths.get_or_insert(test.field, []).push(Step { test, side })
+    explain_below(node.branch(side), known, settled, edit paths, edit removals)
+    _ = paths[test.field].pop()
   }
 }
 
-// Whether the value gives the picked answers.
-spec fn fits(path: [Step], picked: [Branch], field: Text, value: Value?) -> Bool {
-  every step in path { not picked.has(step.branch()) or step.allows(field, value) }
+// Finds some of the path's answers, which are listed in its order.
+fn steps_of(listed: [Branch], path: [Step]) -> List<Step> {
+  var steps = List<Step>(), end = path.size
+  for branch in reverse listed {
+    end = path[..end].find_last_where(step => step.test.label == branch.label)
+      else panic("a test's path only loses answers")
+    steps.push(path[end])
+  }
+
+  steps.reverse()
+  steps
 }
 
 // Only turns to the field's declaration if the path isn't enough. It's none if both aren't.
-pub fn explain(test: Test, answer: Side, path: [Step], known: Known) -> Reason? {
+fn explain(test: Test, answer: Side, path: [Step], known: Known) -> Reason? {
   claim if every value: Value? {
     if known.declares(test.field, value) and every step in path { step.allows(test.field, value) } {
       test.answer(value) == answer
@@ -65,118 +135,21 @@ pub fn explain(test: Test, answer: Side, path: [Step], known: Known) -> Reason? 
   }
 
   kind = test.condition.kind()
-  if causes(test, answer, path, ValueSet.all(kind)) is some(because) {
-    return :settled(answer, because)
+  if causes(test, answer, path, ValueSet.all(kind)) is some(kept) {
+    return :settled(answer, kept.map(at => path[at].branch()))
   }
 
-  because = try causes(test, answer, path, known.declared_values(test.field, kind))
-  :settled_by_declaration(answer, because, test.field)
+  kept = try causes(test, answer, path, known.declared_values(test.field, kind))
+  :settled_by_declaration(answer, kept.map(at => path[at].branch()), test.field)
 }
 
-// Picks the earlier answers that settle a test. It starts from the values that would get the other
-// answer, and goes up the path until they're all ruled out, skipping answers that rule out none.
-fn causes(test: Test, answer: Side, path: [Step], take possible: ValueSet) -> List<Branch>? {
-  // It finds some if the whole path is enough.
-  claim if every value: Value? {
-    if (old possible).has(value) and every step in path { step.allows(test.field, value) } {
-      test.answer(value) == answer
-    }
-  } {
-    result is not none
+spec fn is_on(path: [Step], picked: [Branch]) -> Bool {
+  every branch in picked {
+    any step in path { step.branch() == branch }
   }
-
-  // The answers that it picks are on the path, and are enough by themselves.
-  claim if result is some(picked) { is_on(path, picked) }
-  claim every value: Value? {
-    if result is some(picked)
-        and (old possible).has(value)
-        and fits(path, picked, test.field, value) {
-      test.answer(value) == answer
-    }
-  }
-
-  var doubtful = possible.split_toward(test, answer.other()).0
-  var found = List<Branch>()
-  for at, step in reverse path {
-    invariant every branch in found {
-      any later in path { later.branch() == branch }
-    }
-
-    invariant every value: Value? {
-      if doubtful.has(value) {
-        (old possible).has(value)
-          and test.answer(value) != answer
-          and every i in at..path.size { path[i].allows(test.field, value) }
-      } else {
-        not (old possible).has(value) or test.answer(value) == answer or any later in path {
-          found.has(later.branch()) and not later.allows(test.field, value)
-        }
-      }
-    }
-
-    if doubtful.is_empty() { break }
-    if step.test.field != test.field { continue }
-    (left, ruled_out) = doubtful.split_toward(step.test, step.side)
-    if not ruled_out.is_empty() {
-      found.push(Branch { label: step.test.label, side: step.side })
-    }
-
-    doubtful = left
-  }
-
-  // Any value that's left shows that the path isn't enough.
-  if doubtful.has(doubtful.example()) { none } else { found.reversed() }
 }
 
-// A test is explained by its path at the moment that it's removed, when a join may have reworded a
-// test above it, and a removed test's answer may have been enough without the declaration. This
-// explains such tests again, by their paths in the user's own tree.
-pub fn restate<Outcome: Owned>(
-  original: Tree<Outcome>,
-  known: Known,
-  edit removals: List<Removal>,
-) {
-  var reworded = Set<Text>(), due = Map<Text, Due>()
-  for at, removal in removals {
-    match removal.reason {
-      :joined(_, _, rewritten) => reworded.extend(rewritten)
-      :settled(answer, because) => if because.any(branch => reworded.has(branch.label)) {
-        due[removal.test.label] = Due { at, answer }
-      }
-      :settled_by_declaration(answer, _, _) => due[removal.test.label] = Due { at, answer }
-      :unreachable(_) | :redundant(_) => {}
-    }
-  }
-
-  if due.is_empty() { return }
-  var path = List<Step>()
-  restate_below(original, known, due, edit path, edit removals)
-}
-
-// A settled test that's to be explained again, and its position among the removals.
-data Due { at: Size, answer: Side }
-
-fn restate_below<Outcome: Owned>(
-  tree: Tree<Outcome>,
-  known: Known,
-  due: Map<Text, Due>,
-  edit path: List<Step>,
-  edit removals: List<Removal>,
-) {
-  claim removals.size == old removals.size
-  claim every label: Text {
-    times_reported(removals, label) == times_reported(old removals, label)
-  }
-
-  :split(node) = tree else return
-  if due.get(node.test.label) is some(Due { at, answer }) {
-    removals[at].reason = explain(node.test, answer, path, known)
-      else panic("a join only adds to the values that reach a test below it")
-  }
-
-  path.push(Step { test: node.test, side: :yes })
-  restate_below(node.yes, known, due, edit path, edit removals)
-  path[path.size - 1].side = :no
-  restate_below(node.no, known, due, edit path, edit removals)
-  _ = path.pop()
+// Whether the value gives the picked answers.
+spec fn fits(path: [Step], picked: [Branch], field: Text, value: Value?) -> Bool {
+  every step in path { not picked.has(step.branch()) or step.allows(field, value) }
 }

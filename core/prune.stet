@@ -1,8 +1,9 @@
 // Removes the tests that earlier answers settle, and finds an example for each leaf that's left.
 
-import ./explain { Step, explain }
+import ./causes { Step }
+import ./explain { shortlist }
 import ./known { Known }
-import ./removal { Branch, Removal, report_all, reports_the_difference }
+import ./removal { Branch, Reason, Removal, report_all, reports_the_difference }
 import ./tree { Side, Split, Tree, split }
 import ./value { Input, Value }
 
@@ -76,7 +77,7 @@ fn prune_below<Outcome: Owned + Copy + Equal>(
         prune_below(node.branch(answer), same, edit path, edit removals, edit examples)
       }
       :open(if_yes, if_no) => {
-        path.push(Step { test: node.test, side: :yes })
+        path.push(Step { test: Frozen.of(node.test), side: :yes })
         yes = prune_below(node.yes, if_yes, edit path, edit removals, edit examples)
         path[path.size - 1].side = :no
         no = prune_below(node.no, if_no, edit path, edit removals, edit examples)
@@ -104,9 +105,7 @@ pub fn report_settled<Outcome: Owned>(
 
   claim removals.size == old removals.size + 1 + node.branch(answer.other()).tests()
 
-  explained = explain(node.test, answer, path, known)
-  prove explained is not none  // So the panic below can't happen.
-  reason = explained else panic("the test is settled")
+  reason: Reason = :settled(answer, shortlist(node.test, answer, path))
   removals.push(Removal { test: node.test, reason })
   dead = Branch { label: node.test.label, side: answer.other() }
   report_all(node.branch(dead.side), :unreachable(dead), edit removals)
