@@ -4,11 +4,11 @@ pub module
 
 import ./core/declaration { is_allowed }
 import ./core/descend { descend }
+import ./core/examples as leaves { find_examples }
 import ./core/explain
 import ./core/join
 import ./core/known { Known }
 import ./core/labels
-import ./core/prune as pruning
 import ./core/removal
 import ./core/tree as trees
 import ./core/typical as typicals
@@ -37,7 +37,7 @@ pub type InputProblem = declaration.InputProblem
 pub type UnknownCategory = unknown.UnknownCategory
 pub type BadTypicalValue = typicals.BadTypicalValue
 
-pub type Example<Outcome: Owned> = pruning.Example<Outcome>
+pub type Example<Outcome: Owned> = leaves.Example<Outcome>
 pub type Removal = removal.Removal
 pub type Reason = removal.Reason
 pub type Branch = removal.Branch
@@ -223,12 +223,10 @@ pub fn simplify_with<Outcome: Owned + Copy + Equal>(
   known = Known.only(declaration.declared_values(declarations, kinds))
   labeled = labels.with_unique_labels(tree)
 
-  var removals = List<Removal>()
+  var removals = List<Removal>(), examples = List<Example<Outcome>>()
   pruned = descend(labeled, known, edit removals)
   joined = join.join_branches(pruned, known, edit removals)
-
-  // Joining settles no test, so this is only for the examples of the leaves that are left.
-  (smallest, examples) = pruning.prune(joined, known, edit removals)
+  smallest = find_examples(joined, known, edit removals, edit examples)
   explain.explain_settled(labeled, known, edit removals)
 
   // The claims about kinds follow from these, and take the prover much longer without them.

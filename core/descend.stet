@@ -1,16 +1,17 @@
-// The first pass, which goes down the tree a run at a time. run.stet says what a run is.
+// The first pass, which removes the tests that earlier answers settle. It goes down the tree a run
+// at a time, and run.stet says what a run is.
 //
 // Two exits that are copies of each other stop being alike once each has lost the tests that its
 // own values settle. So a run's exits that ask about its field again get their chance to be joined
 // before they're pruned.
 
 import ./causes { Step }
+import ./explain { shortlist }
 import ./join { join_run }
 import ./known { Known }
-import ./prune { report_settled, shows }
-import ./removal { Removal, reports_the_difference }
+import ./removal { Removal, report_settled, reports_the_difference }
 import ./tree { Tree, split }
-import ./value { Input }
+import ./value { Input, Value }
 
 // Returns the tree without its settled tests.
 pub fn descend<Outcome: Owned + Copy + Equal>(
@@ -22,6 +23,17 @@ pub fn descend<Outcome: Owned + Copy + Equal>(
 
   var path = List<Step>()
   descend_below(tree, known, none, edit path, edit removals)
+}
+
+// Whether the declarations and the answers in `path` are enough to show all that's `known`.
+spec fn shows(path: [Step], known: Known) -> Bool {
+  every field: Text {
+    every value: Value? {
+      if known.declares(field, value) and every step in path { step.allows(field, value) } {
+        known.allows(field, value)
+      }
+    }
+  }
 }
 
 // `run_field` is the field of the last run that was handled.
@@ -83,7 +95,15 @@ fn prune_run<Outcome: Owned + Copy + Equal>(
   :split(node) = tree else return tree
   match known.fork(node.test) {
     :settled(answer, same) => {
-      report_settled(node, answer, path, same, edit removals)
+      // The path and the declaration settle it, so it has a reason.
+      prove every value: Value? {
+        if same.declares(node.test.field, value)
+            and every step in path { step.allows(node.test.field, value) } {
+          node.test.answer(value) == answer
+        }
+      }
+
+      report_settled(node, answer, shortlist(node.test, answer, path), edit removals)
       prune_run(node.branch(answer), same, run_field, edit path, edit removals)
     }
     :open(if_yes, if_no) => {

@@ -65,7 +65,7 @@ fn join_below<Outcome: Owned + Copy + Equal>(
   :split(node) = tree else return tree
   field = node.test.field
   known_for_run: Known? = if parent_field == field { none } else { copy known }
-  :open(if_yes, if_no) = known.fork(node.test) else return tree  // Settled tests are prune's job.
+  :open(if_yes, if_no) = known.fork(node.test) else return tree  // `descend` has left none settled.
 
   yes = join_below(node.yes, if_yes, field, edit removals)
   no = join_below(node.no, if_no, field, edit removals)

@@ -1,6 +1,6 @@
 // The tests that were removed, and why.
 
-import ./tree { Side, Test, Tree }
+import ./tree { Side, Split, Test, Tree }
 
 pub data Removal { test: Test, reason: Reason }
 
@@ -51,6 +51,21 @@ fn answers(branches: [Branch]) -> Text {
 
 pub Removal is Shown {
   fn text(self) -> Text { "{@test}; {@reason}" }
+}
+
+// Reports a settled test, and the tests of the branch that no input takes. `explain_settled` turns
+// the shortlist into the test's reason.
+pub fn report_settled<Outcome: Owned>(
+  node: Split<Outcome>,
+  answer: Side,
+  take shortlist: List<Branch>,
+  edit removals: List<Removal>,
+) {
+  claim removals.size == old removals.size + 1 + node.branch(answer.other()).tests()
+
+  removals.push(Removal { test: node.test, reason: :settled(answer, shortlist) })
+  dead = Branch { label: node.test.label, side: answer.other() }
+  report_all(node.branch(dead.side), :unreachable(dead), edit removals)
 }
 
 // Reports every test of a branch that's being dropped.

@@ -1,7 +1,7 @@
 // The values that the user would usually enter, which fill out the examples.
 
 import ./declaration { InputProblem, NotAllowed }
-import ./prune { Example }
+import ./examples { Example }
 import ./tree { Tree }
 import ./value { Input, Kind, Value }
 import ./value_set { ValueSet }
