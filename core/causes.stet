@@ -18,13 +18,16 @@ pub spec fn Step.allows(self, field: Text, value: Value?) -> Bool {
 
 pub fn Step.branch(self) -> Branch { Branch { label: @test.label, side: @side } }
 
-// Returns the positions of the answers that settle a test, for the `possible` values of its field.
+// Those of the `possible` values of a test's field that wouldn't give it this answer.
+pub fn doubtful_values(test: Test, answer: Side, take possible: ValueSet) -> ValueSet {
+  possible.split_toward(test, answer.other()).0
+}
+
+// Returns the positions of the answers that are needed to rule out the field's doubtful values.
 // It's none if the whole path isn't enough.
-pub fn causes(test: Test, answer: Side, path: [Step], take possible: ValueSet) -> List<Size>? {
+pub fn causes(path: [Step], field: Text, take doubtful: ValueSet) -> List<Size>? {
   claim (result is none) == any value: Value? {
-    (old possible).has(value)
-      and test.answer(value) != answer
-      and every step in path { step.allows(test.field, value) }
+    (old doubtful).has(value) and every step in path { step.allows(field, value) }
   }
 
   // They're on the path, and are enough by themselves.
@@ -33,59 +36,122 @@ pub fn causes(test: Test, answer: Side, path: [Step], take possible: ValueSet) -
   }
 
   claim every value: Value? {
-    if result is some(kept)
-        and (old possible).has(value)
-        and every at in kept { path[at].allows(test.field, value) } {
-      test.answer(value) == answer
+    if result is some(kept) and (old doubtful).has(value) {
+      any at in kept { not path[at].allows(field, value) }
     }
   }
 
-  // Each rules out a doubtful value that none of the others does.
+  // Each rules out a value that none of the others does.
   claim if result is some(kept) {
     every at in kept {
       any value: Value? {
-        (old possible).has(value)
-          and test.answer(value) != answer
-          and every other in kept { path[other].allows(test.field, value) == (other != at) }
+        (old doubtful).has(value)
+          and every other in kept { path[other].allows(field, value) == (other != at) }
       }
     }
   }
 
-  needed(try pick(test, answer, path, possible), path, test)
-}
+  var allowed = ValueSet.all(doubtful.kind()), kept = List<Size>()
+  picks = try pick(path, field, doubtful)
+  for n, each in picks {
+    invariant every at in kept {
+      at < path.size and every later in n..picks.size { at < picks[later].at }
+    }
 
-// An answer's position on the path, and the doubtful values that it rules out and no later one
-// does.
-pub data Pick { at: Size, ruled_out: ValueSet }
+    invariant every value: Value? {
+      allowed.has(value) == every at in kept { path[at].allows(field, value) }
+    }
 
-// Goes up the path until no value is doubtful, and skips the answers that rule out none. The picks
-// are in the path's order. It's none if some value is still doubtful at the top.
-pub fn pick(test: Test, answer: Side, path: [Step], take possible: ValueSet) -> List<Pick>? {
-  var doubtful = possible.split_toward(test, answer.other()).0, picks = List<Pick>()
-  for at, step in reverse path {
-    if doubtful.is_empty() { break }
-    if step.test.field != test.field { continue }
-    (left, ruled_out) = doubtful.split_toward(step.test, step.side)
-    if not ruled_out.is_empty() { picks.push(Pick { at, ruled_out }) }
-    doubtful = left
-  }
+    invariant every value: Value? {
+      if allowed.has(value) {
+        every i in 0..n { not picks[i].ruled_out.has(value) }
+      }
+    }
 
-  // Any value that's left shows that the path isn't enough.
-  if doubtful.has(doubtful.example()) { return none }
-  picks.reverse()
-  picks
-}
+    invariant every at in kept {
+      any value: Value? {
+        (old doubtful).has(value)
+          and is_last_to_rule_out(path, at, field, value)
+          and every other in kept { other >= at or path[other].allows(field, value) }
+      }
+    }
 
-// Leaves out each pick whose values the earlier ones that are kept rule out too. So where there's a
-// choice, the earliest is left out.
-fn needed(picks: [Pick], path: [Step], test: Test) -> List<Size> {
-  var allowed = ValueSet.all(test.condition.kind()), kept = List<Size>()
-  for Pick { at, ruled_out } in picks {
-    if ruled_out.overlaps(allowed) {
-      kept.push(at)
-      allowed = allowed.split_toward(path[at].test, path[at].side).0
+    // It's left out if the earlier ones that are kept rule out its values too. So where there's a
+    // choice, the earliest is left out.
+    if each.ruled_out.overlaps(allowed) {
+      kept.push(each.at)
+      allowed = allowed.split_toward(path[each.at].test, path[each.at].side).0
     }
   }
 
   kept
+}
+
+// An answer's position on the path, and the doubtful values that it's the last to rule out.
+pub data Pick { at: Size, ruled_out: ValueSet }
+
+// Goes up the path until no value is doubtful, and skips the answers that rule out none. The picks
+// are in the path's order. It's none if some value is still doubtful at the top.
+pub fn pick(path: [Step], field: Text, take doubtful: ValueSet) -> List<Pick>? {
+  claim (result is none) == any value: Value? {
+    (old doubtful).has(value) and every step in path { step.allows(field, value) }
+  }
+
+  claim if result is some(picks) {
+    every i, each in picks {
+      each.is_right(path, field, old doubtful) and every j in 0..i { picks[j].at < each.at }
+    }
+  }
+
+  claim every value: Value? {
+    if result is some(picks) and (old doubtful).has(value) {
+      any each in picks { each.ruled_out.has(value) }
+    }
+  }
+
+  var left = take doubtful, picks = List<Pick>()
+  for at, step in reverse path {
+    invariant every i, each in picks {
+      each.at >= at
+        and each.is_right(path, field, old doubtful)
+        and every j in 0..i { picks[j].at > each.at }
+    }
+
+    invariant every value: Value? {
+      left.has(value) == ((old doubtful).has(value) and allow_from(path, at, field, value))
+    }
+
+    invariant every value: Value? {
+      if (old doubtful).has(value) and not left.has(value) {
+        any each in picks { each.ruled_out.has(value) }
+      }
+    }
+
+    if left.is_empty() { break }
+    if step.test.field != field { continue }
+    (allowed, ruled_out) = left.split_toward(step.test, step.side)
+    if not ruled_out.is_empty() { picks.push(Pick { at, ruled_out }) }
+    left = allowed
+  }
+
+  // Any value that's left shows that the path isn't enough.
+  if left.has(left.example()) { return none }
+  picks.reverse()
+  picks
+}
+
+spec fn allow_from(path: [Step], first: Int, field: Text, value: Value?) -> Bool {
+  every at, step in path { at < first or step.allows(field, value) }
+}
+
+spec fn is_last_to_rule_out(path: [Step], at: Int, field: Text, value: Value?) -> Bool {
+  0 <= at < path.size
+    and not path[at].allows(field, value)
+    and allow_from(path, at + 1, field, value)
+}
+
+spec fn Pick.is_right(self, path: [Step], field: Text, doubtful: ValueSet) -> Bool {
+  @at < path.size and path[@at].test.field == field and every value: Value? {
+    @ruled_out.has(value) == (doubtful.has(value) and is_last_to_rule_out(path, @at, field, value))
+  }
 }

@@ -4,7 +4,7 @@
 // walk of the user's tree. That walk can't tell which answers were still being asked when a test
 // was removed. So until then, its removal holds those that settled it, as a *shortlist*.
 
-import ./causes { Step, causes, pick }
+import ./causes { Step, causes, doubtful_values, pick }
 import ./known { Known }
 import ./removal { Branch, Reason, Removal, times_reported }
 import ./tree { Side, Test, Tree }
@@ -13,7 +13,8 @@ import ./value_set { ValueSet }
 
 // `path` is the test's path as it's being removed. The list is empty if that isn't enough.
 pub fn shortlist(test: Test, answer: Side, path: [Step]) -> List<Branch> {
-  picks = pick(test, answer, path, ValueSet.all(test.condition.kind())) else return []
+  doubtful = doubtful_values(test, answer, ValueSet.all(test.condition.kind()))
+  picks = pick(path, test.field, doubtful) else return []
   picks.map(each => path[each.at].branch())
 }
 
@@ -135,11 +136,12 @@ fn explain(test: Test, answer: Side, path: [Step], known: Known) -> Reason? {
   }
 
   kind = test.condition.kind()
-  if causes(test, answer, path, ValueSet.all(kind)) is some(kept) {
+  if causes(path, test.field, doubtful_values(test, answer, ValueSet.all(kind))) is some(kept) {
     return :settled(answer, kept.map(at => path[at].branch()))
   }
 
-  kept = try causes(test, answer, path, known.declared_values(test.field, kind))
+  declared = known.declared_values(test.field, kind)
+  kept = try causes(path, test.field, doubtful_values(test, answer, declared))
   :settled_by_declaration(answer, kept.map(at => path[at].branch()), test.field)
 }
 
