@@ -4,7 +4,7 @@ pub module
 
 import ./core/declaration { is_allowed }
 import ./core/descend { descend }
-import ./core/examples as leaves { find_examples }
+import ./core/examples as leaves
 import ./core/explain
 import ./core/join
 import ./core/known { Known }
@@ -14,6 +14,7 @@ import ./core/tree as trees
 import ./core/typical as typicals
 import ./core/unknown
 import ./core/value
+import ./core/value_set { ValueSet }
 
 pub type Real = value.Real
 pub type Value = value.Value
@@ -89,62 +90,8 @@ pub fn declare(take field: Text, take holds: Domain, required: Bool) -> Declarat
 // of value.
 pub fn simplify<Outcome: Owned + Copy + Equal>(tree: Tree<Outcome>) -> Simplified<Outcome>
     fails WrongKind {
-  // A tree that gives each field one kind is never refused.
-  claim every kinds: Map<Text, Kind> {
-    if tree.has_kinds(kinds) { succeeds }
-  }
-
-  // A tree that tests a field for two kinds always is.
-  claim every field: Text {
-    every first: Kind {
-      every second: Kind {
-        if tree.asks(field, first) and tree.asks(field, second) and first != second { fails }
-      }
-    }
-  }
-
-  // Every input keeps its outcome.
-  claim if succeeds and trees.is_equivalence<Outcome>() {
-    every input: Input {
-      trees.is_same_outcome(result.tree.outcome(input), tree.outcome(input))
-    }
-  }
-
-  // An input whose values are of the right kinds for the tree is still never refused.
-  claim if succeeds { result.tree.accepts_all_of(tree) }
-
-  // No input meets more tests than it did.
-  claim if succeeds {
-    every input: Input { result.tree.path_length(input) <= tree.path_length(input) }
-  }
-
-  // The tree has no more tests than it had.
-  claim if succeeds { result.tree.tests() <= tree.tests() }
-
-  // There are as many reasons as tests were removed.
-  claim if succeeds { result.removals.size == tree.tests() - result.tree.tests() }
-
-  // Each test is either kept or reported, and no two have the same label.
-  claim if succeeds {
-    every label: Text {
-      result.tree.tests_labeled(label) + removal.times_reported(result.removals, label)
-        == labels.with_unique_labels(tree).tests_labeled(label)
-        <= if label.is_empty() { 0 } else { 1 }
-    }
-  }
-
-  // Each leaf has an example, which reaches it.
-  claim if succeeds {
-    result.examples.size == result.tree.leaves()
-      and every leaf, example in result.examples { example.reaches(result.tree, leaf) }
-  }
-
-  // An example's values are of the right kinds, so neither tree's `decide` refuses it.
-  claim if succeeds {
-    every example in result.examples {
-      tree.accepts(example.input) and result.tree.accepts(example.input)
-    }
-  }
+  claim if is_well_formed(tree, []) { succeeds }
+  claim if succeeds { has_no_fault(tree, []) and keeps_the_rules(result, tree, []) }
 
   simplify_with(tree, []) catch BadDeclaration(_) { panic("nothing is declared") }
 }
@@ -155,90 +102,12 @@ pub fn simplify_with<Outcome: Owned + Copy + Equal>(
   tree: Tree<Outcome>,
   declarations: [Declaration],
 ) -> Simplified<Outcome> fails WrongKind | BadDeclaration {
-  // It's never refused if each field has one kind, and the declarations are sound and agree.
-  claim every kinds: Map<Text, Kind> {
-    if tree.has_kinds(kinds) and declaration.are_valid(declarations, kinds) { succeeds }
-  }
-
-  // Otherwise it always is.
-  claim every field: Text {
-    every first: Kind {
-      every second: Kind {
-        if tree.asks(field, first) and tree.asks(field, second) and first != second { fails }
-      }
-    }
-  }
-
+  claim if is_well_formed(tree, declarations) { succeeds }
   claim if succeeds {
-    every i, each in declarations {
-      each.holds.is_sound()
-        and (every j in 0..i { declarations[j].field != each.field })
-        and every kind: Kind {
-          if tree.asks(each.field, kind) { kind == each.holds.kind() }
-        }
-    }
+    has_no_fault(tree, declarations) and keeps_the_rules(result, tree, declarations)
   }
 
-  // Every allowed input keeps its outcome, and meets no more tests than it did.
-  claim if succeeds {
-    every input: Input {
-      if is_allowed(declarations, input) { result.tree.stands_in_for(tree, input, 0) }
-    }
-  }
-
-  // Every example is allowed.
-  claim if succeeds {
-    every example in result.examples { is_allowed(declarations, example.input) }
-  }
-
-  // The result checks inputs against these same declarations.
-  claim if succeeds { identical(result.declarations, declarations) }
-
-  // The rest is as for `simplify`.
-  claim if succeeds { result.tree.accepts_all_of(tree) }
-  claim if succeeds { result.tree.tests() <= tree.tests() }
-  claim if succeeds { result.removals.size == tree.tests() - result.tree.tests() }
-
-  claim if succeeds {
-    every label: Text {
-      result.tree.tests_labeled(label) + removal.times_reported(result.removals, label)
-        == labels.with_unique_labels(tree).tests_labeled(label)
-        <= if label.is_empty() { 0 } else { 1 }
-    }
-  }
-
-  claim if succeeds {
-    result.examples.size == result.tree.leaves()
-      and every leaf, example in result.examples { example.reaches(result.tree, leaf) }
-  }
-
-  claim if succeeds {
-    every example in result.examples {
-      tree.accepts(example.input) and result.tree.accepts(example.input)
-    }
-  }
-
-  var kinds = Map<Text, Kind>()
-  trees.check_kinds(tree, edit kinds)
-  known = Known.only(declaration.declared_values(declarations, kinds))
-  labeled = labels.with_unique_labels(tree)
-
-  var removals = List<Removal>(), examples = List<Example<Outcome>>()
-  pruned = descend(labeled, known, edit removals)
-  joined = join.join_branches(pruned, known, edit removals)
-  smallest = find_examples(joined, known, edit removals, edit examples)
-  explain.explain_settled(labeled, known, edit removals)
-
-  // The claims about kinds follow from these, and take the prover much longer without them.
-  prove smallest.asks_no_more_than(tree)
-  prove every example in examples {
-    every field, value in example.input {
-      known.kind_of(field) == value.kind() or tree.asks(field, value.kind())
-    }
-  }
-
-  unknown_categories = unknown.unknown_categories(labeled, declarations)
-  Simplified { tree: smallest, removals, examples, unknown_categories, declarations }
+  simplify_checked(tree, declarations, check_fields(tree, declarations))
 }
 
 // Like `simplify_with`, but each example has the typical value of every field that its path doesn't
@@ -248,16 +117,14 @@ pub fn simplify_with_typical<Outcome: Owned + Copy + Equal>(
   typical: Input,
   declarations: [Declaration] = [],
 ) -> Simplified<Outcome> fails WrongKind | BadDeclaration | BadTypicalValue {
-  // It's never refused if `simplify_with` wouldn't be, and each typical value could be entered.
-  claim every kinds: Map<Text, Kind> {
-    if tree.has_kinds(kinds)
-        and declaration.are_valid(declarations, kinds)
-        and can_be_entered(typical, tree, declarations) {
-      succeeds
-    }
+  claim if is_well_formed(tree, declarations) and can_be_entered(typical, tree, declarations) {
+    succeeds
   }
 
-  // Otherwise it always is.
+  claim if succeeds {
+    has_no_fault(tree, declarations) and keeps_the_rules(result, tree, declarations)
+  }
+
   claim if succeeds { simplify_with(tree, declarations) succeeds }
   claim if succeeds { can_be_entered(typical, tree, declarations) }
 
@@ -274,27 +141,10 @@ pub fn simplify_with_typical<Outcome: Owned + Copy + Equal>(
     }
   }
 
-  // Each leaf still has an example which reaches it, is allowed and is of the right kinds.
-  claim if succeeds {
-    result.examples.size == result.tree.leaves()
-      and every leaf, example in result.examples { example.reaches(result.tree, leaf) }
-  }
+  fields = check_fields(tree, declarations)
+  typicals.check_values(typical, fields.kinds, fields.declared)
 
-  claim if succeeds {
-    every example in result.examples { is_allowed(declarations, example.input) }
-  }
-
-  claim if succeeds {
-    every example in result.examples {
-      tree.accepts(example.input) and result.tree.accepts(example.input)
-    }
-  }
-
-  var kinds = Map<Text, Kind>()
-  trees.check_kinds(tree, edit kinds)
-  typicals.check_values(typical, kinds, declaration.declared_values(declarations, kinds))
-
-  var simplified = simplify_with(tree, declarations)
+  var simplified = simplify_checked(tree, declarations, fields)
   spec plain = simplified.examples
   _ = typicals.fill_out(simplified.tree, typical, edit simplified.examples)
   prove every leaf, example in simplified.examples { example.reaches(simplified.tree, leaf) } by {
@@ -302,6 +152,128 @@ pub fn simplify_with_typical<Outcome: Owned + Copy + Equal>(
   }
 
   simplified
+}
+
+// The kind that the tree tests each field for, and the values that each declared field may have.
+data Fields { kinds: Map<Text, Kind>, declared: Map<Text, ValueSet> }
+
+fn check_fields<Outcome: Owned>(tree: Tree<Outcome>, declarations: [Declaration]) -> Fields {
+  var kinds = Map<Text, Kind>()
+  trees.check_kinds(tree, edit kinds)
+  Fields { declared: declaration.declared_values(declarations, kinds), kinds }
+}
+
+fn simplify_checked<Outcome: Owned + Copy + Equal>(
+  tree: Tree<Outcome>,
+  declarations: [Declaration],
+  take fields: Fields,
+) -> Simplified<Outcome> {
+  proved require has_no_fault(tree, declarations),
+    declaration.are_for(declarations, fields.declared)
+  claim keeps_the_rules(result, tree, declarations)
+
+  known = Known.only(take fields.declared)
+  labeled = labels.with_unique_labels(tree)
+
+  var removals = List<Removal>(), examples = List<Example<Outcome>>()
+  pruned = descend(labeled, known, edit removals)
+  joined = join.join_branches(pruned, known, edit removals)
+  smallest = leaves.find_examples(joined, known, edit removals, edit examples)
+  explain.explain_settled(labeled, known, edit removals)
+
+  // The claims about kinds follow from these, and take the prover much longer without them.
+  prove smallest.asks_no_more_than(tree)
+  prove every example in examples {
+    every field, value in example.input {
+      known.kind_of(field) == value.kind() or tree.asks(field, value.kind())
+    }
+  }
+
+  prove every example in examples { is_allowed(declarations, example.input) }
+  prove every example in examples { tree.accepts(example.input) }
+
+  unknown_categories = unknown.unknown_categories(labeled, declarations)
+  Simplified { tree: smallest, removals, examples, unknown_categories, declarations }
+}
+
+// The rules, which each of the three ways to simplify claims.
+
+spec fn keeps_the_rules<Outcome: Owned + Copy + Equal>(
+  smaller: Simplified<Outcome>,
+  tree: Tree<Outcome>,
+  declarations: [Declaration],
+) -> Bool {
+  // The result checks inputs against these same declarations.
+  identical(smaller.declarations, declarations)
+    and decides_alike(smaller, tree)
+    and accounts_for_each_test(smaller, tree)
+    and has_an_example_for_each_leaf(smaller, tree)
+}
+
+// Every allowed input keeps its outcome, and meets no more tests than it did. One whose values are
+// of the right kinds for the tree is still never refused.
+spec fn decides_alike<Outcome: Owned + Equal>(
+  smaller: Simplified<Outcome>,
+  tree: Tree<Outcome>,
+) -> Bool {
+  smaller.tree.accepts_all_of(tree) and every input: Input {
+    if is_allowed(smaller.declarations, input) { smaller.tree.stands_in_for(tree, input, 0) }
+  }
+}
+
+// The tree has no more tests than it had. Each is either kept or reported, and no two have the same
+// label.
+spec fn accounts_for_each_test<Outcome: Owned + Copy + Equal>(
+  smaller: Simplified<Outcome>,
+  tree: Tree<Outcome>,
+) -> Bool {
+  smaller.tree.tests() <= tree.tests()
+    and smaller.removals.size == tree.tests() - smaller.tree.tests()
+    and every label: Text {
+      smaller.tree.tests_labeled(label) + removal.times_reported(smaller.removals, label)
+        == labels.with_unique_labels(tree).tests_labeled(label)
+        <= if label.is_empty() { 0 } else { 1 }
+    }
+}
+
+// Each example reaches its leaf and is allowed. Its values are of the right kinds, so neither
+// tree's `decide` refuses it.
+spec fn has_an_example_for_each_leaf<Outcome: Owned>(
+  smaller: Simplified<Outcome>,
+  tree: Tree<Outcome>,
+) -> Bool {
+  smaller.examples.size == smaller.tree.leaves()
+    and (every leaf, example in smaller.examples { example.reaches(smaller.tree, leaf) })
+    and (every example in smaller.examples { is_allowed(smaller.declarations, example.input) })
+    and every example in smaller.examples {
+      tree.accepts(example.input) and smaller.tree.accepts(example.input)
+    }
+}
+
+// What's never refused: each field has one kind, and the declarations are sound and agree with it.
+spec fn is_well_formed<Outcome: Owned>(tree: Tree<Outcome>, declarations: [Declaration]) -> Bool {
+  any kinds: Map<Text, Kind> {
+    tree.has_kinds(kinds) and declaration.are_valid(declarations, kinds)
+  }
+}
+
+// What's always refused: a field that's tested for two kinds, and a declaration that's unsound,
+// repeated or of another kind than its tests.
+spec fn has_no_fault<Outcome: Owned>(tree: Tree<Outcome>, declarations: [Declaration]) -> Bool {
+  (every field: Text {
+    every first: Kind {
+      every second: Kind {
+        if tree.asks(field, first) and tree.asks(field, second) { first == second }
+      }
+    }
+  })
+    and every i, each in declarations {
+      each.holds.is_sound()
+        and (every j in 0..i { declarations[j].field != each.field })
+        and every kind: Kind {
+          if tree.asks(each.field, kind) { kind == each.holds.kind() }
+        }
+    }
 }
 
 // Whether each value is of the kind that the tree tests for, and keeps its field's declaration.

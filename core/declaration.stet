@@ -80,13 +80,7 @@ fn Declaration.values(self) -> ValueSet {
 pub fn declared_values(declarations: [Declaration], kinds: Map<Text, Kind>) -> Map<Text, ValueSet>
     fails BadDeclaration {
   claim succeeds == are_valid(declarations, kinds)
-  claim if succeeds {
-    result.size == declarations.size and every i, declaration in declarations {
-      result.key_at(i) == declaration.field
-        and declaration.is_for(result.value_at(i))
-        and not result.value_at(i).is_empty()
-    }
-  }
+  claim if succeeds { are_for(declarations, result) }
 
   var declared = Map<Text, ValueSet>()
   for declaration in declarations {
@@ -157,6 +151,15 @@ internal spec fn Declaration.is_for(self, values: ValueSet) -> Bool {
     if not (value is some(given) and given.kind() != values.kind()) {
       values.has(value) == @allows(value)
     }
+  }
+}
+
+// Whether the map has just the declared fields, each with its allowed values.
+pub spec fn are_for(declarations: [Declaration], declared: Map<Text, ValueSet>) -> Bool {
+  declared.size == declarations.size and every i, declaration in declarations {
+    declared.key_at(i) == declaration.field
+      and declaration.is_for(declared.value_at(i))
+      and not declared.value_at(i).is_empty()
   }
 }
 
