@@ -20,7 +20,7 @@ pub fn Question.listed_side(self) -> Side? { (try @test.condition.listing()).1 }
 pub fn Question.answer(self, value: Value?) -> Side {
   claim result == @test.answer(value)
 
-  if @listed_side() is some(side) and value is some(:category(name)) {
+  if value is some(:category(name)) and @listed_side() is some(side) {
     if @names.has(name) { side } else { side.other() }
   } else {
     @test.answer(value)
@@ -33,9 +33,9 @@ pub fn Question.passes_on(self, values: ValueSet, side: Side) -> Bool {
     if result and values.has(value) { @test.answer(value) == side }
   }
 
-  @listed_side() == side.other()
+  values.present is :only(names)
+    and @listed_side() == side.other()
     and (@test.missing == side or not values.has_missing)
-    and values.present is :only(names)
     and not @names.has_any(names)
 }
 
