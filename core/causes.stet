@@ -1,33 +1,24 @@
 // Finds the earlier answers that settle a test.
 //
-// The *doubtful* values are those that would give the test its other answer. One pass up the path
-// picks the answers that rule them all out, and one pass down leaves out those that aren't needed.
+// A `path` here has just the answers about its field. The *doubtful* values are those that would
+// give the test its other answer. One pass up the path picks the answers that rule them all out,
+// and one pass down leaves out those that aren't needed.
 
-import ./removal { Branch }
+import ./trail { Step }
 import ./tree { Side, Test }
 import ./value { Value }
 import ./value_set { ValueSet }
-
-// An answer on the way to the test that's being looked at. The test is shared, since it may have a
-// long list.
-pub data Step { test: Frozen<Test>, side: Side }
-
-pub spec fn Step.allows(self, field: Text, value: Value?) -> Bool {
-  @test.field != field or @test.answer(value) == @side
-}
-
-pub fn Step.branch(self) -> Branch { Branch { label: @test.label, side: @side } }
 
 // Those of the `possible` values of a test's field that wouldn't give it this answer.
 pub fn doubtful_values(test: Test, answer: Side, take possible: ValueSet) -> ValueSet {
   possible.split_toward(test, answer.other()).0
 }
 
-// Returns the positions of the answers that are needed to rule out the field's doubtful values.
+// Returns the positions of the answers that are needed to rule out the doubtful values.
 // It's none if the whole path isn't enough.
-pub fn causes(path: [Step], field: Text, take doubtful: ValueSet) -> List<Size>? {
+pub fn causes(path: [Step], take doubtful: ValueSet) -> List<Size>? {
   claim (result is none) == any value: Value? {
-    (old doubtful).has(value) and every step in path { step.allows(field, value) }
+    (old doubtful).has(value) and every step in path { step.allows(value) }
   }
 
   // They're on the path, and are enough by themselves.
@@ -37,7 +28,7 @@ pub fn causes(path: [Step], field: Text, take doubtful: ValueSet) -> List<Size>?
 
   claim every value: Value? {
     if result is some(kept) and (old doubtful).has(value) {
-      any at in kept { not path[at].allows(field, value) }
+      any at in kept { not path[at].allows(value) }
     }
   }
 
@@ -46,20 +37,20 @@ pub fn causes(path: [Step], field: Text, take doubtful: ValueSet) -> List<Size>?
     every at in kept {
       any value: Value? {
         (old doubtful).has(value)
-          and every other in kept { path[other].allows(field, value) == (other != at) }
+          and every other in kept { path[other].allows(value) == (other != at) }
       }
     }
   }
 
   var allowed = ValueSet.all(doubtful.kind()), kept = List<Size>()
-  picks = try pick(path, field, doubtful)
+  picks = try pick(path, doubtful)
   for n, each in picks {
     invariant every at in kept {
       at < path.size and every later in n..picks.size { at < picks[later].at }
     }
 
     invariant every value: Value? {
-      allowed.has(value) == every at in kept { path[at].allows(field, value) }
+      allowed.has(value) == every at in kept { path[at].allows(value) }
     }
 
     invariant every value: Value? {
@@ -71,8 +62,8 @@ pub fn causes(path: [Step], field: Text, take doubtful: ValueSet) -> List<Size>?
     invariant every at in kept {
       any value: Value? {
         (old doubtful).has(value)
-          and is_last_to_rule_out(path, at, field, value)
-          and every other in kept { other >= at or path[other].allows(field, value) }
+          and is_last_to_rule_out(path, at, value)
+          and every other in kept { other >= at or path[other].allows(value) }
       }
     }
 
@@ -92,14 +83,14 @@ pub data Pick { at: Size, ruled_out: ValueSet }
 
 // Goes up the path until no value is doubtful, and skips the answers that rule out none. The picks
 // are in the path's order. It's none if some value is still doubtful at the top.
-pub fn pick(path: [Step], field: Text, take doubtful: ValueSet) -> List<Pick>? {
+pub fn pick(path: [Step], take doubtful: ValueSet) -> List<Pick>? {
   claim (result is none) == any value: Value? {
-    (old doubtful).has(value) and every step in path { step.allows(field, value) }
+    (old doubtful).has(value) and every step in path { step.allows(value) }
   }
 
   claim if result is some(picks) {
     every i, each in picks {
-      each.is_right(path, field, old doubtful) and every j in 0..i { picks[j].at < each.at }
+      each.is_right(path, old doubtful) and every j in 0..i { picks[j].at < each.at }
     }
   }
 
@@ -113,12 +104,12 @@ pub fn pick(path: [Step], field: Text, take doubtful: ValueSet) -> List<Pick>? {
   for at, step in reverse path {
     invariant every i, each in picks {
       each.at >= at
-        and each.is_right(path, field, old doubtful)
+        and each.is_right(path, old doubtful)
         and every j in 0..i { picks[j].at > each.at }
     }
 
     invariant every value: Value? {
-      left.has(value) == ((old doubtful).has(value) and allow_from(path, at, field, value))
+      left.has(value) == ((old doubtful).has(value) and allow_from(path, at, value))
     }
 
     invariant every value: Value? {
@@ -128,7 +119,6 @@ pub fn pick(path: [Step], field: Text, take doubtful: ValueSet) -> List<Pick>? {
     }
 
     if left.is_empty() { break }
-    if step.test.field != field { continue }
     (allowed, ruled_out) = left.split_toward(step.test, step.side)
     if not ruled_out.is_empty() { picks.push(Pick { at, ruled_out }) }
     left = allowed
@@ -140,18 +130,16 @@ pub fn pick(path: [Step], field: Text, take doubtful: ValueSet) -> List<Pick>? {
   picks
 }
 
-spec fn allow_from(path: [Step], first: Int, field: Text, value: Value?) -> Bool {
-  every at, step in path { at < first or step.allows(field, value) }
+spec fn allow_from(path: [Step], first: Int, value: Value?) -> Bool {
+  every at, step in path { at < first or step.allows(value) }
 }
 
-spec fn is_last_to_rule_out(path: [Step], at: Int, field: Text, value: Value?) -> Bool {
-  0 <= at < path.size
-    and not path[at].allows(field, value)
-    and allow_from(path, at + 1, field, value)
+spec fn is_last_to_rule_out(path: [Step], at: Int, value: Value?) -> Bool {
+  0 <= at < path.size and not path[at].allows(value) and allow_from(path, at + 1, value)
 }
 
-spec fn Pick.is_right(self, path: [Step], field: Text, doubtful: ValueSet) -> Bool {
-  @at < path.size and path[@at].test.field == field and every value: Value? {
-    @ruled_out.has(value) == (doubtful.has(value) and is_last_to_rule_out(path, @at, field, value))
+spec fn Pick.is_right(self, path: [Step], doubtful: ValueSet) -> Bool {
+  @at < path.size and every value: Value? {
+    @ruled_out.has(value) == (doubtful.has(value) and is_last_to_rule_out(path, @at, value))
   }
 }

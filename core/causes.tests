@@ -8,11 +8,11 @@ test "answers are picked from the nearest, and then left out from the earliest" 
   tests = tests_of(random_tree(seed, [field])).first_items(12)
   path = tests.map(test => Step { test: Frozen.of(test), side: Side.all[rng.below(2)] })
   possible = ValueSet.all(values_of(field)[0].kind())
-  expect causes(path, field.name, copy possible) == plain_causes(every_input([field]), path)
+  expect causes(path, copy possible) == plain_causes(every_input([field]), path)
   for test in tests {
     for answer in Side.all {
       doubtful = every_input([field]).filter(input => side_of(test, input) != answer)
-      expect causes(path, field.name, doubtful_values(test, answer, copy possible))
+      expect causes(path, doubtful_values(test, answer, copy possible))
         == plain_causes(doubtful, path)
     }
   }

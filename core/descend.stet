@@ -5,11 +5,11 @@
 // own values settle. So a run's exits that ask about its field again get their chance to be joined
 // before they're pruned.
 
-import ./causes { Step }
 import ./explain { shortlist }
 import ./join { join_run }
 import ./known { Known }
 import ./removal { Removal, report_settled, reports_the_difference }
+import ./trail { Step, Trail }
 import ./tree { Tree, split }
 import ./value { Input, Value }
 
@@ -19,17 +19,17 @@ pub fn descend<Outcome: Owned + Copy + Equal>(
   known: Known,
   edit removals: List<Removal>,
 ) -> Tree<Outcome> {
-  proved require shows([], known)
+  proved require shows(Trail(), known)
 
-  var path = List<Step>()
-  descend_below(tree, known, none, edit path, edit removals)
+  var trail = Trail()
+  descend_below(tree, known, none, edit trail, edit removals)
 }
 
-// Whether the declarations and the answers in `path` are enough to show all that's `known`.
-spec fn shows(path: [Step], known: Known) -> Bool {
+// Whether the declarations and the answers on the trail are enough to show all that's `known`.
+spec fn shows(trail: Trail, known: Known) -> Bool {
   every field: Text {
     every value: Value? {
-      if known.declares(field, value) and every step in path { step.allows(field, value) } {
+      if known.declares(field, value) and every step in trail.about(field) { step.allows(value) } {
         known.allows(field, value)
       }
     }
@@ -43,11 +43,11 @@ fn descend_below<Outcome: Owned + Copy + Equal>(
   tree: Tree<Outcome>,
   take known: Known,
   run_field: Str?,
-  edit path: List<Step>,
+  edit trail: Trail,
   edit removals: List<Removal>,
 ) -> Tree<Outcome> {
-  proved require shows(path, known)
-  claim identical(path, old path)
+  proved require shows(trail, known)
+  claim trail.is_like(old trail)
   claim every input: Input {
     if (old known).has(input) { result.stands_in_for(tree, input, 0) }
   }
@@ -58,18 +58,18 @@ fn descend_below<Outcome: Owned + Copy + Equal>(
 
   :split(node) = tree else return tree
   if run_field != node.test.field {
-    run = prune_run(tree, copy known, none, edit path, edit removals)
+    run = prune_run(tree, copy known, none, edit trail, edit removals)
     :split(first) = run else return run
     joined = join_run(run, first.test, known, :asking_again, edit removals)
-    return descend_below(joined, known, first.test.field, edit path, edit removals)
+    return descend_below(joined, known, first.test.field, edit trail, edit removals)
   }
 
   :open(if_yes, if_no) = known.fork(node.test) else panic("the run has been pruned")
-  path.push(Step { test: Frozen.of(node.test), side: :yes })
-  yes = descend_below(node.yes, if_yes, run_field, edit path, edit removals)
-  path[path.size - 1].side = :no
-  no = descend_below(node.no, if_no, run_field, edit path, edit removals)
-  _ = path.pop()
+  trail.push(Step { test: Frozen.of(node.test), side: :yes })
+  yes = descend_below(node.yes, if_yes, run_field, edit trail, edit removals)
+  trail.turn(node.test.field)
+  no = descend_below(node.no, if_no, run_field, edit trail, edit removals)
+  trail.pop(node.test.field)
   split(node.test, yes, no)
 }
 
@@ -79,11 +79,11 @@ fn prune_run<Outcome: Owned + Copy + Equal>(
   tree: Tree<Outcome>,
   take known: Known,
   run_field: Str?,
-  edit path: List<Step>,
+  edit trail: Trail,
   edit removals: List<Removal>,
 ) -> Tree<Outcome> {
-  proved require shows(path, known)
-  claim identical(path, old path)
+  proved require shows(trail, known)
+  claim trail.is_like(old trail)
   claim every input: Input {
     if (old known).has(input) { result.stands_in_for(tree, input, 0) }
   }
@@ -95,25 +95,26 @@ fn prune_run<Outcome: Owned + Copy + Equal>(
   :split(node) = tree else return tree
   match known.fork(node.test) {
     :settled(answer, same) => {
+      path = trail.about(node.test.field)
+
       // The path and the declaration settle it, so it has a reason.
       prove every value: Value? {
-        if same.declares(node.test.field, value)
-            and every step in path { step.allows(node.test.field, value) } {
+        if same.declares(node.test.field, value) and every step in path { step.allows(value) } {
           node.test.answer(value) == answer
         }
       }
 
       report_settled(node, answer, shortlist(node.test, answer, path), edit removals)
-      prune_run(node.branch(answer), same, run_field, edit path, edit removals)
+      prune_run(node.branch(answer), same, run_field, edit trail, edit removals)
     }
     :open(if_yes, if_no) => {
       field = node.test.field
       if run_field is not none and run_field != field { return tree }
-      path.push(Step { test: Frozen.of(node.test), side: :yes })
-      yes = prune_run(node.yes, if_yes, field, edit path, edit removals)
-      path[path.size - 1].side = :no
-      no = prune_run(node.no, if_no, field, edit path, edit removals)
-      _ = path.pop()
+      trail.push(Step { test: Frozen.of(node.test), side: :yes })
+      yes = prune_run(node.yes, if_yes, field, edit trail, edit removals)
+      trail.turn(node.test.field)
+      no = prune_run(node.no, if_no, field, edit trail, edit removals)
+      trail.pop(node.test.field)
       split(node.test, yes, no)
     }
   }

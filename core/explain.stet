@@ -4,17 +4,19 @@
 // walk of the user's tree. That walk can't tell which answers were still being asked when a test
 // was removed. So until then, its removal holds those that settled it, as a *shortlist*.
 
-import ./causes { Step, causes, doubtful_values, pick }
+import ./causes { causes, doubtful_values, pick }
 import ./known { Known }
 import ./removal { Branch, Reason, Removal, times_reported }
+import ./trail { Step, Trail }
 import ./tree { Side, Test, Tree }
 import ./value { Value }
 import ./value_set { ValueSet }
 
-// `path` is the test's path as it's being removed. The list is empty if that isn't enough.
+// `path` has the answers about the test's field as it's removed. The list is empty if they aren't
+// enough.
 pub fn shortlist(test: Test, answer: Side, path: [Step]) -> List<Branch> {
   doubtful = doubtful_values(test, answer, ValueSet.all(test.condition.kind()))
-  picks = pick(path, test.field, doubtful) else return []
+  picks = pick(path, doubtful) else return []
   picks.map(each => path[each.at].branch())
 }
 
@@ -40,19 +42,18 @@ pub fn explain_settled<Outcome: Owned>(
   }
 
   if settled.is_empty() { return }
-  var paths = Map<Text, List<Step>>()
-  explain_below(original, known, settled, edit paths, edit removals)
+  var trail = Trail()
+  explain_below(original, known, settled, edit trail, edit removals)
 }
 
 // `at` is its position among the removals. With no shortlist, its whole path is searched.
 data Settled { at: Size, answer: Side, has_shortlist: Bool }
 
-// `paths` has the answers on the way here, by field.
 fn explain_below<Outcome: Owned>(
   tree: Tree<Outcome>,
   known: Known,
   settled: Map<Text, Settled>,
-  edit paths: Map<Text, List<Step>>,
+  edit trail: Trail,
   edit removals: List<Removal>,
 ) {
   claim removals.size == old removals.size
@@ -63,7 +64,7 @@ fn explain_below<Outcome: Owned>(
   :split(node) = tree else return
   removed = settled.get(node.test.label)
   if removed is some(Settled { at, answer, has_shortlist }) {
-    path = paths.get_or_insert(node.test.field, [])
+    path = trail.about(node.test.field)
     reason = if has_shortlist and removals[at].reason is :settled(_, listed) {
       explain(node.test, answer, steps_of(listed, path), known)
     } else {
@@ -78,9 +79,9 @@ fn explain_below<Outcome: Owned>(
   for side in Side.all {
     // The tests that no input reaches aren't reported as settled.
     if node.branch(side) is :leaf(_) or removed?.answer == side.other() { continue }
-    paths.get_or_insert(test.field, []).push(Step { test, side })
-    explain_below(node.branch(side), known, settled, edit paths, edit removals)
-    _ = paths[test.field].pop()
+    trail.push(Step { test, side })
+    explain_below(node.branch(side), known, settled, edit trail, edit removals)
+    trail.pop(test.field)
   }
 }
 
@@ -97,10 +98,11 @@ fn steps_of(listed: [Branch], path: [Step]) -> List<Step> {
   steps
 }
 
-// Only turns to the field's declaration if the path isn't enough. It's none if both aren't.
+// `path` has answers about the test's field. This only turns to the field's declaration if they
+// aren't enough, and it's none if both aren't.
 fn explain(test: Test, answer: Side, path: [Step], known: Known) -> Reason? {
   claim if every value: Value? {
-    if known.declares(test.field, value) and every step in path { step.allows(test.field, value) } {
+    if known.declares(test.field, value) and every step in path { step.allows(value) } {
       test.answer(value) == answer
     }
   } {
@@ -114,13 +116,13 @@ fn explain(test: Test, answer: Side, path: [Step], known: Known) -> Reason? {
       some(:settled(given, because)) => {
         given == answer
           and is_on(path, because)
-          and if fits(path, because, test.field, value) { test.answer(value) == answer }
+          and if fits(path, because, value) { test.answer(value) == answer }
       }
       some(:settled_by_declaration(given, because, field)) => {
         given == answer
           and field == test.field
           and is_on(path, because)
-          and if known.declares(field, value) and fits(path, because, field, value) {
+          and if known.declares(field, value) and fits(path, because, value) {
             test.answer(value) == answer
           }
       }
@@ -131,17 +133,17 @@ fn explain(test: Test, answer: Side, path: [Step], known: Known) -> Reason? {
   // It only rests on the declaration if some value fits the whole path and gets the other answer.
   claim if result is some(:settled_by_declaration(..)) {
     any value: Value? {
-      test.answer(value) != answer and every step in path { step.allows(test.field, value) }
+      test.answer(value) != answer and every step in path { step.allows(value) }
     }
   }
 
   kind = test.condition.kind()
-  if causes(path, test.field, doubtful_values(test, answer, ValueSet.all(kind))) is some(kept) {
+  if causes(path, doubtful_values(test, answer, ValueSet.all(kind))) is some(kept) {
     return :settled(answer, kept.map(at => path[at].branch()))
   }
 
   declared = known.declared_values(test.field, kind)
-  kept = try causes(path, test.field, doubtful_values(test, answer, declared))
+  kept = try causes(path, doubtful_values(test, answer, declared))
   :settled_by_declaration(answer, kept.map(at => path[at].branch()), test.field)
 }
 
@@ -152,6 +154,6 @@ spec fn is_on(path: [Step], picked: [Branch]) -> Bool {
 }
 
 // Whether the value gives the picked answers.
-spec fn fits(path: [Step], picked: [Branch], field: Text, value: Value?) -> Bool {
-  every step in path { not picked.has(step.branch()) or step.allows(field, value) }
+spec fn fits(path: [Step], picked: [Branch], value: Value?) -> Bool {
+  every step in path { not picked.has(step.branch()) or step.allows(value) }
 }
