@@ -3,7 +3,7 @@
 
 import ./known { Known }
 import ./merge { Merge, merge }
-import ./pairs { Candidate, Pair, Pairing, Pairs }
+import ./pairs { Candidate, Pair, Pairs, pairing_of }
 import ./removal { Branch, Removal, report_all, reports_the_difference, times_reported }
 import ./run { Run, run_of }
 import ./tree { Test, Tree, split }
@@ -89,7 +89,7 @@ pub fn join_run<Outcome: Owned + Copy + Equal>(
   claim removals.size - old removals.size == run.tests() - result.tests() >= 0
   claim reports_the_difference(old removals, removals, run, result)
 
-  var pairing = Pairing.new(run, first, known, pairs)
+  var pairing = pairing_of(run, first, known, pairs) else return run
   var pair = pairing.next() else return run  // Most runs have none, and needn't be converted.
   var joined = run_of(run, first.field)
   loop {

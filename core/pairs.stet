@@ -47,15 +47,19 @@ data Exit<Outcome: Owned> {
 // The values that lead to an exit, and how many of the run's tests they meet.
 data Place { values: Frozen<ValueSet>, depth: Int }
 
-pub fn Pairing.new<Outcome: Owned + Copy + Equal>(
+// It's none if no exit is due.
+pub fn pairing_of<Outcome: Owned + Copy + Equal>(
   run: Tree<Outcome>,
   first: Test,
   known: Known,
   pairs: Pairs,
-) -> Pairing<Outcome> {
+) -> Pairing<Outcome>? {
   (field, kind) = (first.field[..], first.condition.kind())
-  var exits = List<Exit<Outcome>>(), shared = copy known
+  var exits = List<Exit<Outcome>>()
   list_exits(run, field, known.values_of(field, kind), 0, pairs, edit exits)
+  if not exits.any(exit => exit.is_due) { return none }
+
+  var shared = copy known
   if kind == :category {
     for edit exit in exits { exit.now = exit.start }
     if pairs == :every_pair and exits.size > 2 { set_groups(edit exits, field, edit shared) }
