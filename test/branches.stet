@@ -1,6 +1,7 @@
 // Checks README.md's time for 2,000 branches of categories, whatever those hold.
 
-import ../decisions { Side, Tree, ask, declare, leaf }
+import ../decisions { Side, Tree, declare, leaf }
+import ./chains { below, chain, codes, one_of }
 import ./timed { check_in_seconds }
 
 const n = 2000
@@ -10,15 +11,13 @@ pub type Difference = bare_leaf | last_outcome | last_limit | one_answer | last_
 
 fn branch(difference: Difference, sort: Int) -> Tree<Int> {
   if difference == :bare_leaf { return leaf(sort) }
-  var tree = leaf(if difference is :last_outcome | :last_outcome_and_order { sort } else { -3 })
-  for j in reverse 0..20 {
+  last = leaf(if difference is :last_outcome | :last_outcome_and_order { sort } else { -3 })
+  chain(20, (j, rest) => {
     field = if difference == :last_outcome_and_order { (j + sort) % 20 } else { j }
     limit = if difference == :last_limit and j == 19 { sort } else { 0 }
     outcome = if difference == :one_answer and j == sort % 20 { sort } else { -2 }
-    tree = ask("score {field}", :below(:whole(limit)), :no, leaf(outcome), tree)
-  }
-
-  tree
+    below("score {field}", limit, leaf(outcome), rest)
+  }, last)
 }
 
 // Each branch is for `names` categories, and one of each of the `sorts` is left in the end.
@@ -30,21 +29,15 @@ pub fn check_chain(
   is_closed: Bool = false,
   limit: Duration = 10s,
 ) {
-  codes = List.filled_by(n * names, i => "code {i}")
-  var tree = leaf(-1)
-  for i in reverse 0..n {
-    (own, below) = (codes[i * names..(i + 1) * names], branch(difference, i % sorts))
-    tree = match onward {
-      :no => ask("x", :one_of(own), :no, below, tree)
-      :yes => ask("x", :none_of(own), :yes, tree, below)
-    }
-  }
+  tree = chain(n, (i, rest) => {
+    one_of("x", codes(names, i * names), branch(difference, i % sorts), rest, onward)
+  })
 
   check_in_seconds(
     "{sorts} sorts by {difference}, {names} names, on by {onward}, closed {is_closed}",
     tree,
     sorts * (1 + branch(difference, 0).test_count()),
-    [declare("x", :category(if is_closed { codes } else { none }), required: false)],
+    [declare("x", :category(if is_closed { codes(n * names) } else { none }), required: false)],
     limit,
   )
 }

@@ -1,62 +1,47 @@
 // Checks that time grows with no more than the square of a chain's length, whatever its shape.
 
-import ../decisions {
-  Condition, Declaration, Domain, Side, Tree, ask, declare, leaf, simplify_with,
-}
+import ../decisions { Declaration, Domain, Side, Tree, ask, declare, leaf, simplify_with }
+import ./chains { below, chain, checklist, code, codes, follow_up, one_of }
 
 type Fields = one_field | two_fields | new_fields
 type Tests = ranges | categories
 type Branches = distinct_leaves | paired_leaves | one_follow_up | distinct_follow_ups
 
 // Each test sends a few values to a branch of its own, and the rest to the side that goes on.
-fn chain(length: Int, fields: Fields, tests: Tests, onward: Side, branches: Branches) -> Tree<Int> {
-  var tree = leaf(-1)
-  for i in reverse 0..length {
+fn shaped(
+  length: Int,
+  fields: Fields,
+  tests: Tests,
+  onward: Side,
+  branches: Branches,
+) -> Tree<Int> {
+  chain(length, (i, rest) => {
     field = match fields {
       :one_field => "x"
       :two_fields => "x{i % 2}"
       :new_fields => "x{i}"
     }
 
-    condition: Condition = match (tests, onward) {
-      (:ranges, :yes) => :at_least(:whole(i))
-      (:ranges, :no) => :below(:whole(i))
-      (:categories, :yes) => :none_of(["code {i}"])
-      (:categories, :no) => :one_of(["code {i}"])
-    }
-
     branch = match branches {
       :distinct_leaves => leaf(i)
       :paired_leaves => leaf(i / 2)
-      :one_follow_up => follow_up(1)
-      :distinct_follow_ups => follow_up(i + 1)
+      :one_follow_up => follow_up()
+      :distinct_follow_ups => follow_up(outcome: i + 1)
     }
 
-    (yes, no) = if onward == :yes { (tree, branch) } else { (branch, tree) }
-    tree = ask(field, condition, missing: onward, yes, no)
-  }
-
-  tree
+    match tests {
+      :ranges => below(field, i, branch, rest, onward)
+      :categories => one_of(field, [code(i)], branch, rest, onward)
+    }
+  })
 }
 
 // One branch looks up each code and its old name, so it can do the job of every branch of a chain.
 fn takeover(length: Int, general_side: Side, onward: Side) -> Tree<Int> {
-  var lookup = leaf(-1)
-  for i in reverse 0..length {
-    lookup = ask("x", :one_of(["code {i}", "old code {i}"]), :no, leaf(i + 1), lookup)
-  }
-
-  general = ask("y", :below(:whole(0)), :no, leaf(0), lookup)
-  by_code = chain(length, :one_field, :categories, onward, :distinct_follow_ups)
-  codes = List.filled_by(length + 1, i => "code {i}")
-  if general_side == :yes {
-    ask("x", :none_of(codes), :yes, general, by_code)
-  } else {
-    ask("x", :one_of(codes), :no, by_code, general)
-  }
+  lookup = chain(length, (i, rest) => one_of("x", [code(i), "old {code(i)}"], leaf(i + 1), rest))
+  particular = shaped(length, :one_field, :categories, onward, :distinct_follow_ups)
+  one_of("x", codes(length + 1), particular, below("y", 0, leaf(0), lookup), general_side)
 }
-
-fn follow_up(outcome: Int) -> Tree<Int> { ask("y", :below(:whole(0)), :no, leaf(0), leaf(outcome)) }
 
 // What's asked before a chain. Each leaves as much to be known as the chain is long.
 type Opening = long_list | test_for_each | long_list_kept | own_field | checklist
@@ -65,52 +50,48 @@ type Opening = long_list | test_for_each | long_list_kept | own_field | checklis
 type Sequel = prices | prices_asking_again | half_general
 
 fn mixed(length: Int, opening: Opening, sequel: Sequel) -> Tree<Int> {
-  var tree = leaf(-1)
-  for i in reverse 0..length {
+  tree = chain(length, (i, rest) => {
     price = match sequel {
       :prices => leaf(i)
-      :prices_asking_again => listing("x", ["code {i}", "spare"], leaf(i), leaf(-3))
+      :prices_asking_again => one_of("x", [code(i), "spare"], leaf(i), leaf(-3))
       // Each of the later half could do the job of each earlier one, if it weren't so far down.
-      :half_general if i < length / 2 => listing("x", ["code {i}"], leaf(-3), leaf(i))
+      :half_general if i < length / 2 => one_of("x", [code(i)], leaf(-3), leaf(i))
       :half_general if i < length / 2 + 5 => leaf(i)
-      :half_general => listing("x", ["code {i}"], leaf(i), leaf(-3))
+      :half_general => one_of("x", [code(i)], leaf(i), leaf(-3))
     }
 
-    tree = listing("x", ["code {i}"], listing("x0", ["code 0"], price, leaf(-4)), tree)
-  }
+    one_of("x", [code(i)], one_of("x0", [code(0)], price, leaf(-4)), rest)
+  })
 
-  names = List.filled_by(length - 2, i => "code {i + 2}")
+  (names, refused) = (codes(length - 2, first: 2), leaf(-2))
   match opening {
-    :long_list => tree = listing("x0", names, leaf(-2), tree)
-    :test_for_each => for name in names { tree = listing("x0", [name], leaf(-2), tree) }
-    :long_list_kept => tree = listing("x0", names + ["code 0"], tree, leaf(-2))
-    :own_field => tree = listing("x", names.map(name => "old {name}"), leaf(-2), tree)
-    :checklist => for name in names { tree = listing(name, ["yes"], leaf(-2), tree) }
+    :long_list => one_of("x0", names, refused, tree)
+    :test_for_each =>
+      chain(names.size, (i, rest) => one_of("x0", [code(length - 1 - i)], refused, rest), tree)
+    :long_list_kept => one_of("x0", names + [code(0)], tree, refused)
+    :own_field => one_of("x", names.map(name => "old {name}"), refused, tree)
+    :checklist => checklist(names.size, refused, tree)
   }
-
-  tree
-}
-
-fn listing(field: Str, names: [Text], yes: Tree<Int>, no: Tree<Int>) -> Tree<Int> {
-  ask(field, :one_of(names), :no, yes, no)
 }
 
 // Rules out one code at a time, and then asks for the last of them again and again. With a closed
 // list, each of those tests is settled, and its reason needs every answer.
 fn long_reasons(length: Int) -> Tree<Int> {
-  var tree = leaf(-1)
-  for i in 0..length {
-    tree = ask("y", :above(:whole(i)), :no, listing("x", ["code 0"], leaf(i), leaf(-2)), tree)
-  }
+  last = length - 1
+  asking_again = chain(length, (i, rest) => {
+    ask("y", :above(:whole(last - i)), :no, one_of("x", [code(0)], leaf(last - i), leaf(-2)), rest)
+  })
 
-  for i in 1..length { tree = listing("x", ["code {i}"], leaf(length + i), tree) }
-  tree
+  chain(
+    last,
+    (i, rest) => one_of("x", [code(last - i)], leaf(length + last - i), rest),
+    asking_again,
+  )
 }
 
 // Gives the fields that a chain repeats just the values that it asks about.
 fn declarations_for(length: Int, tests: Tests) -> List<Declaration> {
-  codes = List.filled_by(length, i => "code {i}")
-  holds: Domain = if tests == :ranges { :whole(0, length - 1) } else { :category(codes) }
+  holds: Domain = if tests == :ranges { :whole(0, length - 1) } else { :category(codes(length)) }
   ["x", "x0", "x1"].map(field => declare(field, holds, required: true))
 }
 
@@ -151,7 +132,7 @@ fn main() -> u8 {
           if not grows_gently(
             name,
             tests,
-            length => chain(length, fields, tests, onward, branches),
+            length => shaped(length, fields, tests, onward, branches),
           ) {
             too_slow += 1
           }

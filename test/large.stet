@@ -1,8 +1,11 @@
 // Simplifies trees far larger than the other tests do, in each of the shapes that costs the most.
 
 import ../decisions {
-  Condition, Declaration, Input, Tree, Value, ask, declare, leaf, simplify, simplify_with,
+  Declaration, Input, Tree, Value, ask, declare, leaf, simplify, simplify_with,
   simplify_with_typical,
+}
+import ./chains {
+  below, by_code, by_number, chain, checklist, closed_list, code, follow_up, one_of,
 }
 import ./timed { check }
 
@@ -11,58 +14,30 @@ import ./timed { check }
 fn search(from: Int, to: Int) -> Tree<Int> {
   if to - from <= 1 { return leaf(from / 3) }
   middle = (from + to) / 2
-  ask("x", :below(:whole(middle)), :no, search(from, middle), search(middle, to))
+  below("x", middle, search(from, middle), search(middle, to))
 }
 
-// An if-else chain.
-fn chain(length: Int, condition: fn(Int) -> Condition, branch: fn(Int) -> Tree<Int>) -> Tree<Int> {
-  var tree = leaf(-1)
-  for i in reverse 0..length { tree = ask("x", condition(i), :no, branch(i), tree) }
-  tree
-}
-
-fn rising(i: Int) -> Condition { :below(:whole(i)) }
-
-fn code(i: Int) -> Condition { :one_of(["code {i}"]) }
-
-fn follow_up(limit: Int) -> Tree<Int> { ask("y", rising(limit), :no, leaf(0), leaf(1)) }
-
-fn code_follow_up(i: Int) -> Tree<Int> { ask("y", code(i), :no, leaf(0), leaf(1)) }
-
-fn codes(field: Str, count: Int) -> Declaration {
-  declare(field, :category(List.filled_by(count, i => "code {i}")), required: true)
-}
+fn code_follow_up(i: Int) -> Tree<Int> { one_of("y", [code(i)], leaf(0), leaf(1)) }
 
 // A closed list settles the last test of a chain that has one for each of its names.
 fn check_closed_lists(n: Int) {
-  x = codes("x", n)
+  x = closed_list("x", n)
+  backward = chain(n, (i, rest) => one_of("x", [code(n - 1 - i)], leaf(i % 10), rest))
   times = [
-    check("a closed list", chain(n, code, i => leaf(i % 10)), 9, [x]),
-    check("a closed list of distinct leaves", chain(n, code, i => leaf(i)), n - 1, [x]),
-    check("a closed list, backward", chain(n, i => code(n - 1 - i), i => leaf(i % 10)), 9, [x]),
-    check("a closed list with follow-ups", chain(n, code, follow_up), 2 * n - 1, [x]),
-    check("two closed lists", chain(n, code, code_follow_up), 2 * n - 1, [x, codes("y", n)]),
-    check("a closed list that's too short", chain(n, code, i => leaf(i)), 0, [codes("x", 1)]),
+    check("a closed list", by_code(n, i => leaf(i % 10)), 9, [x]),
+    check("a closed list of distinct leaves", by_code(n, i => leaf(i)), n - 1, [x]),
+    check("a closed list, backward", backward, 9, [x]),
+    check("a closed list with follow-ups", by_code(n, i => follow_up(i)), 2 * n - 1, [x]),
+    check("two closed lists", by_code(n, code_follow_up), 2 * n - 1, [x, closed_list("y", n)]),
+    check("a closed list that's too short", by_code(n, i => leaf(i)), 0, [closed_list("x", 1)]),
   ]
 
   if times.any(time => time > 20s) { panic("a closed list takes more than seconds") }
 }
 
-// Asks about a new field each time, and goes to one branch if any of them is set.
-fn checklist(length: Int, if_set: Tree<Int>) -> Tree<Int> {
-  var tree = leaf(-1)
-  for i in 0..length { tree = ask("flag {i}", :one_of(["set"]), :no, if_set, tree) }
-  tree
-}
-
 // The longest path, where only an input that passes every test gets the outcome 1.
 fn hurdles(prefix: Str) -> Tree<Int> {
-  var tree = leaf(1)
-  for i in reverse 0..70_000 {
-    tree = ask("{prefix}{i % 2}", :at_least(:whole(i)), :yes, tree, leaf(0))
-  }
-
-  tree
+  chain(70_000, (i, rest) => below("{prefix}{i % 2}", i, leaf(0), rest, onward: :yes), leaf(1))
 }
 
 // Every example of these trees has room for all of the typical values.
@@ -86,47 +61,43 @@ fn same_for_all(prefix: Str, count: Int, value: Value) -> Input {
 fn main() {
   n = 2000  // The length of each chain.
   check("a search", search(0, 90_000), 29_999)
-  check("a chain of ranges", chain(n, rising, i => leaf(i / 2)), n / 2)
-  check("a chain of ranges with follow-ups", chain(n, rising, i => follow_up(i / 2)), n)
-  twin = chain(n, rising, i => leaf(i))
-  check("twin chains", ask("y", rising(0), :no, twin, twin), n)
-  check("a chain of categories", chain(n, code, i => leaf(i % 10)), 10)
-  check("a chain of distinct categories", chain(n, code, i => leaf(i)), n)
-  check("a chain of categories with follow-ups", chain(n, code, i => follow_up(i)), 2 * n)
+  check("a chain of ranges", by_number(n, i => leaf(i / 2)), n / 2)
+  check("a chain of ranges with follow-ups", by_number(n, i => follow_up(i / 2)), n)
+  twin = by_number(n, i => leaf(i))
+  check("twin chains", below("y", 0, twin, twin), n)
+  check("a chain of categories", by_code(n, i => leaf(i % 10)), 10)
+  check("a chain of distinct categories", by_code(n, i => leaf(i)), n)
+  check("a chain of categories with follow-ups", by_code(n, i => follow_up(i)), 2 * n)
   plain = check("a checklist", checklist(n, leaf(1)), n)
-  if check("a checklist with a follow-up", checklist(n, follow_up(0)), 2 * n) > plain * 20 {
+  if check("a checklist with a follow-up", checklist(n, follow_up()), 2 * n) > plain * 20 {
     panic("a follow-up makes a checklist far slower")
   }
 
   check_closed_lists(n)
 
   // The longest path that README.md promises. Trying each of its examples would take too long.
-  deep = chain(70_000, rising, i => leaf(i))
-  if simplify(ask("y", rising(0), :no, deep, deep)).tree.test_count() != 70_000 {
+  deep = by_number(70_000, i => leaf(i))
+  if simplify(below("y", 0, deep, deep)).tree.test_count() != 70_000 {
     panic("the deep twins weren't joined")
   }
 
   shorter = simplify_with(deep, [declare("x", :whole(0, 69_998), required: true)])
   if shorter.tree.test_count() != 69_998 { panic("the deep chain's ends weren't settled") }
-  if not simplify_with(deep, [codes("y", 1)]).unknown_categories.is_empty() {
+  if not simplify_with(deep, [closed_list("y", 1)]).unknown_categories.is_empty() {
     panic("the deep chain names no category")
   }
 
   start = Clock.monotonic()
-  apart = simplify(ask("z", rising(0), :no, hurdles("x"), hurdles("y")))
+  apart = simplify(below("z", 0, hurdles("x"), hurdles("y")))
   if apart.tree.test_count() != 140_001 { panic("the deep hurdles weren't all kept") }
   if Clock.monotonic() - start > 10s { panic("deep chains with a rare outcome are slow") }
 
-  var deep_by_yes = leaf(-1)
-  for i in reverse 0..70_000 {
-    deep_by_yes = ask("x", :at_least(:whole(i)), :no, deep_by_yes, leaf(i))
-  }
-
+  deep_by_yes = chain(70_000, (i, rest) => ask("x", :at_least(:whole(i)), :no, rest, leaf(i)))
   halves = same_for_all("f", 20, :real(0.5))
   check_typical("the deep chain", deep, halves)
   check_typical("a deep chain of yes branches", deep_by_yes, halves)
   check_typical("a search", search(0, 90_000), halves)
   check_typical("a checklist", checklist(n, leaf(1)), same_for_all("flag ", n, :category("no")))
   many = List.filled_by(100_000, i => declare("f{i}", :whole(0, 9), required: true))
-  check_typical("a long form", follow_up(0), same_for_all("f", many.size, :whole(5)), many)
+  check_typical("a long form", follow_up(), same_for_all("f", many.size, :whole(5)), many)
 }
