@@ -1,11 +1,11 @@
 // Which of two joined branches is kept, and what a join may write in a test.
 
 import decisions { Branch, Input, Tree }
-import ./allowed { allowed_inputs, none_or_random }
 import ./builders { a, b, below, c, simplified }
 import ./joinable { rank, try_join }
-import ./model { every_input, field_mixes, random_tree, takes, tests_of }
+import ./model { takes, tests_of }
 import ./replay { replay, route_along }
+import ./sample { each_sample }
 
 test "the branch that leaves fewer tests is kept, whether it comes first or last" {
   // These two decide alike, and each can take over from the other.
@@ -16,10 +16,9 @@ test "the branch that leaves fewer tests is kept, whether it comes first or last
 }
 
 test "each join keeps the better of its two branches" (seed: u64) {
-  fields = each(field_mixes)
-  declarations = none_or_random(seed, fields)
-  inputs = allowed_inputs(fields, declarations)
-  for change in replay(random_tree(seed, fields), declarations, inputs) {
+  sample = each_sample(seed)
+  inputs = sample.inputs()
+  for change in replay(sample) {
     :joined(_, into, _) = change.removal.reason else continue
     (tree, dropped) = (change.before, change.dropped)
     kept = route_along(tree, into)
@@ -55,13 +54,8 @@ fn lowest(tree: Tree<Int>, field: Str, route: [Branch], inputs: [Input]) -> F64?
 }
 
 test "a rewritten test has only limits and categories that its field's tests had" (seed: u64) {
-  fields = each(field_mixes)
-  declarations = none_or_random(seed, fields)
-  for change in replay(
-    random_tree(seed, fields),
-    declarations,
-    allowed_inputs(fields, declarations),
-  ) {
+  sample = each_sample(seed)
+  for change in replay(sample) {
     had = Set.of(mentioned(change.before))
     expect mentioned(change.after).all(each => had.has(each))
   }

@@ -1,8 +1,8 @@
 // Simplifying with declarations, on examples.
 
 import decisions {
-  BadDeclaration, Branch, Condition, Declaration, Input, NotAllowed, Simplified, Test, Value,
-  WrongKind, ask, declare, leaf, simplify_with,
+  BadDeclaration, Branch, Declaration, Input, NotAllowed, Simplified, WrongKind, declare, leaf,
+  simplify_with,
 }
 import ./builders { TextTree, a, b, below, input, labeled, reasons }
 import ./model { tests_of }

@@ -1,27 +1,27 @@
 // What an example input looks like. That it reaches its leaf is in rules.tests.
 
-import decisions { Condition, Test, Value, ask, simplify, simplify_with }
-import ./allowed { allowed_inputs, closed_list, none_or_random }
+import decisions { Condition, Test, Value, ask, simplify }
+import ./allowed { closed_list }
 import ./builders { a, b, c }
-import ./model { every_input, field_mixes, random_tree, routes_to_leaves, takes, test_at }
+import ./model { routes_to_leaves, takes, test_at }
+import ./sample { each_sample }
 
 test "an example has a plain value for each field that's required or asked about" (seed: u64) {
-  fields = each(field_mixes)
-  declarations = none_or_random(seed, fields)
-  result = simplify_with(random_tree(seed, fields), declarations)
-  inputs = allowed_inputs(fields, declarations)
+  sample = each_sample(seed)
+  result = sample.simplified()
+  inputs = sample.inputs()
   for leaf, route in routes_to_leaves(result.tree) {
     example = result.examples[leaf].input
     tests = List.filled_by(route.size, i => test_at(result.tree, route[..i]))
     reaching = inputs.filter(input => takes(result.tree, route, input))
-    for field in fields {
+    for field in sample.fields {
       asked = tests.filter(test => test.field == field.name)
       fitting = reaching.filter_map(input => input.get(field.name))
-      is_required = declarations.any(each => each.field == field.name and each.is_required)
+      is_required = sample.declarations.any(each => each.field == field.name and each.is_required)
       expect example.has(field.name)
         == (is_required or (not asked.is_empty() and not fitting.is_empty()))
       value = example.get(field.name) else continue
-      if closed_list(declarations, field.name) is some(names) {
+      if closed_list(sample.declarations, field.name) is some(names) {
         expect value
           == names.map(name => Value.category(name)).first_where(each => fitting.has(each))
       } else {

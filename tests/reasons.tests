@@ -1,14 +1,14 @@
 import decisions {
-  Branch, Declaration, Input, Reason, Removal, Side, Test, Tree, ask, declare, leaf, simplify,
-  simplify_with,
+  Branch, Input, Reason, Removal, Side, Test, Tree, ask, declare, leaf, simplify, simplify_with,
 }
-import ./allowed { allowed_inputs, none_or_random }
+import ./allowed { allowed_inputs }
 import ./builders { TextTree, a, b, below, c, labeled, one_of, reasons, simplified }
 import ./model {
-  Field, every_input, field_mixes, random_tree, routes_to_leaves, side_of, subtree, takes, test_at,
-  tests_of, walk,
+  Field, every_input, random_tree, routes_to_leaves, side_of, subtree, takes, test_at, tests_of,
+  walk,
 }
 import ./replay { Change, replay, route_along }
+import ./sample { each_sample }
 
 test "a settled test names the answer that settles it, and the tests that it cuts off" {
   tree = below("x", 10, below("x", 20, a, one_of("y", ["p"], b, c)), c)
@@ -111,32 +111,28 @@ test "a result that's edited and simplified again keeps its labels" {
 }
 
 test "each test is either kept or reported, and only once" (seed: u64) {
-  fields = each(field_mixes)
-  declarations = none_or_random(seed, fields)
-  tree = random_tree(seed, fields)
-  result = simplify_with(tree, declarations)
+  sample = each_sample(seed)
+  result = sample.simplified()
   accounted = tests_of(result.tree) + result.removals.map(removal => removal.test)
   expect accounted.map(test => test.label).sorted()
-    == tests_of(tree).map(test => test.label).sorted()
+    == tests_of(sample.tree).map(test => test.label).sorted()
 
   // No test is changed without a reason saying so.
   rewritten = result.removals.flat_map(removal => {
     if removal.reason is :joined(_, _, labels) { labels } else { [] }
   })
 
-  expect accounted.all(test => rewritten.has(test.label) or tests_of(tree).has(test))
+  expect accounted.all(test => rewritten.has(test.label) or tests_of(sample.tree).has(test))
 }
 
 test "each reason is true of the original tree, and needs all of its answers" (seed: u64) {
-  fields = each(field_mixes)
-  declarations = none_or_random(seed, fields)
-  tree = random_tree(seed, fields)
-  result = simplify_with(tree, declarations)
-  inputs = allowed_inputs(fields, declarations)
-  free = every_input(fields)
-  tests = Map.of(tests_of(tree), test => (test.label, test))
-  routes = routes_to_leaves(tree)
-  taken = Set.of(inputs.flat_map(input => walk(tree, input).route))
+  sample = each_sample(seed)
+  result = sample.simplified()
+  inputs = sample.inputs()
+  free = every_input(sample.fields)
+  tests = Map.of(tests_of(sample.tree), test => (test.label, test))
+  routes = routes_to_leaves(sample.tree)
+  taken = Set.of(inputs.flat_map(input => walk(sample.tree, input).route))
   for removal in result.removals {
     label = removal.test.label
     route =
@@ -146,15 +142,16 @@ test "each reason is true of the original tree, and needs all of its answers" (s
       :settled(answer, because) => {
         expect because.all(branch => above.has(branch))
         expect removal.test == tests[label]
-        check_settled(tree, removal.test, answer, because, free)
-        check_needed(tree, removal.test, answer, because, free)
+        check_settled(sample.tree, removal.test, answer, because, free)
+        check_needed(sample.tree, removal.test, answer, because, free)
       }
       :settled_by_declaration(answer, because, field) => {
         expect because.all(branch => above.has(branch))
         expect removal.test == tests[label] and field == removal.test.field
-        own = declarations.filter(declaration => declaration.field == field)
-        check_settled(tree, removal.test, answer, because, allowed_inputs(fields, own))
-        check_needed(tree, removal.test, answer, because, allowed_inputs(fields, own))
+        own = sample.declarations.filter(declaration => declaration.field == field)
+        keeping_own = allowed_inputs(sample.fields, own)
+        check_settled(sample.tree, removal.test, answer, because, keeping_own)
+        check_needed(sample.tree, removal.test, answer, because, keeping_own)
 
         // The whole path isn't enough without the declaration.
         asked = above.filter(branch => tests[branch.label].field == field)
@@ -217,12 +214,10 @@ test "after a single join, the dropped branch's inputs take the one that's named
 }
 
 test "each reason is true of the tree as it was at that moment" (seed: u64) {
-  fields = each(field_mixes)
-  declarations = none_or_random(seed, fields)
-  tree = random_tree(seed, fields)
-  inputs = allowed_inputs(fields, declarations)
-  written = tests_of(tree)
-  for change in replay(tree, declarations, inputs) {
+  sample = each_sample(seed)
+  inputs = sample.inputs()
+  written = tests_of(sample.tree)
+  for change in replay(sample) {
     under = change.dropped[change.dropped.size - 1]
     reason: Reason = if change.removal.reason is :joined(_, into, rewritten) {
       check_join(change, into, rewritten, inputs)
@@ -234,7 +229,7 @@ test "each reason is true of the tree as it was at that moment" (seed: u64) {
 
       // With declarations, or below a reworded test, the answers may be those of the original tree.
       above = List.filled_by(change.dropped.size, i => test_at(change.before, change.dropped[..i]))
-      if declarations.is_empty() and above.all(test => written.has(test)) {
+      if sample.declarations.is_empty() and above.all(test => written.has(test)) {
         expect because.all(branch => change.dropped.has(branch) and branch != under)
         check_settled(change.before, change.removal.test, answer, because, inputs)
       }
@@ -281,9 +276,8 @@ fn check_join(change: Change, into: Branch, rewritten: [Text], inputs: [Input]) 
 }
 
 test "settled tests are reported from the top down, and before most joins" (seed: u64) {
-  fields = each(field_mixes)
-  declarations = none_or_random(seed, fields)
-  changes = replay(random_tree(seed, fields), declarations, allowed_inputs(fields, declarations))
+  sample = each_sample(seed)
+  changes = replay(sample)
   var still_to_settle = Set<Text>()
   for change in reverse changes {
     test = change.removal.test

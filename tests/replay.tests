@@ -1,11 +1,12 @@
 // Makes a result's removals one at a time, since a reason is about the tree as it was just then.
 
-import decisions { Branch, Declaration, Input, Removal, Side, Tree, simplify_with }
+import decisions { Branch, Input, Removal, Side, Tree }
 import ../core/declaration { declared_values }
 import ../core/known { Known }
 import ../core/merge { merge }
 import ../core/run { run_of }
 import ./model { route_to, subtree, takes, test_at, tests_of, with_subtree }
+import ./sample { Sample }
 
 // A settled or joined test goes, along with one of its branches.
 pub data Change {
@@ -17,10 +18,10 @@ pub data Change {
 }
 
 // Fails the test unless the changes lead from the tree to its result.
-pub fn replay(tree: Tree<Int>, declarations: [Declaration], inputs: [Input]) -> List<Change> {
-  result = simplify_with(tree, declarations)
-  declared = Known.only(declared_values(declarations, Map()))
-  var changes = List<Change>(), before = tree, at = 0
+pub fn replay(sample: Sample) -> List<Change> {
+  (result, inputs) = (sample.simplified(), sample.inputs())
+  declared = Known.only(declared_values(sample.declarations, Map()))
+  var changes = List<Change>(), before = sample.tree, at = 0
   while result.removals.get(at) is some(removal) {
     label = removal.test.label
     above = route_to(before, label) else panic("{label} is already gone")

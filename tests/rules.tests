@@ -1,52 +1,45 @@
 // The package's rules, tried on random trees with every input that those can tell apart.
 
-import decisions { NotAllowed, Tree, UnknownCategory, ask, leaf, simplify, simplify_with }
-import ./allowed {
-  allowed_inputs, closed_list, is_allowed, none_or_random, problem_of, random_declarations,
-}
+import decisions { NotAllowed, Tree, UnknownCategory, ask, leaf, simplify_with }
+import ./allowed { allowed_inputs, closed_list, is_allowed, none_or_random, problem_of }
 import ./joinable { runs_of, try_join }
-import ./model { Field, every_input, field_mixes, random_tree, routes_to_leaves, tests_of, walk }
+import ./model { every_input, field_mixes, random_tree, routes_to_leaves, tests_of, walk }
+import ./sample { each_declared_sample, each_sample }
 
 test "every input keeps its outcome, on a path that's no longer" (seed: u64) {
-  fields = each(field_mixes)
-  declarations = none_or_random(seed, fields)
-  tree = random_tree(seed, fields)
-  smaller = simplify_with(tree, declarations).tree
-  expect tests_of(smaller).size <= tests_of(tree).size
-  for input in allowed_inputs(fields, declarations) {
-    (before, after) = (walk(tree, input), walk(smaller, input))
+  sample = each_sample(seed)
+  smaller = sample.simplified().tree
+  expect tests_of(smaller).size <= tests_of(sample.tree).size
+  for input in sample.inputs() {
+    (before, after) = (walk(sample.tree, input), walk(smaller, input))
     expect after.outcome == before.outcome and after.route.size <= before.route.size
-    expect tree.decide(input) == before.outcome and smaller.decide(input) == before.outcome
+    expect sample.tree.decide(input) == before.outcome and smaller.decide(input) == before.outcome
   }
 }
 
 test "each leaf is reached by its example" (seed: u64) {
-  fields = each(field_mixes)
-  declarations = none_or_random(seed, fields)
-  tree = random_tree(seed, fields)
-  result = simplify_with(tree, declarations)
+  sample = each_sample(seed)
+  result = sample.simplified()
   routes = result.examples.map(example => walk(result.tree, example.input).route)
   expect routes == routes_to_leaves(result.tree)
   for example in result.examples {
-    expect is_allowed(declarations, example.input)
+    expect is_allowed(sample.declarations, example.input)
     expect result.tree.decide(example.input) == example.outcome
-    expect tree.decide(example.input) == example.outcome
+    expect sample.tree.decide(example.input) == example.outcome
   }
 }
 
 test "simplifying again changes nothing" (seed: u64) {
-  fields = each(field_mixes)
-  declarations = none_or_random(seed, fields)
-  once = simplify_with(random_tree(seed, fields), declarations).tree
-  twice = simplify_with(once, declarations)
+  sample = each_sample(seed)
+  once = sample.simplified().tree
+  twice = simplify_with(once, sample.declarations)
   expect twice.tree == once and twice.removals.is_empty()
 }
 
 test "no two branches are left that could be joined" (seed: u64) {
-  fields = each(field_mixes)
-  declarations = none_or_random(seed, fields)
-  smaller = simplify_with(random_tree(seed, fields), declarations).tree
-  inputs = allowed_inputs(fields, declarations)
+  sample = each_sample(seed)
+  smaller = sample.simplified().tree
+  inputs = sample.inputs()
   for ends in runs_of(smaller) {
     for from in ends {
       expect ends.all(into => into == from or try_join(smaller, from, into, inputs) is none)
@@ -55,33 +48,26 @@ test "no two branches are left that could be joined" (seed: u64) {
 }
 
 test "a tree with one outcome becomes a leaf" (seed: u64) {
-  fields = each(field_mixes)
-  declarations = none_or_random(seed, fields)
-  tree = random_tree(seed, fields)
-  outcomes = Set.of(allowed_inputs(fields, declarations).map(input => walk(tree, input).outcome))
-  expect (simplify_with(tree, declarations).tree is :leaf(_)) == (outcomes.size == 1)
+  sample = each_sample(seed)
+  outcomes = Set.of(sample.inputs().map(input => walk(sample.tree, input).outcome))
+  expect (sample.simplified().tree is :leaf(_)) == (outcomes.size == 1)
 }
 
 test "a tree of one categorical field ends with a leaf for each outcome" (seed: u64) {
-  declarations = none_or_random(seed, [:category])
-  tree = random_tree(seed, [:category])
-  outcomes =
-    Set.of(allowed_inputs([:category], declarations).map(input => walk(tree, input).outcome))
-  expect simplify_with(tree, declarations).examples.size == outcomes.size
+  sample = each_sample(seed, [[:category]])
+  outcomes = Set.of(sample.inputs().map(input => walk(sample.tree, input).outcome))
+  expect sample.simplified().examples.size == outcomes.size
 }
 
 test "a tree of one ordered field ends with a leaf for each stretch of one outcome" (seed: u64) {
-  for field in [Field.whole, Field.real] {
-    declarations = none_or_random(seed, [field])
-    tree = random_tree(seed, [field])
-    inputs = allowed_inputs([field], declarations).filter(input => input.has(field.name))
-    var stretches = inputs.map(input => walk(tree, input).outcome)
-    stretches.dedup()
+  sample = each_sample(seed, [[:whole], [:real]])
+  inputs = sample.inputs().filter(input => not input.is_empty())
+  var stretches = inputs.map(input => walk(sample.tree, input).outcome)
+  stretches.dedup()
 
-    // This leaves out a leaf that's only for missing values.
-    smaller = simplify_with(tree, declarations).tree
-    expect Set.of(inputs.map(input => walk(smaller, input).route)).size == stretches.size
-  }
+  // This leaves out a leaf that's only for missing values.
+  smaller = sample.simplified().tree
+  expect Set.of(inputs.map(input => walk(smaller, input).route)).size == stretches.size
 }
 
 // The answer is known from the run that the copies are pasted into, and not from the result.
@@ -116,12 +102,10 @@ fn pasted(block: Tree<Int>, run: Tree<Int>) -> Tree<Int> {
 test "the result refuses for the first broken declaration, or else decides as the original" (
   seed: u64,
 ) {
-  fields = each(field_mixes)
-  declarations = random_declarations(seed, fields)
-  tree = random_tree(seed, fields)
-  result = simplify_with(tree, declarations)
-  for input in every_input(fields) {
-    broken = declarations.filter_map(each => (each.field, try problem_of(each, input)))
+  sample = each_declared_sample(seed)
+  result = sample.simplified()
+  for input in every_input(sample.fields) {
+    broken = sample.declarations.filter_map(each => (each.field, try problem_of(each, input)))
     if broken.first() is some((field, problem)) {
       refusal = NotAllowed { field, problem }
       expect (result.decide(input) catch NotAllowed(e) {
@@ -129,23 +113,21 @@ test "the result refuses for the first broken declaration, or else decides as th
         -1
       }) == -1
     } else {
-      expect result.decide(input) == walk(tree, input).outcome
+      expect result.decide(input) == walk(sample.tree, input).outcome
     }
   }
 }
 
 test "each category that a closed list lacks is reported once for each test, in order" (seed: u64) {
-  fields = each(field_mixes)
-  declarations = random_declarations(seed, fields)
-  tree = random_tree(seed, fields)
+  sample = each_declared_sample(seed)
   var expected = List<UnknownCategory>()
-  for test in tests_of(tree) {
-    listed = closed_list(declarations, test.field) else continue
+  for test in tests_of(sample.tree) {
+    listed = closed_list(sample.declarations, test.field) else continue
     (:one_of(names) | :none_of(names)) = test.condition else continue
     for name in names.filter(name => not listed.has(name)) {
       expected.push_unique(UnknownCategory { label: test.label, field: test.field, name })
     }
   }
 
-  expect simplify_with(tree, declarations).unknown_categories == expected
+  expect sample.simplified().unknown_categories == expected
 }

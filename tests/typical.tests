@@ -1,8 +1,8 @@
 // Simplifying with typical values, on examples.
 
 import decisions {
-  BadDeclaration, BadTypicalValue, Declaration, Input, NotAllowed, Simplified, Value, WrongKind,
-  ask, declare, leaf, simplify, simplify_with, simplify_with_typical,
+  BadDeclaration, BadTypicalValue, Declaration, Input, NotAllowed, Value, WrongKind, ask, declare,
+  leaf, simplify, simplify_with, simplify_with_typical,
 }
 import ./builders { TextTree, a, b, below, examples, input }
 
