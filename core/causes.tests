@@ -1,6 +1,6 @@
 import random
 import ../decisions { Input }
-import ../tests/model { Field, every_input, random_tree, side_of, tests_of, values_of }
+import ../tests/helpers/model { Field, every_input, random_tree, side_of, tests_of, values_of }
 
 test "answers are picked from the nearest, and then left out from the earliest" (seed: u64) {
   field = each(Field.all)

@@ -1,5 +1,5 @@
-import ../tests/builders { a, b, below, c }
-import ../tests/model { every_input, field_mixes, random_tree, walk }
+import ../tests/helpers/builders { a, b, below, c }
+import ../tests/helpers/model { every_input, field_mixes, random_tree, walk }
 import ./tree { split }
 
 fn stands_in<Outcome: Owned + Equal>(

@@ -1,6 +1,6 @@
-import ../tests/allowed { allowed_inputs, none_or_random }
-import ../tests/builders { a, b, below, c }
-import ../tests/model { field_mixes, random_tree, walk }
+import ../tests/helpers/allowed { allowed_inputs, none_or_random }
+import ../tests/helpers/builders { a, b, below, c }
+import ../tests/helpers/model { field_mixes, random_tree, walk }
 import ./declaration { declared_values }
 
 test "branches are grouped by what they decide" {

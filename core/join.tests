@@ -1,4 +1,4 @@
-import ../tests/builders { a, b, below, c, one_of, simplified }
+import ../tests/helpers/builders { a, b, below, c, one_of, simplified }
 import ../decisions { ask, leaf }
 
 // The last branch looks up every code, so it can do the job of each of the others.

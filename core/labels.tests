@@ -1,4 +1,4 @@
-import ../tests/model { tests_of }
+import ../tests/helpers/model { tests_of }
 
 // Returns the new labels of a chain of tests that had these.
 fn relabeled(labels: [Text]) -> List<Text> {

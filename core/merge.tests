@@ -1,4 +1,4 @@
-import ../tests/builders { TextTree, a, b, below, c, one_of }
+import ../tests/helpers/builders { TextTree, a, b, below, c, one_of }
 import ./run { run_of }
 
 fn merged(run: TextTree, from: Value?, into: Value?) -> TextTree? {

@@ -1,4 +1,4 @@
-import ../tests/model { Field, random_tree, tests_of, values_of }
+import ../tests/helpers/model { Field, random_tree, tests_of, values_of }
 
 test "the index changes no answer, and not even the order of the categories" (seed: u64) {
   field = each(Field.all)

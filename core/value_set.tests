@@ -1,4 +1,4 @@
-import ../tests/model { Field, random_tree, tests_of, values_of }
+import ../tests/helpers/model { Field, random_tree, tests_of, values_of }
 
 fn test_of(condition: Condition, missing: Side) -> Test {
   Test { label: "", field: "x", condition, missing }

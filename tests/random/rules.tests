@@ -1,10 +1,10 @@
 // The package's rules, tried on random trees with every input that those can tell apart.
 
 import decisions { NotAllowed, Tree, UnknownCategory, ask, leaf, simplify_with }
-import ./allowed { allowed_inputs, closed_list, is_allowed, none_or_random, problem_of }
-import ./joinable { runs_of, try_join }
-import ./model { every_input, field_mixes, random_tree, routes_to_leaves, tests_of, walk }
-import ./sample { each_declared_sample, each_sample }
+import ../helpers/allowed { allowed_inputs, closed_list, is_allowed, none_or_random, problem_of }
+import ../helpers/joinable { runs_of, try_join }
+import ../helpers/model { every_input, field_mixes, random_tree, routes_to_leaves, tests_of, walk }
+import ../helpers/sample { each_declared_sample, each_sample }
 
 test "every input keeps its outcome, on a path that's no longer" (seed: u64) {
   sample = each_sample(seed)

@@ -3,7 +3,7 @@
 import decisions {
   Input, NotAllowed, WrongKind, ask, declare, leaf, simplify, simplify_with, simplify_with_typical,
 }
-import ./builders { examples, input, labeled, reasons }
+import ../helpers/builders { examples, input, labeled, reasons }
 
 test "a join across two tests rewrites both" {
   yes = labeled("B", "x", :one_of(["p"]), leaf("a"), leaf("b"))

@@ -1,10 +1,10 @@
 // Makes a result's removals one at a time, since a reason is about the tree as it was just then.
 
 import decisions { Branch, Input, Removal, Side, Tree }
-import ../core/declaration { declared_values }
-import ../core/known { Known }
-import ../core/merge { merge }
-import ../core/run { run_of }
+import ../../core/declaration { declared_values }
+import ../../core/known { Known }
+import ../../core/merge { merge }
+import ../../core/run { run_of }
 import ./model { route_to, subtree, takes, test_at, tests_of, with_subtree }
 import ./sample { Sample }
 

@@ -2,9 +2,9 @@
 
 import decisions { BadTypicalValue, Input, InputProblem, Simplified, simplify_with_typical }
 import random
-import ./allowed { is_allowed, problem_of }
-import ./model { Field, routes_to_leaves, test_at, tests_of, values_of, walk }
-import ./sample { Sample, each_sample }
+import ../helpers/allowed { is_allowed, problem_of }
+import ../helpers/model { Field, routes_to_leaves, test_at, tests_of, values_of, walk }
+import ../helpers/sample { Sample, each_sample }
 
 // Values for some of all the fields, in any order. A few are of another field's kind.
 fn random_values(seed: u64) -> Input {

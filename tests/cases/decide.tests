@@ -1,3 +1,5 @@
+// What a tree does with an input.
+
 import decisions { Condition, Input, Side, Value, WrongKind, ask, leaf }
 
 fn meets(condition: Condition, value: Value) -> Bool {

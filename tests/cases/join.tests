@@ -1,5 +1,7 @@
+// Which branches are joined.
+
 import decisions { Input, WrongKind, ask, leaf, simplify }
-import ./builders { a, b, below, c, one_of, reasons, simplified }
+import ../helpers/builders { a, b, below, c, one_of, reasons, simplified }
 
 test "a test whose branches are the same is removed, with one of the copies" {
   twin = below("y", 0, a, b)
@@ -32,6 +34,14 @@ test "a join leaves the other tests as they were written, if it can" {
   expect reasons(simplify(tree)) == [
     "#1: x < 10; its yes branch was joined to the yes branch of #2, which gives the same outcomes",
   ]
+}
+
+test "the branch that leaves fewer tests is kept, whether it comes first or last" {
+  // These two decide alike, and each can take over from the other.
+  small = below("q", 0, below("p", 0, a, c), b)
+  large = below("p", 0, below("q", 0, a, b), below("q", 0, c, b))
+  expect simplified(below("x", 10, small, large)) == small
+  expect simplified(below("x", 10, large, small)) == small
 }
 
 test "neighboring ranges on the two sides of a test are joined" {
@@ -77,7 +87,7 @@ test "equivalent branches stay apart if joining them would lengthen a path" {
   expect simplified(tree) == tree
 }
 
-// NOTES.md has this as a rule.
+// README.md has this as a limit.
 test "a join can ask an input about a new field, and so refuse a value of the wrong kind" {
   p_first = below("p", 0, a, below("q", 0, a, b))
   q_first = below("q", 0, a, below("p", 0, a, b))

@@ -1,5 +1,7 @@
-import decisions { Input, WrongKind, ask, simplify }
-import ./builders { a, b, below, c, one_of, simplified }
+// Which tests are settled by earlier answers.
+
+import decisions { WrongKind, ask, simplify }
+import ../helpers/builders { a, b, below, c, one_of, simplified }
 
 test "a threshold that an earlier one implies is removed" {
   expect simplified(below("x", 10, below("x", 20, a, b), c)) == below("x", 10, a, c)
@@ -31,20 +33,6 @@ test "a category that was ruled out isn't asked about again" {
 test "a test that nothing can pass is removed" {
   expect simplified(one_of("x", [], a, b)) == b
   expect simplified(below("x", Int.min_value(), a, b)) == b
-}
-
-test "each leaf gets an example, which leaves out a field only if it has to" {
-  tree = below("x", 10, one_of("y", ["p"], a, b), ask("x", :present(:whole), :no, c, a))
-  expect simplify(tree).examples.map(example => (example.input, example.outcome)) == [
-    (Map.of_pairs([("x", :whole(0)), ("y", :category("p"))]), "A"),
-    (Map.of_pairs([("x", :whole(0)), ("y", :category("other"))]), "B"),
-    (Map.of_pairs([("x", :whole(10))]), "C"),
-    (Input(), "A"),
-  ]
-}
-
-test "a tree that's just a leaf is reached by an empty input" {
-  expect simplify(a).examples.map(example => example.input) == [Input()]
 }
 
 test "a field that's tested for two kinds is refused, even on different paths" {

@@ -4,8 +4,8 @@ import decisions {
   BadDeclaration, Branch, Declaration, Input, NotAllowed, Simplified, WrongKind, declare, leaf,
   simplify_with,
 }
-import ./builders { TextTree, a, b, below, input, labeled, reasons }
-import ./model { tests_of }
+import ../helpers/builders { TextTree, a, b, below, input, labeled, reasons }
+import ../helpers/model { tests_of }
 
 const age = declare("age", :whole(0, 120), required: true)
 const smoker = declare("smoker", :category(["yes", "no"]), required: true)

@@ -1,19 +1,11 @@
 // Which of two joined branches is kept, and what a join may write in a test.
 
 import decisions { Branch, Input, Tree }
-import ./builders { a, b, below, c, simplified }
-import ./joinable { rank, try_join }
-import ./model { takes, tests_of }
-import ./replay { replay, route_along }
-import ./sample { each_sample }
-
-test "the branch that leaves fewer tests is kept, whether it comes first or last" {
-  // These two decide alike, and each can take over from the other.
-  small = below("q", 0, below("p", 0, a, c), b)
-  large = below("p", 0, below("q", 0, a, b), below("q", 0, c, b))
-  expect simplified(below("x", 10, small, large)) == small
-  expect simplified(below("x", 10, large, small)) == small
-}
+import ../helpers/builders { below }
+import ../helpers/joinable { rank, try_join }
+import ../helpers/model { takes, tests_of }
+import ../helpers/replay { replay, route_along }
+import ../helpers/sample { each_sample }
 
 test "each join keeps the better of its two branches" (seed: u64) {
   sample = each_sample(seed)

@@ -4,7 +4,7 @@ import decisions {
   BadDeclaration, BadTypicalValue, Declaration, Input, NotAllowed, Value, WrongKind, ask, declare,
   leaf, simplify, simplify_with, simplify_with_typical,
 }
-import ./builders { TextTree, a, b, below, examples, input }
+import ../helpers/builders { TextTree, a, b, below, examples, input }
 
 fn insurance() -> TextTree {
   clear = ask("bmi", :above(:real(35.0)), :no, leaf("review"), leaf("accept"), "C")

@@ -50,6 +50,15 @@ pub fn examples(result: Simplified<Text>) -> List<Text> {
   })
 }
 
+// The example for the real numbers that meet both conditions.
+pub fn example_between(first: Condition, second: Condition) -> F64 {
+  tree = ask("x", first, :no, ask("x", second, :no, a, b), c)
+  example =
+    simplify(tree).examples.first_where(example => example.outcome == "A") else panic("it's there")
+  some(:real(x)) = example.input.get("x") else panic("only real numbers get there")
+  x
+}
+
 fn without_labels(tree: TextTree) -> TextTree {
   :split(node) = tree else return tree
   test = node.test

@@ -1,10 +1,10 @@
 // What an example input looks like. That it reaches its leaf is in rules.tests.
 
-import decisions { Condition, Test, Value, ask, simplify }
-import ./allowed { closed_list }
-import ./builders { a, b, c }
-import ./model { routes_to_leaves, takes, test_at }
-import ./sample { each_sample }
+import decisions { Condition, Test, Value }
+import ../helpers/allowed { closed_list }
+import ../helpers/builders { example_between }
+import ../helpers/model { routes_to_leaves, takes, test_at }
+import ../helpers/sample { each_sample }
 
 test "an example has a plain value for each field that's required or asked about" (seed: u64) {
   sample = each_sample(seed)
@@ -43,21 +43,6 @@ fn is_plain(value: Value, fitting: [Value], asked: [Test]) -> Bool {
       test.condition is :one_of(names) | :none_of(names) and names.has(name)
     })
   }
-}
-
-// The example for the real numbers that meet both conditions.
-fn example_between(first: Condition, second: Condition) -> F64 {
-  tree = ask("x", first, :no, ask("x", second, :no, a, b), c)
-  example =
-    simplify(tree).examples.first_where(example => example.outcome == "A") else panic("it's there")
-  some(:real(x)) = example.input.get("x") else panic("only real numbers get there")
-  x
-}
-
-test "an example between two fractions, or beyond a huge limit, is round" {
-  expect example_between(:above(:real(0.2)), :at_most(:real(0.7))) == 0.3
-  expect example_between(:above(:real(0.1)), :at_most(:real(0.2))) == 0.2
-  expect example_between(:above(:real(1e17)), :present(:real)) == 2e17
 }
 
 type Hundredths = Int where -300 <= it <= 300

@@ -1,3 +1,5 @@
+// How things are shown as text.
+
 import decisions { Condition, Test, Value, WrongKind, ask, leaf }
 
 test "each condition is shown with its operator" {
