@@ -125,6 +125,7 @@ pub fn simplify_with_typical<Outcome: Owned + Copy + Equal>(
     has_no_fault(tree, declarations) and keeps_the_rules(result, tree, declarations)
   }
 
+  // It refuses all that `simplify_with` does, and any value that could never be entered.
   claim if succeeds { simplify_with(tree, declarations) succeeds }
   claim if succeeds { can_be_entered(typical, tree, declarations) }
 
@@ -250,15 +251,16 @@ spec fn has_an_example_for_each_leaf<Outcome: Owned>(
     }
 }
 
-// What's never refused: each field has one kind, and the declarations are sound and agree with it.
+// This is enough to be accepted: each field has one kind, and the declarations are sound and agree
+// with it.
 spec fn is_well_formed<Outcome: Owned>(tree: Tree<Outcome>, declarations: [Declaration]) -> Bool {
   any kinds: Map<Text, Kind> {
     tree.has_kinds(kinds) and declaration.are_valid(declarations, kinds)
   }
 }
 
-// What's always refused: a field that's tested for two kinds, and a declaration that's unsound,
-// repeated or of another kind than its tests.
+// And this is needed: no field is tested for two kinds, and no declaration is unsound, repeated or
+// of another kind than its tests.
 spec fn has_no_fault<Outcome: Owned>(tree: Tree<Outcome>, declarations: [Declaration]) -> Bool {
   (every field: Text {
     every first: Kind {

@@ -1,8 +1,8 @@
 // Finds the earlier answers that settle a test.
 //
-// A `path` here has just the answers about its field. The *doubtful* values are those that would
-// give the test its other answer. One pass up the path picks the answers that rule them all out,
-// and one pass down leaves out those that aren't needed.
+// A `path` here has just the answers about that test's field. The *doubtful* values are those that
+// would give the test its other answer. One pass up the path picks the answers that rule them all
+// out, and one pass down leaves out those that aren't needed.
 
 import ./trail { Step }
 import ./tree { Side, Test }

@@ -36,7 +36,7 @@ pub type Pairing<Outcome: Owned> {
 data Exit<Outcome: Owned> {
   tree: Tree<Outcome>,
   member: Value?,
-  is_due: Bool,  // A pair is only tried if one of its exits is.
+  is_due: Bool,  // Whether `Pairs` asks for it. A pair is only tried if one of its exits is due.
   start: Place,
   // These two are for categories, where any two exits may be paired. A range only has its
   // neighbors.

@@ -4,7 +4,7 @@ import ./removal { Branch }
 import ./tree { Side, Test }
 import ./value { Value }
 
-// The test is shared, since it may have a long list.
+// One answer. Its test is shared, since it may have a long list.
 pub data Step { test: Frozen<Test>, side: Side }
 
 pub spec fn Step.allows(self, value: Value?) -> Bool { @test.answer(value) == @side }
