@@ -1,7 +1,6 @@
 // Which of two joined branches is kept, and what a join may write in a test.
 
 import decisions { Branch, Input, Tree }
-import ../helpers/builders { below }
 import ../helpers/joinable { rank, try_join }
 import ../helpers/model { takes, tests_of }
 import ../helpers/replay { replay, route_along }
