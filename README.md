@@ -1,9 +1,12 @@
 # decisions
-A Stet package that simplifies a tree of threshold and membership tests. It carries what's known down
-each path, removes the tests that this settles, and joins branches that give the same outcomes. You get
-the smaller tree, a reason for each test that's gone, and an example input for each leaf.
+This Stet package simplifies decision trees. Hand-edited questionnaires and generated trees collect tests
+whose answers are already implied, and branches that do the same thing. The package removes those tests and
+joins those branches, without changing any outcome. You get the smaller tree, a reason for each test that's
+gone, and an example input for each leaf.
 
-Add it to your program with `stet add PATH/TO/THIS/FOLDER local/decisions`.
+## Simplifying a tree
+Add the package with `stet add PATH/TO/THIS/FOLDER local/decisions`. Build a tree from `ask` and `leaf`, and
+pass it to `simplify`. Each test says which branch an input takes if its field is missing.
 
 ```stet
 import local/decisions { Input, ask, leaf, simplify }
@@ -35,32 +38,10 @@ Map { "age": 18 } -> full
 free
 ```
 
-demo/main.stet is a longer example.
+Tests without labels are named by their positions. demo/main.stet is a longer example.
 
-## Trees
-A tree is a `leaf(outcome)`, or a test made by `ask(field, condition, missing, yes, no, label = "")`.
-`missing` is `:yes` or `:no`, the branch for an input that doesn't have the field. An outcome can be of
-any type that has `==` and can be copied, and your release needs no proof of yours for it. If you give a
-type an `equals` of your own, make it symmetric and transitive, since equal outcomes replace each other.
-
-| Condition | For |
-|-|-|
-| `:below(n)`, `:at_most(n)`, `:above(n)`, `:at_least(n)` | An ordered field. `n` is `:whole(18)` or `:real(0.5)`. |
-| `:one_of(names)`, `:none_of(names)` | A categorical field. |
-| `:present(kind)` with `missing: :no`, or `:absent(kind)` with `missing: :yes` | Giving missing values a branch of their own. `kind` is `:whole`, `:real` or `:category`. |
-
-An `Input` is a map from a field's name to `:whole(n)`, `:real(x)` or `:category(name)`. A field that it
-doesn't have is missing. A real number can't be NaN, so leave such a field out.
-
-- `tree.decide(input)` returns the outcome. It fails with `WrongKind` if a test meets a value of another
-  kind, such as a whole number for a real limit.
-- `simplify(tree)` fails with `WrongKind` if the tree tests one field for two kinds.
-- `tree.test_count()` counts the tests, and `"{tree}"` shows them. To convert a tree to your own form,
-  match on `:leaf(outcome)` and `:split(node)`, where `node` has `test`, `yes` and `no`.
-
-## Declarations
-If you know what a field can hold, say so with `simplify_with`. It removes more tests and joins more
-branches, and its examples are inputs that your form would take.
+If you know what a field can hold, declare it and call `simplify_with`. That removes more tests, and its
+examples are inputs that your form would take. An input is *allowed* if it keeps every declaration.
 
 ```stet
 import local/decisions { Input, ask, declare, leaf, simplify_with }
@@ -92,26 +73,81 @@ refused: smoker is missing
 **Warning: decide with `result.decide`, and not `result.tree.decide`.** The bare tree checks no
 declaration, and may give a wrong outcome, with no failure, for an input that breaks one.
 
+## What's proved, and what's only tested
+These are proved for every tree whose outcomes are Text, Int or F64. For another type, the proof that
+outcomes are kept supposes that its `==` is symmetric and transitive.
+
+- Every allowed input gets the same outcome as before, whichever fields are missing, if its values are of
+  the kinds that your tree tests for. No input gets one outcome from your tree and another from the result.
+- The tree has no more tests than before, and no allowed input meets more.
+- Each leaf has an example, which is allowed, reaches it and gets the same outcome from your tree.
+- Each test gets a label of its own, and each label ends up in the smaller tree or in one removal.
+- Each condition means what its name says, and a missing field takes the branch that you chose.
+- The result refuses every input that isn't allowed. Trees, declarations, typical values and inputs are
+  refused for the causes given below, and for no others.
+- Typical values change only the examples, and only the fields that an example's path doesn't ask about.
+
+The rest is only tested, on examples and against a plain model on random trees:
+
+- Each reason is true, names the right tests, and names no answer that it doesn't need.
+- No two branches are left that could be joined, and simplifying a result again changes nothing.
+- A join keeps the branch that leaves fewer tests, and writes no new limit or category.
+- Each label stays on its own test, examples have plain values, and every unknown category is listed.
+- Failures name the right field and problem, and results are shown as text correctly.
+- Simplifying ends without a panic, in about the times given below.
+
+## Limits
+- The result isn't always the smallest possible. Branches are only joined if they hang from consecutive
+  tests of one field, and ranges only if they're neighbors. Tests of different fields are never reordered.
+- Joined branches needn't be written alike, so an input may be asked about other fields than before. If one
+  holds the wrong kind, such as "n/a" for a number, one tree may refuse an input that the other decides.
+  A declared field is always checked.
+- Outcomes are the same if they're `==`. So 0.0 may replace -0.0, and two NaN leaves are never joined.
+- Fields and categories are matched by their exact spelling. A misspelled field in a declaration isn't
+  reported, since you may declare a field that no test asks about.
+- A join can rest on a declaration without saying so. When a form changes, simplify your original again.
+- A path can be 70,000 tests long. One of 100,000 may overflow the stack, which is a panic.
+- A very long closed list slows a large tree. A million tests take 36 seconds with a list of 40,000 names,
+  and 2.5 without it.
+
+## Reference
+### Trees
+A tree is a `leaf(outcome)`, or a test made by `ask(field, condition, missing, yes, no, label = "")`. An
+outcome can be of any type that has `==` and can be copied, and your release needs no proof of yours for it.
+
+| Condition | For |
+|-|-|
+| `:below(n)`, `:at_most(n)`, `:above(n)`, `:at_least(n)` | An ordered field. `n` is `:whole(18)` or `:real(0.5)`. |
+| `:one_of(names)`, `:none_of(names)` | A categorical field. |
+| `:present(kind)` with `missing: :no`, or `:absent(kind)` with `missing: :yes` | Giving missing values a branch of their own. `kind` is `:whole`, `:real` or `:category`. |
+
+An `Input` maps a field's name to `:whole(n)`, `:real(x)` or `:category(name)`. A field that it doesn't have
+is missing. A real number can't be NaN, so leave such a field out.
+
+- `tree.decide(input)` returns the outcome. It fails with `WrongKind` if a test meets a value of another kind.
+- `simplify(tree)` fails with `WrongKind` if the tree tests one field for two kinds.
+- `tree.test_count()` counts the tests. To convert a tree to your own form, match on `:leaf(outcome)` and
+  `:split(node)`, where `node` has `test`, `yes` and `no`.
+
+### Declarations
+`declare(field, holds, required)` says what a field holds, and whether it has to be there.
+
 | A field holds | Meaning |
 |-|-|
 | `:whole(lowest, highest)`, `:real(lowest, highest)` | A number within these bounds, inclusive. Either can be `none`. |
-| `:category(names)` | One of a closed list, where a repeated name counts once. `:category(none)` is any category. |
-
-A required field is never missing. An input is *allowed* if it keeps every declaration, kinds included.
-Undeclared fields are free, and you can declare a field that no test asks about.
+| `:category(names)` | One of a *closed list*, where a repeated name counts once. `:category(none)` is any category. |
 
 - `simplify_with(tree, declarations)` fails as `simplify` does, or with `BadDeclaration`. That has the
   `field` and its `problem`: `:declared_twice`, `:lowest_above_highest`, `:empty_list` or
   `:wrong_kind(declared, tested)`.
-- `result.decide(input)` checks every declaration, whatever the input's path. It fails with `NotAllowed`
-  for the first that's broken. That has the `field` and its `problem`: `:missing`, `:wrong_kind`,
-  `:out_of_bounds` or `:not_listed`. An undeclared field can still fail with `WrongKind`.
-- When a form changes, simplify your original tree again. A settled test's reason says if it rests on a
-  declaration, but a join can rest on one too, and doesn't say so.
+- `result.decide(input)` fails with `NotAllowed` for the first declaration that the input breaks, whatever
+  its path. That has the `field` and its `problem`: `:missing`, `:wrong_kind`, `:out_of_bounds` or
+  `:not_listed`. An undeclared field can still fail with `WrongKind`.
 
-## Typical values
-An example only has the fields that it needs. To have the rest filled in, give `simplify_with_typical` an
-`Input` of typical values, for as many fields as you like. You can leave out the declarations.
+### Typical values
+An example only has the fields that it needs. `simplify_with_typical(tree, typical, declarations = [])` takes
+an `Input` of typical values, and gives each example those that its path in the smaller tree doesn't ask
+about. They aren't defaults for `decide`.
 
 ```stet
 import local/decisions { Input, ask, declare, leaf, simplify_with_typical }
@@ -136,134 +172,44 @@ Map { "term": 20, "age": 18, "income": 0 } -> accept
 Map { "term": 20, "age": 18 } -> refer
 ```
 
-- An example gets the typical value of every field that its path in the smaller tree doesn't ask about,
-  whether or not that field is tested elsewhere, declared or required.
-- A field that its path does ask about keeps the example's own value. If the leaf is only reached with
-  that field missing, as "refer" is here, it stays missing.
-- Typical values are only for the examples. They're no defaults for `decide`.
-- `simplify_with_typical(tree, typical, declarations = [])` fails as `simplify_with` does, or else with
-  `BadTypicalValue` for the first value in `typical` that could never be entered, even if no example would
-  use it. That has the `field` and its `problem`: `:wrong_kind` if the field is declared as another kind or
-  your original tree tests it for another, and otherwise `:out_of_bounds` or `:not_listed`.
+It fails as `simplify_with` does, or with `BadTypicalValue` for the first value that breaks its declaration or
+is of another kind than your tree tests it for, even if no example would use it. That has the `field` and its
+`problem`: `:wrong_kind`, `:out_of_bounds` or `:not_listed`.
 
-## The result
-`tree` is the smaller tree. Each test keeps its label. If that was empty or already used, the test's
-position in the original is added, as in `#3` or `Q2#7`.
-
-`examples` has an `input` and its `outcome` for each leaf, in the order that the tree shows them.
-
-`unknown_categories` has the test's `label`, its `field` and the `name` of each category that one of your
-tests names and its field's closed list lacks, even if that test was removed. They're in the order of your
-tree and then of the test's names. Look here for misspellings, since one can make a branch vanish.
-
-`removals` has the `test` and a `reason` for each test that's gone:
+### The result
+- `tree` is the smaller tree. A test whose label was empty or already used has its position in the original
+  added, as in `#3` or `Q2#7`.
+- `examples` has an `input` and its `outcome` for each leaf, in the order that the tree shows them.
+- `unknown_categories` has the `label`, `field` and `name` for each category that one of your tests names and
+  its closed list lacks, in the order of your tree and then of the test's names. Look here for misspellings,
+  since one can make a branch vanish.
+- `removals` has the `test` and a `reason` for each test that's gone.
 
 | Reason | Meaning |
 |-|-|
 | `:settled(answer, because)` | The earlier answers in `because` leave only this answer. |
-| `:settled_by_declaration(answer, because, field)` | The field's declaration does, with any answers in `because`. The answers on the test's path aren't enough by themselves. |
+| `:settled_by_declaration(answer, because, field)` | The field's declaration does, with any answers in `because`. The answers on the test's path in your tree aren't enough by themselves. |
 | `:unreachable(under)` | It's under a branch of a settled test that no input takes. |
 | `:joined(side, into, rewritten)` | The inputs on this side now take the branch `into`, which gives them the same outcomes. The tests named in `rewritten` were changed to send them there. |
 | `:redundant(under)` | It's under a branch that was joined to another. |
 
-Where there are declarations, reasons speak of allowed inputs. A settled test's reason is true of the tests
-as you wrote them, so `because` may name one that was removed or rewritten. It needs each answer that it
-names. A join's reason is about the tree as it was after the removals before it. So `into` may be gone by
-the end, or be the other branch of the removed test itself.
+Reasons speak of allowed inputs. A settled test's reason is about the tests as you wrote them, so it may name
+one that was removed or rewritten. A join's reason is about the tree as it was by then, so `into` may be gone
+by the end, or be the other branch of the removed test itself.
 
-Branches are joined when they hang from consecutive tests of one field, and are for neighboring ranges,
-for categories, or for missing values. They're compared by what they decide, so they needn't be written
-alike, and an input may be asked about other fields than before. Tests of different fields are never
-reordered, and a join is never undone for a better one, so the result isn't always the smallest possible.
+### Times
+These were measured with `stet build`, and the scripts in test/ and slow/ check most of them.
 
-## What's proved
-These are proved for every tree whose outcomes are of type Text, Int or F64. For another type, the claims
-that outcomes are kept suppose that its `==` is symmetric and transitive, which isn't proved. The claims are
-in decisions.stet, proved.stet and core/. Two limits apply to all of them:
-- Outcomes count as the same if they're `==`, so 0.0 and -0.0 may replace each other.
-- The proofs are about calls that return. That simplifying ends without a panic, and how long it takes,
-  are only tested.
+A random tree of a million tests, of which 150,000 stay, takes about 3 seconds and under 1 GB, even if one
+outcome is rare. Large branches that ask unrelated questions and still decide alike are slow: 65,535 tests
+take about 20 seconds if every path ends in the same test, and only that one matters.
 
-**Simplifying.** With no declarations, every input is allowed.
-- Every allowed input gets the same outcome as before, whichever fields are missing, if its values are of
-  the kinds that the original tests for. Any other allowed input may be refused by one tree and decided by
-  the other, but never gets two different outcomes.
-- No allowed input meets more tests than before, and the tree has no more tests than before.
-- Each leaf has one example, which is allowed, reaches it and has its outcome. So no dead branch is left.
-  `decide` accepts the example, on the original tree, on the smaller one and on the result.
-- Before anything is removed, each test gets a label of its own, and each label that you wrote stays on a
-  test that had it. Each label then ends up in the smaller tree or in one removal, and never in both. That
-  it's still on the same test there is only tested.
-- `simplify` refuses a tree if it tests a field for two kinds, and only then. `simplify_with` also refuses
-  a bad declaration of one of the four sorts above, and nothing else.
+Time grows with the square of the length of an if-else chain, counting what's asked before it. If each test
+asks about a new field, so does memory, which is 2 GB for 5,000 tests. Typical values cost their number times
+the number of examples, which is about a second for 2,000 of each.
 
-**Deciding.**
-- Each condition means what its name says, and a missing field takes the test's route.
-- A tree's `decide` refuses an input if a test on its path meets a value of the wrong kind, and only then.
-- The result's `decide` fails with `NotAllowed` if the input breaks a declaration, and only then. If the
-  result and the original tree both decide an input, they give the same outcome.
-
-**Typical values.**
-- They change nothing in the result but its examples, so it decides the same.
-- An example has the typical value of each field that its path in the smaller tree doesn't ask about. Every
-  other field is as it is without typical values, even if that's missing. The example is still allowed,
-  reaches its leaf and is accepted by `decide`.
-- `simplify_with_typical` refuses what `simplify_with` does. It also refuses a typical value that breaks its
-  field's declaration or is of another kind than the original tree tests it for, and nothing else.
-
-**Reasons and joins.** That the reasons in the result are true, and that branches are joined whenever they
-can be, is only tested. What's proved is these single steps on the way:
-- The earlier answers that are picked for a settled test are on its path, and are enough to settle it,
-  with the declaration if the reason says so. It says so only if the whole path isn't enough.
-- The step that then leaves answers out keeps enough to rule out the same values, and each one that it keeps
-  is needed. Finding those answers' tests by their labels is only tested.
-- The step that joins two branches lists every test that it rewrites.
-- If it finds that either branch could be kept, it keeps the one that leaves fewer tests. In a tie, it
-  rewrites as few as it can.
-- The search for joins is repeated until it finds no more.
-
-## What's only tested
-These are tried on examples and on random trees, against a plain model, with every input that a tree can
-tell apart, both with random declarations and with none.
-- Each reason is true, and names the right tests. Every settled reason is checked on the original tree, and
-  has to need each of its answers. The removals are also made one at a time, each is checked on the tree as
-  it was then, and they have to end at the result.
-- No two branches are left that could be joined. A tree of one field ends with one leaf for each outcome,
-  or for each stretch of numbers with one outcome, and one more if missing numbers can't be joined.
-  Simplifying a result again changes nothing.
-- Of the copies of a block that hang from consecutive tests of one field, one is left for each stretch of
-  numbers, or for all the categories, even if the block asks about that field again.
-- Each join keeps the branch that NOTES.md says, and writes no new limit or category.
-- An example has only the required fields and those that its path asks about, with plain values, or the
-  first name of a closed list that fits, before any typical values are filled in.
-- A typical value only replaces one that was there because its field is required, and is only left out if
-  it would send the example to another leaf. `BadTypicalValue` names the first bad value and its problem.
-- The unknown categories are all listed, in order, and `NotAllowed` names the first broken declaration and
-  its problem.
-
-How a new label is spelled, which of two tests keeps a label that they share, which field and kinds a
-`WrongKind` names, what a `BadDeclaration` names, which failure comes first, and how things are shown as
-text are tested on examples alone. slow/release.sh releases a program with each of five types of outcome:
-texts, scores by class, inputs, formulas and trees.
-
-## Size
-These times were measured with `stet build`. The scripts in test/ and slow/ check most of them.
-
-**Generated trees.** A random tree of a million tests, of which 150,000 stay, takes about 3 seconds and
-under 1 GB. It takes no longer if one outcome is rare, or if there's only one. It's slow if large branches
-ask unrelated questions and still give several outcomes alike: 65,535 tests take about 20 seconds if every
-path ends in the same test, and only that one matters.
-
-**Chains.** Time grows with the square of the length of an if-else chain, counting what's asked before it.
-test/growth.stet checks that for 68 shapes of chain, with and without declarations. If each test asks about
-a new field, the examples also take memory by the square: 2 GB for 5,000 tests. A path can be 70,000 tests
-long, but one of 100,000 may overflow the stack, which is a panic.
-
-**Categories.** The time for one field's branches depends on three things:
-- the square of their number, times the tests on a path through one;
-- the number of joins times the names that each one moves, passes or copies, so long lists cost the most
-  when they're gathered into very few;
-- whether the branches ask about that same field again further down, since every pair of those is compared.
+The time for one field's categories grows with the square of the number of branches. It's longest if long
+lists are gathered into very few, or if the branches ask about that field again.
 
 | 2,000 branches | Seconds |
 |-|-|
@@ -275,6 +221,3 @@ long, but one of 100,000 may overflow the stack, which is a panic.
 | 100 names each, with 10 outcomes, in a chain of `:none_of` that goes on by its yes branches | 14 |
 | The same, if all other names have one of those outcomes too | 80 |
 | 20 questions under each, and then the same field again | 21 |
-
-**Typical values** add time and memory by their number times the number of examples: 2,000 of them in each
-of 2,000 examples take about a second.
