@@ -93,6 +93,8 @@ pub fn join_run<Outcome: Owned + Copy + Equal>(
   var pair = pairing.next() else return run  // Most runs have none, and needn't be converted.
   var joined = run_of(run, first.field)
   loop {
+    decreases (pairing.exits_left(), pairing.partners_left())
+
     // A caller's release may not find this by itself.
     invariant is_reduction(joined.tree(), run, known, old removals, removals)
 

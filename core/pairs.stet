@@ -110,8 +110,18 @@ fn set_groups<Outcome: Owned + Copy + Equal>(
   for i, at in plain { exits[at].group = groups[i] }
 }
 
+pub spec fn Pairing.exits_left(self) -> Int { max(@exits.size - @reached, 0) }
+
+pub spec fn Pairing.partners_left(self) -> Int { @partners.size }
+
 // Returns the next pair to try. If that's merged, `record_merge` has to be called before the next.
 pub fn Pairing.next<Outcome: Owned + Equal>(edit self) -> Pair? {
+  claim if result is not none {
+    @exits_left() < (old self).exits_left()
+      or (@exits_left() == (old self).exits_left()
+        and @partners_left() < (old self).partners_left())
+  }
+
   loop {
     if @partners.pop() is some(earlier) {
       later = @reached - 1
@@ -201,6 +211,8 @@ fn covers<Outcome: Owned + Equal>(
 
 // Notes that the last pair was merged, which left this run.
 pub fn Pairing.record_merge(edit self, keeper: Size, gone: Size, run: Run<Outcome>) {
+  claim @exits_left() == (old self).exits_left() and @partners_left() <= (old self).partners_left()
+
   _ = @kept.remove(@kept.find_last_where(at => at == gone) else panic("it was still there"))
   if gone == @reached - 1 { @partners.clear() }
 
